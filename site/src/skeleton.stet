@@ -1,0 +1,66 @@
+// Which bone hangs from which joint. The rules of assembly are claims on the type, so no code can
+// make a skeleton that breaks them.
+import ./bones { Bone, Joint }
+
+pub data Attachment { key bone: Bone, joint: Joint }
+
+// The skull is always there, and the other bones are listed in the order that they were caught.
+pub type Skeleton { pub readonly attachments: List<Attachment> }
+  // No bone is attached twice, and no joint holds two bones.
+  claim every attachment in @attachments { attachment.bone != :skull }
+  claim every later in 0..@attachments.size {
+    every earlier in 0..later {
+      @attachments[earlier].bone != @attachments[later].bone
+        and @attachments[earlier].joint != @attachments[later].joint
+    }
+  }
+  // Each bone hangs from the skull or from an earlier bone, so it's all one piece and has no loop.
+  claim every later in 0..@attachments.size {
+    @attachments[later].joint.owner == :skull or any earlier in 0..later {
+      @attachments[earlier].bone == @attachments[later].joint.owner
+    }
+  }
+
+pub fn Skeleton.new() -> Skeleton { Skeleton { attachments: [] } }
+
+pub fn Skeleton.has(self, bone: Bone) -> Bool {
+  bone == :skull or @attachments.any(it => it.bone == bone)
+}
+
+pub fn Skeleton.is_free(self, joint: Joint) -> Bool {
+  @has(joint.owner) and not @attachments.any(it => it.joint == joint)
+}
+
+pub fn Skeleton.free_joints(self) -> List<Joint> { Joint.all.filter(joint => @is_free(joint)) }
+
+// Returns false if the bone is attached already, or the joint isn't free.
+pub fn Skeleton.attach(edit self, bone: Bone, joint: Joint) -> Bool {
+  claim result == (not (old self).has(bone) and (old self).is_free(joint))
+  claim if result {
+    @attachments == old @attachments + [Attachment { bone, joint }]
+  }
+
+  claim if not result { identical(self, old self) }
+
+  if @has(bone) or not @is_free(joint) { return false }
+  @attachments.push(Attachment { bone, joint })
+  true
+}
+
+// The bones that nothing hangs from. Each is the end of a limb.
+pub fn Skeleton.extremities(self) -> List<Bone> {
+  @attachments.map(it => it.bone).filter(bone => not @attachments.any(it => it.joint.owner == bone))
+}
+
+// How many bones hang from this one, directly or through others.
+pub fn Skeleton.load_on(self, bone: Bone) -> Int {
+  var branch: List<Bone> = [bone]
+  for attachment in @attachments {
+    if branch.has(attachment.joint.owner) { branch.push(attachment.bone) }
+  }
+
+  branch.size - 1
+}
+
+// Left and right may be swapped, since nobody could tell in the dark.
+pub fn Attachment.is_proper(self) -> Bool { @joint.proper == @bone.kind }

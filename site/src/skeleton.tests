@@ -1,0 +1,34 @@
+import ./specimens { tripod }
+
+test "a bare skull has three free joints" {
+  expect Skeleton().free_joints() == [:neck, :crown, :mouth]
+}
+
+test "a bone uses up one joint and brings its own" {
+  var skeleton = Skeleton()
+  expect skeleton.attach(:pelvis, :crown)
+  expect skeleton.free_joints() == [:neck, :mouth, :left_hip, :right_hip]
+}
+
+test "a used bone, a used joint and a missing bone's joint are all refused" {
+  var skeleton = tripod()
+  expect not skeleton.attach(:jaw, :mouth)
+  expect not skeleton.attach(:skull, :mouth)
+  expect not skeleton.attach(:ribs, :neck)
+  expect not skeleton.attach(:ribs, :left_hip)
+  expect not skeleton.attach(:ribs, :left_shoulder)
+  expect skeleton == tripod()
+}
+
+test "limbs, loads and proper places are read from the structure" {
+  expect tripod().extremities() == [:jaw, :left_hand, :right_arm]
+  expect [Bone.skull, :spine, :left_thigh, :jaw].map(it => tripod().load_on(it)) == [5, 3, 1, 0]
+  expect tripod().attachments.filter(it => it.is_proper()).map(it => it.bone) == [:spine]
+}
+
+test "whatever is tried, every bone hangs from the skull" (tries: List<(Bone, Joint)>) {
+  var skeleton = Skeleton()
+  for (bone, joint) in tries { _ = skeleton.attach(bone, joint) }
+  expect skeleton.load_on(:skull) == Set.of(skeleton.attachments.map(it => it.bone)).size
+  expect not skeleton.free_joints().is_empty()
+}

@@ -1,0 +1,32 @@
+// Skeletons that the tests of several files share.
+import random
+import ./bones { Bone, Joint }
+import ./skeleton { Skeleton }
+
+pub fn assembled(pairs: [(Bone, Joint)]) -> Skeleton {
+  var skeleton = Skeleton()
+  for (bone, joint) in pairs {
+    if not skeleton.attach(bone, joint) { panic("the {bone.label} doesn't fit") }
+  }
+
+  skeleton
+}
+
+// It has three limbs, and only its spine is in the right place.
+pub fn tripod() -> Skeleton {
+  assembled([
+    (:spine, :neck), (:left_thigh, :tailbone), (:jaw, :crown), (:left_hand, :left_knee),
+    (:right_arm, :back),
+  ])
+}
+
+// What someone would get by pressing `count` times without looking.
+pub fn jumble(seed: Int, count: Int) -> Skeleton {
+  var rng = random.new(seed), skeleton = Skeleton()
+  for bone in rng.sample(Bone.all[1..], count) {
+    joints = skeleton.free_joints()
+    _ = skeleton.attach(bone, joints[rng.below(joints.size)])
+  }
+
+  skeleton
+}
