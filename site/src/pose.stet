@@ -1,0 +1,85 @@
+// Where a skeleton's bones are at one moment.
+import ./bones { Bone, Joint, Kind }
+import ./motions { motion_of }
+import ./skeleton { Skeleton }
+import ./vector { Vector }
+
+pub data Placement { bone: Bone, origin: Vector = Vector {}, angle: F64 = 0.0, stretch: F64 = 1.0 }
+
+// Where a point of the bone's own frame has ended up.
+pub fn Placement.point(self, local: Vector) -> Vector {
+  @origin + Vector(local.x * @stretch, local.y).along(Vector.toward(@angle))
+}
+
+pub fn Placement.middle(self) -> Vector { @point(Vector(@bone.kind.length / 2.0, 0.0)) }
+
+// Places a bone by its middle, in place of its origin.
+pub fn Placement.around(bone: Bone, middle: Vector, angle: F64, stretch: F64 = 1.0) -> Placement {
+  half = Vector.toward(angle) * (bone.kind.length * stretch / 2.0)
+  Placement { bone, origin: middle - half, angle, stretch }
+}
+
+// The ground feels each bone as a few round knobs.
+pub data Knob { center: Vector, radius: F64 }
+
+pub fn knobs_of(kind: Kind) -> List<Knob> {
+  match kind {
+    :skull => [knob(0.0, -1.0, 23.0), knob(13.0, 14.0, 9.0)]
+    :ribs => [knob(8.0, 0.0, 11.0), knob(30.0, -8.0, 19.0), knob(30.0, 8.0, 19.0)]
+    :pelvis => [knob(10.0, -13.0, 13.0), knob(10.0, 13.0, 13.0), knob(26.0, 0.0, 13.0)]
+    else => [
+      knob(0.0, 0.0, 6.0),
+      knob(kind.length / 2.0, 0.0, 4.0),
+      knob(kind.length - 3.0, 0.0, 6.0),
+    ]
+  }
+}
+
+fn knob(x: F64, y: F64, radius: F64) -> Knob { Knob { center: Vector(x, y), radius } }
+
+// The skull comes first, and then the bones in the order that they were attached.
+pub data Pose { placements: List<Placement> }
+
+// The pose that the bones take at `seconds` if nothing is in their way.
+pub fn Pose.new(skeleton: Skeleton, skull_at: Vector, skull_angle: F64, seconds: F64) -> Pose {
+  var pose = Pose { placements: [Placement { bone: :skull, origin: skull_at, angle: skull_angle }] }
+  for attachment in skeleton.attachments {
+    (bone, joint) = (attachment.bone, attachment.joint)
+    motion = motion_of(bone, seconds)
+    angle = pose.of(joint.owner).angle + joint.degrees.to_radians() + motion.bend
+    origin = pose.place_of(joint)
+    pose.placements.push(Placement { bone, origin, angle, stretch: motion.stretch })
+  }
+
+  pose
+}
+
+pub fn Pose.of(self, bone: Bone) -> Placement {
+  @placements.first_where(it => it.bone == bone) else panic("that bone isn't attached")
+}
+
+pub fn Pose.place_of(self, joint: Joint) -> Vector { @of(joint.owner).point(joint.place()) }
+
+pub fn Pose.knobs(self) -> List<Knob> {
+  @placements.flat_map(placement => {
+    knobs_of(placement.bone.kind).map(it => Knob { ..it, center: placement.point(it.center) })
+  })
+}
+
+pub data Bounds { left: F64, top: F64, right: F64, bottom: F64 }
+
+pub fn Bounds.middle(self) -> Vector { Vector(@left + @right, @top + @bottom) / 2.0 }
+pub fn Bounds.size(self) -> Vector { Vector(@right - @left, @bottom - @top) }
+
+pub fn Pose.bounds(self) -> Bounds {
+  skull = @of(:skull).origin
+  var bounds = Bounds { left: skull.x, top: skull.y, right: skull.x, bottom: skull.y }
+  for it in @knobs() {
+    bounds.left = min(bounds.left, it.center.x - it.radius)
+    bounds.top = min(bounds.top, it.center.y - it.radius)
+    bounds.right = max(bounds.right, it.center.x + it.radius)
+    bounds.bottom = max(bounds.bottom, it.center.y + it.radius)
+  }
+
+  bounds
+}
