@@ -31,7 +31,8 @@ pub fn motion_of(bone: Bone, seconds: F64) -> Motion {
     :thigh => Motion { bend: 0.9 * jerk(beat, 0.22) }
     :shin => Motion { stretch: 1.0 + 0.28 * jerk(beat, 0.25) }
     :foot => Motion { bend: 0.55 * jerk(beat, 0.3) }
-    :arm => Motion { bend: tau * beat }
+    // Winding backward makes the rest of the creature somersault forward.
+    :arm => Motion { bend: -tau * beat }
     :forearm => Motion { bend: 0.9 * sway(beat), stretch: 1.0 + 0.15 * sway(beat + 0.25) }
     :hand => Motion { bend: 0.6 * jerk(beat, 0.65), stretch: 0.95 - 0.2 * jerk(beat, 0.65) }
   }

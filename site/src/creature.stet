@@ -1,0 +1,122 @@
+// A skeleton let loose in the graveyard.
+//
+// Its travel is kept apart from its wriggling. The parts only know where they are from the center
+// of mass, and the center answers to nothing but gravity and the bones that touch the ground.
+import ./contact { Contact }
+import ./graveyard
+import ./hinge { Hinge }
+import ./motions { motion_of }
+import ./part { Part, Spot }
+import ./pose { Knob, Placement, Pose, knobs_of }
+import ./skeleton { Skeleton }
+import ./vector { Vector }
+
+pub const ticks_a_second = 180
+
+const tick_seconds = 1.0 / F64(ticks_a_second)
+const gravity = 981.0
+const solver_rounds = 6
+
+pub type Creature {
+  pub readonly center: Vector,
+  pub readonly velocity: Vector = Vector {},
+  pub readonly parts: List<Part>,
+  pub readonly contacts: List<Contact> = [],
+  pub readonly ticks: Int = 0,
+  mass: F64,
+  hinges: List<Hinge>,
+}
+
+// The creature starts at rest, with its center over the crypt's door and its lowest bone `drop`
+// above the turf.
+pub fn Creature.new(skeleton: Skeleton, drop: F64 = 10.0) -> Creature {
+  pose = Pose(skeleton, Vector {}, 0.0, 0.0)
+  mass = pose.placements.sum(it => it.bone.kind.mass)
+  var center = Vector {}
+  for it in pose.placements { center += it.middle() * (it.bone.kind.mass / mass) }
+
+  var hinges = List<Hinge>()
+  for index, attachment in skeleton.attachments {
+    parent = pose.placements.find_where(it => it.bone == attachment.joint.owner)
+      else panic("a skeleton is one piece")
+    hinges.push(Hinge(attachment.joint, parent, index + 1))
+  }
+
+  parts = pose.placements.map(it => Part(it, center))
+  Creature { center: Vector(0.0, center.y - pose.bounds().bottom - drop), parts, mass, hinges }
+}
+
+pub fn Creature.seconds(self) -> F64 { F64(@ticks) / F64(ticks_a_second) }
+
+pub fn Creature.pose(self) -> Pose {
+  placements =
+    @parts.map(it => Placement.around(it.bone, @center + it.offset, it.angle, it.stretch))
+  Pose { placements }
+}
+
+pub fn Creature.tick(edit self) {
+  claim @ticks == old @ticks + 1
+
+  // Its speed toward home changes by just what the ground gave its bones, and it goes at that
+  // speed.
+  claim identical(@velocity.x, old @velocity.x + total_impulse(@contacts).x / @mass)
+  claim identical(@center.x, old @center.x + @velocity.x * tick_seconds)
+
+  // It can't swim through the air.
+  claim if @contacts.is_empty() and @mass > 0.0 and (old @velocity.x).is_finite() {
+    @velocity.x == old @velocity.x
+  }
+
+  for edit part in @parts { part.velocity.y += gravity * tick_seconds }
+  flex(edit @parts, edit @hinges, @seconds())
+  @contacts = find_contacts(@parts, @center)
+  solve(edit @parts, edit @hinges, edit @contacts)
+
+  @velocity += total_impulse(@contacts) / @mass
+  @velocity.y += gravity * tick_seconds
+  @center += @velocity * tick_seconds
+  for edit part in @parts { part.move(@velocity, tick_seconds) }
+  @ticks += 1
+}
+
+fn flex(edit parts: [Part], edit hinges: [Hinge], seconds: F64) {
+  (now, next) = (flustered(seconds), flustered(seconds + tick_seconds))
+  for edit hinge in hinges {
+    bone = parts[hinge.child].bone
+    hinge.aim(edit parts, motion_of(bone, now), motion_of(bone, next), tick_seconds)
+  }
+}
+
+// The bones keep their own time, which runs faster as the night wears on.
+fn flustered(seconds: F64) -> F64 { seconds + seconds * seconds / 200.0 }
+
+fn find_contacts(parts: [Part], center: Vector) -> List<Contact> {
+  var contacts = List<Contact>()
+  for index, part in parts {
+    for knob in knobs_of(part.bone.kind) {
+      spot = part.spot(knob.center)
+      for touch in graveyard.touches(Knob { ..knob, center: center + part.offset + spot.arm }) {
+        rim = Spot { ..spot, arm: spot.arm - touch.normal * knob.radius }
+        contacts.push(Contact(index, rim, touch))
+      }
+    }
+  }
+
+  contacts
+}
+
+// Satisfying one hinge or contact upsets its neighbors, so they take turns until they nearly agree.
+fn solve(edit parts: [Part], edit hinges: [Hinge], edit contacts: [Contact]) {
+  for _ in 0..solver_rounds {
+    for edit hinge in hinges { hinge.solve(edit parts, tick_seconds) }
+    for edit contact in contacts { contact.solve(edit parts[contact.part]) }
+  }
+}
+
+fn total_impulse(contacts: [Contact]) -> Vector {
+  claim if contacts.is_empty() { result.x == 0.0 }
+
+  var total = Vector {}
+  for contact in contacts { total += contact.impulse() }
+  total
+}

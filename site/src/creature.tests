@@ -1,0 +1,87 @@
+import ./specimens { assembled, jumble }
+import ./bones { Joint }
+
+type BoneCount = Int where 0 <= it <= 16
+
+// These measure the pose that would be drawn, and not the creature's own books.
+fn center_of(pose: Pose) -> Vector {
+  var total = Vector {}
+  for it in pose.placements { total += it.middle() * it.bone.kind.mass }
+  total / pose.placements.sum(it => it.bone.kind.mass)
+}
+
+fn widest_gap(skeleton: Skeleton, pose: Pose) -> F64 {
+  gaps =
+    skeleton.attachments.map(it => pose.of(it.bone).origin.distance_to(pose.place_of(it.joint)))
+  gaps.max() else 0.0
+}
+
+test "however it thrashes in the air, it falls straight down" (seed: u16, count: BoneCount) {
+  var creature = Creature(jumble(seed, count), drop: 1000.0)
+  start = center_of(creature.pose())
+  for _ in 0..ticks_a_second { creature.tick() }
+  moved = center_of(creature.pose()) - start
+  expect moved.x.abs() < 1e-6
+  expect moved.y.is_near(981.0 / 2.0, 3.0)
+}
+
+test "its speed only changes while a bone is on the ground" {
+  var creature = Creature(jumble(each(0..4), each(3, 8, 16)))
+  var speed = 0.0
+  for _ in 0..8 * ticks_a_second {
+    before = creature.pose()
+    creature.tick()
+    new_speed = center_of(creature.pose()).x - center_of(before).x
+    is_touching = before.knobs().any(knob => not graveyard.touches(knob).is_empty())
+    expect is_touching or new_speed.is_near(speed, 1e-9)
+    speed = new_speed
+  }
+}
+
+test "the ground never pulls, and only grips a bone that presses on it" {
+  var creature = Creature(jumble(each(0..4), 9))
+  for _ in 0..8 * ticks_a_second {
+    creature.tick()
+    expect creature.contacts.all(it => it.press >= 0.0 and it.grip.abs() <= 1.6 * it.press)
+  }
+}
+
+test "it holds together, and stays above the turf, all night" {
+  skeleton = jumble(each(0..3), each(4, 10, 16))
+  var creature = Creature(skeleton)
+  while creature.seconds() < 45.0 {
+    for _ in 0..7 { creature.tick() }
+    expect widest_gap(skeleton, creature.pose()) < 5.0
+    expect creature.pose().bounds().bottom < 10.0
+  }
+}
+
+test "a skull has nothing to push with, and stays where it settles" {
+  var creature = Creature(Skeleton())
+  for _ in 0..5 * ticks_a_second { creature.tick() }
+  settled = creature.center.x
+  for _ in 0..40 * ticks_a_second { creature.tick() }
+  expect settled.abs() < 10.0 and creature.center.x.is_near(settled, 1.0)
+}
+
+test "one kicking thigh is enough to set off for home" {
+  var creature = Creature(assembled([(:left_thigh, :neck)]))
+  for _ in 0..10 * ticks_a_second { creature.tick() }
+  expect creature.center.x > 200.0
+}
+
+// This is counted in the air, since a jaw that the skull lands on can miss a bite.
+test "a jaw chatters wherever it's put" {
+  joint = each(Joint.crown, Joint.mouth, Joint.left_knee)
+  var creature = Creature(assembled([(:left_thigh, :neck), (:jaw, joint)]), drop: 1000.0)
+  var bites = 0, was_open = false
+  for _ in 0..ticks_a_second {
+    creature.tick()
+    pose = creature.pose()
+    is_open = pose.of(:jaw).angle - pose.of(joint.owner).angle > joint.degrees.to_radians()
+    if was_open and not is_open { bites += 1 }
+    was_open = is_open
+  }
+
+  expect bites == 5
+}

@@ -1,0 +1,44 @@
+// The ground between the crypt, at x = 0, and home. The turf is level, at y = 0.
+import ./pose { Knob }
+import ./vector { Vector }
+
+pub const home = 3000.0
+
+// A round-topped stone that rises from the turf at `x`, and leans `lean` radians toward home.
+// `shaft` is the length of its straight sides.
+pub data Gravestone { x: F64, shaft: F64, radius: F64, lean: F64, name: Text }
+
+// Each is harder to climb than the last.
+pub const gravestones: List<Gravestone> = [
+  Gravestone { x: 480.0, shaft: 4.0, radius: 24.0, lean: 0.3, name: "Tim" },
+  Gravestone { x: 950.0, shaft: 22.0, radius: 26.0, lean: 0.55, name: "Ada" },
+  Gravestone { x: 1450.0, shaft: 36.0, radius: 28.0, lean: 0.5, name: "Otto" },
+  Gravestone { x: 1970.0, shaft: 50.0, radius: 30.0, lean: 0.45, name: "Maud" },
+  Gravestone { x: 2500.0, shaft: 66.0, radius: 33.0, lean: 0.4, name: "Enoch" },
+]
+
+// The center of the stone's round top.
+pub fn Gravestone.head(self) -> Vector { Vector(@x, 0.0) + @upward() * @shaft }
+
+fn Gravestone.upward(self) -> Vector { Vector(@lean.sin(), -@lean.cos()) }
+
+// `normal` points out of the ground, and `depth` is how far a knob has sunk into it.
+pub data Touch { normal: Vector, depth: F64 }
+
+pub fn touches(knob: Knob) -> List<Touch> {
+  var found = gravestones.filter_map(stone => stone.touch(knob))
+  depth = knob.center.y + knob.radius
+  if depth >= 0.0 { found.push(Touch { normal: Vector(0.0, -1.0), depth }) }
+  found
+}
+
+fn Gravestone.touch(self, knob: Knob) -> Touch? {
+  from_foot = knob.center - Vector(@x, 0.0)
+  if from_foot.x.abs() > @shaft + @radius + knob.radius { return none }
+
+  upward = @upward()
+  away = from_foot - upward * min(from_foot.dot(upward), @shaft)
+  depth = @radius + knob.radius - away.length()
+  if depth < 0.0 { return none }
+  Touch { normal: if away.length() > 0.0 { away / away.length() } else { upward }, depth }
+}
