@@ -30,3 +30,6 @@ pub fn jumble(seed: Int, count: Int) -> Skeleton {
 
   skeleton
 }
+
+// A creature that's known to get home.
+pub fn homecomer() -> Skeleton { jumble(1, 7) }

@@ -1,0 +1,67 @@
+// What a naturalist would jot down while watching a creature move.
+import math { tau }
+import ./bones { Bone }
+import ./creature { Creature, ticks_a_second }
+import ./pose { Pose }
+
+const ticks_between_sketches = ticks_a_second / 6
+
+// `shoves` adds up the impulse toward home that each bone has got from the ground. `sketches` has
+// six poses for each second, from the very first.
+pub type FieldNotes {
+  pub readonly sketches: List<Pose>,
+  ticks: Int = 0,
+  airborne_ticks: Int = 0,
+  face_down_ticks: Int = 0,
+  shoves: Map<Bone, F64> = Map(),
+}
+
+pub fn FieldNotes.new(creature: Creature) -> FieldNotes {
+  FieldNotes { sketches: [creature.pose()] }
+}
+
+// Call this after each of the creature's ticks.
+pub fn FieldNotes.observe(edit self, creature: Creature) {
+  var is_face_down = false
+  for contact in creature.contacts {
+    bone = creature.parts[contact.part].bone
+    if bone == :skull {
+      is_face_down = true
+    } else if contact.impulse().x > 0.0 {
+      @shoves.get_or_insert(bone, 0.0) += contact.impulse().x
+    }
+  }
+
+  @ticks += 1
+  if is_face_down { @face_down_ticks += 1 }
+  if creature.contacts.is_empty() { @airborne_ticks += 1 }
+  if @ticks % ticks_between_sketches == 0 { @sketches.push(creature.pose()) }
+}
+
+// `somersaults` and `head_spins` are whole turns in either direction, of the body and of the skull.
+// `driver` is the bone that pushed the most, leaving out the skull.
+pub data Movement {
+  meters: F64,
+  seconds: F64,
+  percent_airborne: Int = 0,
+  percent_face_down: Int = 0,
+  somersaults: Int = 0,
+  head_spins: Int = 0,
+  driver: Bone? = none,
+}
+
+pub fn FieldNotes.movement(self, creature: Creature) -> Movement {
+  start = @sketches[0]
+  turns =
+    creature.parts.map(it => ((it.angle - start.of(it.bone).angle).abs() / tau).to_int_clamped())
+  Movement {
+    meters: creature.center.x / 100.0,
+    seconds: creature.seconds(),
+    percent_airborne: 100 * @airborne_ticks / max(@ticks, 1),
+    percent_face_down: 100 * @face_down_ticks / max(@ticks, 1),
+    // One windmilling limb isn't a somersault, so the skull and half of the bones have to go round.
+    somersaults: min(turns[0], turns.sorted()[turns.size / 2]),
+    head_spins: turns[0],
+    driver: @shoves.keys().max_by(bone => @shoves[bone]),
+  }
+}

@@ -1,0 +1,54 @@
+// One creature's try at getting home. Nothing here is random, so a skeleton always fares the same.
+import ./creature { Creature, ticks_a_second }
+import ./field_notes { FieldNotes, Movement }
+import ./graveyard
+import ./skeleton { Skeleton }
+
+pub const night_seconds = 45
+
+const dawn_tick = night_seconds * ticks_a_second
+
+pub type Fate = crawling | home | caught
+
+// `watched` is the time that has been asked for, of which less than a tick may not have run yet.
+pub type Night {
+  pub readonly skeleton: Skeleton,
+  pub readonly creature: Creature,
+  pub readonly notes: FieldNotes,
+  watched: F64 = 0.0,
+}
+  // Nothing moves after dawn.
+  claim @creature.ticks <= dawn_tick
+
+pub fn Night.new(skeleton: Skeleton) -> Night {
+  creature = Creature(skeleton)
+  Night { skeleton, notes: FieldNotes(creature), creature }
+}
+
+pub fn Night.fate(self) -> Fate {
+  if @creature.center.x >= graveyard.home { return :home }
+  if @creature.ticks >= dawn_tick { :caught } else { :crawling }
+}
+
+pub fn Night.advance(edit self, seconds: F64) {
+  // It neither gains nor loses a bone on the way, and its fate is final.
+  claim @skeleton == old @skeleton
+  claim if (old self).fate() != :crawling { identical(@creature, old @creature) }
+
+  if @fate() != :crawling { return }
+  @watched += seconds
+  while @fate() == :crawling and @creature.seconds() < @watched {
+    @creature.tick()
+    @notes.observe(@creature)
+  }
+}
+
+pub fn Night.finish(edit self) { @advance(F64(night_seconds)) }
+
+pub fn Night.seconds_left(self) -> F64 { F64(night_seconds) - @creature.seconds() }
+
+pub fn Night.movement(self) -> Movement { @notes.movement(@creature) }
+
+pub fn Night.stones_cleared(self) -> Int {
+  graveyard.gravestones.count(stone => @creature.center.x > stone.head().x + stone.radius)
+}
