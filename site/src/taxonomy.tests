@@ -1,0 +1,59 @@
+import ./specimens { assembled, jumble, tripod }
+
+const plod = Movement {
+  meters: 12.0,
+  seconds: 45.0,
+  percent_airborne: 29,
+  percent_face_down: 19,
+  somersaults: 4,
+  head_spins: 9,
+}
+
+test "each way of moving has its own species" {
+  expect gait_of(plod) == :creeping
+  expect gait_of(Movement { ..plod, meters: 0.9, somersaults: 9 }) == :lying
+  expect gait_of(Movement { ..plod, meters: -0.9 }) == :lying
+  expect gait_of(Movement { ..plod, meters: -1.0 }) == :retreating
+  expect gait_of(Movement { ..plod, somersaults: 5, head_spins: 30 }) == :somersaulting
+  expect gait_of(Movement { ..plod, head_spins: 10 }) == :head_spinning
+  expect gait_of(Movement { ..plod, percent_airborne: 30 }) == :bounding
+  expect gait_of(Movement { ..plod, percent_face_down: 20 }) == :plowing
+  expect gait_of(Movement { ..plod, percent_face_down: 3 }) == :creeping
+  expect gait_of(Movement { ..plod, percent_face_down: 2 }) == :strutting
+}
+
+test "three limbs on a spine, with a jaw for a hat" {
+  name = name_of(tripod(), plod)
+  expect name.binomial() == "Rachiotripus repens"
+  expect name.common == "The Creeping Jaw-Crowned Tripod"
+}
+
+test "the same bones, joined another way, get another name" {
+  chain = name_of(assembled([(:left_hand, :mouth), (:ribs, :left_fingertip)]), plod)
+  expect (chain.genus, chain.common) == ("Cheirocercus", "The Creeping Hand-Tongued Tadpole")
+  pair = name_of(assembled([(:ribs, :neck), (:left_hand, :crown)]), plod)
+  expect (pair.genus, pair.common) == ("Pleurodipus", "The Creeping Hand-Crowned Biped")
+}
+
+test "the genus follows the bone that carries the most, and not the first one caught" {
+  name = name_of(assembled([(:jaw, :mouth), (:pelvis, :neck), (:spine, :left_hip)]), plod)
+  expect (name.genus, name.common) == ("Pelycodipus", "The Creeping Hip-Necked Biped")
+}
+
+test "a skull by itself is a numbskull" {
+  name = name_of(Skeleton(), Movement { meters: 0.0, seconds: 45.0 })
+  expect (name.binomial(), name.common) == ("Calvaria iacens", "The Stay-at-Crypt Numbskull")
+}
+
+test "four proper bones make a person, and one wrong one unmakes it" {
+  var skeleton = assembled([(:spine, :neck), (:jaw, :mouth), (:pelvis, :tailbone)])
+  expect name_of(skeleton, plod).common == "The Creeping Bareheaded Biped"
+  expect skeleton.attach(:right_thigh, :left_hip)
+  expect name_of(skeleton, plod).binomial() == "Homo repens"
+  expect skeleton.attach(:left_hand, :right_hip)
+  expect name_of(skeleton, plod).genus == "Rachiotripus"
+}
+
+test "nothing has more than six limbs" (seed: u16) {
+  expect jumble(seed, 16).extremities().size <= 6
+}
