@@ -33,6 +33,22 @@ pub fn Skeleton.is_free(self, joint: Joint) -> Bool {
 
 pub fn Skeleton.free_joints(self) -> List<Joint> { Joint.all.filter(joint => @is_free(joint)) }
 
+// Goes round the free joints in a fixed order.
+pub fn Skeleton.free_joint_after(self, joint: Joint) -> Joint {
+  claim @is_free(result)
+
+  free = @free_joints()
+  free.first_where(it => Int(it) > Int(joint)) else free[0]
+}
+
+// Nothing hangs from the newest bone yet, so the glow always has somewhere to go.
+pub proof fn some_joint_is_free(skeleton: Skeleton) {
+  claim not skeleton.free_joints().is_empty()
+
+  newest = skeleton.attachments.last()?.bone else Bone.skull
+  prove skeleton.is_free(newest.first_joint())
+}
+
 // Returns false if the bone is attached already, or the joint isn't free.
 pub fn Skeleton.attach(edit self, bone: Bone, joint: Joint) -> Bool {
   claim result == (not (old self).has(bone) and (old self).is_free(joint))

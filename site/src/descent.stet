@@ -1,0 +1,105 @@
+// The skull's roll down the stairs, on which the player assembles it.
+import ./bones { Bone, Joint }
+import ./pose { Pose }
+import ./skeleton { Attachment, Skeleton }
+import ./staircase { Tumbler }
+import ./vector { Vector }
+
+pub const glow_seconds = 0.7
+
+// How many centimeters away from the glowing joint a bone can be caught.
+pub const reach = 260
+
+// `glow_age` is how long this joint has glowed. The skull has turned by `roll`, and is `height`
+// above the stairs.
+pub type Descent {
+  pub readonly skeleton: Skeleton,
+  pub readonly glow: Joint,
+  pub readonly glow_age: F64 = 0.0,
+  pub readonly seconds: F64 = 0.0,
+  tumblers: List<Tumbler>,
+  roll: F64 = 0.0,
+  height: F64 = 34.0,
+}
+  // The glow is always on a joint that can take a bone.
+  claim @skeleton.is_free(@glow)
+
+pub fn Descent.new(seed: Int) -> Descent {
+  Descent { skeleton: Skeleton(), glow: :neck, tumblers: staircase.scatter(seed) }
+}
+
+pub fn Descent.skull_position(self) -> Vector {
+  x = @seconds * staircase.skull_speed
+  Vector(x, staircase.slope_at(x) - @height)
+}
+
+pub fn Descent.pose(self) -> Pose { Pose(@skeleton, @skull_position(), @roll, @seconds) }
+
+pub fn Descent.glow_position(self) -> Vector { @pose().place_of(@glow) }
+
+pub fn Descent.steps_left(self) -> Int {
+  steps = (@skull_position().x / staircase.tread).to_int_clamped(0, staircase.step_count)
+  staircase.step_count - steps
+}
+
+pub fn Descent.loose(self) -> List<Tumbler> { @tumblers.filter(it => not @skeleton.has(it.bone)) }
+
+// The whole centimeters between a bone and the glowing joint.
+fn Descent.distance_to(self, tumbler: Tumbler) -> Int {
+  tumbler.position(@seconds).distance_to(@glow_position()).to_int_clamped()
+}
+
+// The bone that a press would catch now.
+pub fn Descent.nearest(self) -> Tumbler? {
+  claim (result is none) == @loose().all(it => @distance_to(it) > reach)
+  claim if result is some(found) {
+    not @skeleton.has(found.bone)
+      and (any it in @tumblers { identical(it, found) })
+      and every other in @loose() { @distance_to(found) <= @distance_to(other) }
+  }
+
+  found = try @loose().min_by(it => @distance_to(it))
+  if @distance_to(found) <= reach { found } else { none }
+}
+
+// Attaches the nearest bone to the glowing joint, and returns it.
+pub fn Descent.press(edit self) -> Tumbler? {
+  claim identical(result, (old self).nearest())
+  claim if result is some(caught) {
+    @skeleton.attachments
+      == old @skeleton.attachments + [Attachment { bone: caught.bone, joint: old @glow }]
+  } else {
+    identical(self, old self)
+  }
+
+  caught = try @nearest()
+  _ = @skeleton.attach(caught.bone, @glow)
+  @glow = @skeleton.free_joint_after(@glow)
+  @glow_age = 0.0
+  caught
+}
+
+// `seconds` is one frame's worth, and the glow moves by one joint at most.
+pub fn Descent.advance(edit self, seconds: F64) {
+  // Only a press attaches a bone.
+  claim @skeleton == old @skeleton
+
+  @seconds += seconds
+
+  // A larger skeleton rolls more slowly, so that its joints can still be followed.
+  @roll += seconds * 5.0 / (2.0 + F64(@skeleton.attachments.size))
+  @height += settling(@pose(), seconds)
+
+  @glow_age += seconds
+  if @glow_age >= glow_seconds {
+    @glow = @skeleton.free_joint_after(@glow)
+    @glow_age -= glow_seconds
+  }
+}
+
+// How far the skeleton rises in a frame. It's lifted off a step quickly, and sinks back gently.
+fn settling(pose: Pose, seconds: F64) -> F64 {
+  depths = pose.knobs().map(it => it.center.y + it.radius - staircase.slope_at(it.center.x))
+  depth = (depths.max() else panic("the skull has knobs")) + staircase.rise / 2.0
+  depth * min(1.0, seconds * if depth > 0.0 { 25.0 } else { 4.0 })
+}
