@@ -10,13 +10,14 @@ pub const glow_seconds = 0.7
 // How many centimeters away from the glowing joint a bone can be caught.
 pub const reach = 260
 
-// `glow_age` is how long this joint has glowed. The skull has turned by `roll`, and is `height`
-// above the stairs.
+// `glow_age` is how long this joint has glowed, and `last_catch` is when a bone was last attached.
+// The skull has turned by `roll`, and is `height` above the stairs.
 pub type Descent {
   pub readonly skeleton: Skeleton,
   pub readonly glow: Joint,
   pub readonly glow_age: F64 = 0.0,
   pub readonly seconds: F64 = 0.0,
+  pub readonly last_catch: F64 = 0.0,
   tumblers: List<Tumbler>,
   roll: F64 = 0.0,
   height: F64 = 34.0,
@@ -76,6 +77,7 @@ pub fn Descent.press(edit self) -> Tumbler? {
   _ = @skeleton.attach(caught.bone, @glow)
   @glow = @skeleton.free_joint_after(@glow)
   @glow_age = 0.0
+  @last_catch = @seconds
   caught
 }
 

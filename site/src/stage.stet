@@ -1,0 +1,50 @@
+// The canvas that fills the window, and the loop that keeps it moving.
+import browser
+import ./art/pen { Pen }
+import ./art/stairs_scene { draw_stairs }
+import ./game
+import ./vector { Vector }
+
+// A hidden tab gets no frames, so a long gap counts as a short one and the game waits.
+const longest_frame_ms = 100.0
+
+// A denser canvas than this costs more frames than it's worth.
+const top_pixel_ratio = 2.0
+
+pub view Stage() {
+  <canvas
+    id="stage"
+    role="img"
+    aria-label="A skull rolls down the crypt stairs after its bones"
+    on.pointerdown={if event.button == 0 { game.press() }}
+    on.mount={await animate(element)}
+  ></canvas>
+}
+
+fn animate(canvas: HTMLCanvasElement) {
+  pen = canvas.get_context("2d", alpha: false) else return
+  var last_frame = await Window.next_frame()
+  loop {
+    now = await Window.next_frame()
+    game.advance(min(now - last_frame, longest_frame_ms) / 1000.0)
+    last_frame = now
+    draw(pen, fit_to_window(canvas, pen))
+  }
+}
+
+// Returns the window's size, and has the pen draw in the same units.
+fn fit_to_window(canvas: HTMLCanvasElement, pen: Pen) -> Vector {
+  (width, height) = Window.size()
+  screen = Vector(F64(max(width, 1)), F64(max(height, 1)))
+  ratio = min(window.device_pixel_ratio, top_pixel_ratio)
+  pixels = ((screen.x * ratio).to_int_clamped(), (screen.y * ratio).to_int_clamped())
+  if (canvas.width, canvas.height) != pixels {
+    canvas.width = pixels.0
+    canvas.height = pixels.1
+  }
+
+  pen.set_transform(ratio, 0, 0, ratio, 0, 0)
+  screen
+}
+
+fn draw(pen: Pen, screen: Vector) { draw_stairs(pen, screen, game.camera, game.descent) }
