@@ -1,5 +1,6 @@
 // The canvas that fills the window, and the loop that keeps it moving.
 import browser
+import ./art/night_scene { draw_night }
 import ./art/pen { Pen }
 import ./art/stairs_scene { draw_stairs }
 import ./game
@@ -47,4 +48,9 @@ fn fit_to_window(canvas: HTMLCanvasElement, pen: Pen) -> Vector {
   screen
 }
 
-fn draw(pen: Pen, screen: Vector) { draw_stairs(pen, screen, game.camera, game.descent) }
+fn draw(pen: Pen, screen: Vector) {
+  match game.scene {
+    :stairs(descent) => draw_stairs(pen, screen, game.camera, descent)
+    :graveyard(night) => draw_night(pen, screen, game.camera, night)
+  }
+}

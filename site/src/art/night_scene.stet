@@ -1,0 +1,31 @@
+// The crawl across the graveyard.
+import browser
+import ../camera { Camera }
+import ../graveyard
+import ../night { Night, night_seconds }
+import ../vector { Vector }
+import ./churchyard { draw_churchyard }
+import ./figure { draw_alive }
+import ./pen { Pen, draw_world, halo }
+import ./sky { draw_sky }
+
+pub fn night_camera(night: Night) -> Camera {
+  bones = F64(night.skeleton.attachments.size)
+  Camera {
+    focus: Vector(night.creature.center.x + 50.0, 0.0),
+    span: Vector(340.0 + 14.0 * bones, 380.0 + 12.0 * bones),
+  }
+}
+
+pub fn draw_night(pen: Pen, screen: Vector, camera: Camera, night: Night) {
+  // The turf stays three quarters of the way down, whatever the shape of the screen.
+  lift = Vector(0.0, camera.visible(screen).size().y / 4.0)
+  visible = Camera { ..camera, focus: camera.focus - lift }.visible(screen)
+  dawn = night.creature.seconds() / F64(night_seconds)
+  draw_world(pen, screen, visible, () => {
+    draw_sky(pen, visible, dawn)
+    draw_churchyard(pen, visible, dawn)
+    halo(pen, night.creature.center, 170.0, "150 255 205", 0.13 * (1.0 - dawn))
+    draw_alive(pen, night.creature.pose(), Vector(graveyard.home + 200.0, -60.0))
+  })
+}
