@@ -1,0 +1,26 @@
+import ./specimens { jumble, tripod }
+
+test "a recipe lists each bone with its joint" {
+  expect write(tripod())
+    == "spine.neck-left_thigh.tailbone-jaw.crown-left_hand.left_knee-right_arm.back"
+}
+
+test "every skeleton reads back" (seed: u16) {
+  skeleton = jumble(seed, seed % 17)
+  expect parse(write(skeleton)) == skeleton
+}
+
+test "nonsense, a bone used twice, a shared joint and a loose piece are refused" {
+  text = each(
+    "",
+    "jaw",
+    "jaw.",
+    "wing.neck",
+    "jaw.neck-",
+    "skull.neck",
+    "jaw.neck-jaw.crown",
+    "jaw.neck-ribs.neck",
+    "jaw.chin",
+  )
+  expect parse(text) is none
+}
