@@ -15,3 +15,55 @@
 body { margin: 0; background: var(--night); color: var(--bone); }
 
 #stage { position: fixed; inset: 0; width: 100%; height: 100%; touch-action: manipulation; }
+
+main { outline: none; color: var(--bone); }
+em { color: var(--glow); }
+
+button { min-height: 2.6rem; padding-inline: 1.1rem; border-radius: 2rem; font-size: 1rem; touch-action: manipulation; }
+button:not(.primary, .link, .plain) { border: 1px solid #5b5180; background: #221c38; color: var(--bone); }
+button:not(.primary, .link, .plain):hover { background: #322a50; }
+button:not(.primary, .link, .plain)[aria-pressed="true"] { border-color: var(--glow); color: var(--glow); }
+button.primary { padding-inline: 1.6rem; background: var(--glow); color: var(--night); font-weight: bold; }
+button.primary:hover { background: #c4ffe2; }
+button.primary kbd { border-color: #14102055; background: none; color: inherit; }
+@media (hover: none) { button kbd { display: none; } }
+
+.controls { display: flex; flex-wrap: wrap; justify-content: center; gap: 0.6rem; }
+
+/* A press anywhere but on a button goes through to the canvas. */
+.overlay {
+  position: fixed;
+  inset: 0;
+  display: flex;
+  flex-direction: column;
+  justify-content: space-between;
+  padding: min(1.2rem, 2vh) 1rem min(2.2rem, 4vh);
+  text-align: center;
+  pointer-events: none;
+  user-select: none;
+  -webkit-user-select: none;
+}
+.overlay button { pointer-events: auto; }
+.overlay header, .overlay footer { display: grid; justify-items: center; gap: min(0.9rem, 1.6vh); }
+.overlay p, .overlay dl { margin: 0; text-shadow: 0 1px 6px var(--night); }
+.overlay p { font-size: clamp(1rem, 2.6vmin, 1.3rem); text-wrap: balance; }
+
+.title { margin-top: 7vh; }
+.title h1 { margin: 0; font-size: clamp(2.2rem, 10vmin, 6rem); line-height: 1; text-shadow: 0 3px 14px var(--night); }
+.title p { font-style: italic; }
+
+.gauges { display: flex; gap: 1rem; }
+.gauges div { width: 7.2rem; }
+.gauges dt { color: var(--bone); font-size: 0.72rem; letter-spacing: 0.1em; text-transform: uppercase; }
+.gauges dd { margin: 0; font-size: 1.7rem; line-height: 1.1; font-variant-numeric: lining-nums tabular-nums; }
+.song { color: var(--faded); font-style: italic; }
+.verdict span { display: block; margin-top: 5vh; font-size: clamp(2rem, 8vmin, 4.5rem); font-weight: bold; animation: arrive 0.5s; }
+
+.route { position: relative; width: min(34rem, 80vw); height: 1.6rem; border-bottom: 2px solid #5b5180; }
+.route span { position: absolute; bottom: 0; display: flex; translate: -50%; font-size: 1.4rem; }
+.route .stone { width: 0.6rem; height: 0.8rem; border-radius: 0.3rem 0.3rem 0 0; background: #7f7ba3; }
+.route .house { left: 100%; color: #ffd98a; }
+.route .traveler svg { fill: var(--night); }
+
+@keyframes arrive { from { opacity: 0; translate: 0 1rem; } }
+@media (prefers-reduced-motion: reduce) { * { animation: none !important; } }

@@ -1,17 +1,123 @@
-import test_tabs { css, open_tab, wait }
+import test_tabs { BrowserTab, css, open_tab, role, wait }
+import ./recipe
+import ./skeleton { Skeleton }
+import ./specimens { homecomer }
 
-test "the stairs are drawn" with test_tabs {
-  tab = open_tab("/")
-  wait(100ms)
-  color = tab.color_at(css("#stage"), 20.0, 780.0)
-  expect (color.r, color.g, color.b) == (0x14, 0x10, 0x20)
+with test_tabs
+
+// A small window and few frames keep a whole game quick to play.
+fn open(address: Str) -> BrowserTab {
+  tab = open_tab(address)
+  tab.resize(400, 600)
+  tab.set_frame_rate(10)
+  tab
 }
 
-test "the graveyard comes after the bottom step" with test_tabs {
-  tab = open_tab("/")
-  tab.resize(400, 400)
-  tab.set_frame_rate(10)
-  wait(43s)
-  turf = tab.color_at(css("#stage"), 395.0, 303.0)
-  expect (turf.r, turf.g, turf.b) == (0x2f, 0x5a, 0x58)
+fn on_the_stairs() -> BrowserTab {
+  tab = open("/")
+  tab.click("Fall down the stairs")
+  tab
+}
+
+fn watching(skeleton: Skeleton) -> BrowserTab {
+  tab = open("/?skeleton={recipe.write(skeleton)}")
+  tab.click("Watch it go")
+  tab
+}
+
+fn gauges(tab: BrowserTab) -> List<Text> { tab.texts(css(".gauges dd")) }
+
+fn color_at(tab: BrowserTab, canvas: Str, x: F64, y: F64) -> Int {
+  color = tab.color_at(css(canvas), x, y)
+  color.r * 65536 + color.g * 256 + color.b
+}
+
+test "Space, a tap and the button each catch the offered bone on the glowing joint" {
+  tab = on_the_stairs()
+  wait(1s)
+  offer = tab.texts(css(".offer em"))
+  expect offer[1] == "crown"
+  match each("key", "tap", "button") {
+    "key" => tab.press("space")
+    "tap" => tab.tap(css("#stage"))
+    else => tab.click("Catch")
+  }
+
+  kind = offer[0].replace("left ", "").replace("right ", "")
+  expect tab.texts(css(".song")) == ["The {kind}’s connected to the crown"]
+  expect gauges(tab)[0] == "1 of 16"
+}
+
+test "a press with no bone in reach catches nothing" {
+  tab = on_the_stairs()
+  for _ in 0..5 { tab.press("space") }
+  expect gauges(tab) == ["1 of 16", "128"] and tab.is_visible("no bone in reach")
+}
+
+test "holding Space catches one bone, even while a button has the focus" {
+  tab = on_the_stairs()
+  wait(6s)
+  tab.focus(each("Catch", "That’ll do"))
+  tab.key_down("space")
+  wait(3s)
+  tab.key_repeat("space")
+  tab.key_up("space")
+  expect gauges(tab)[0] == "1 of 16"
+}
+
+test "the stairs wait while the tab is hidden" {
+  tab = on_the_stairs()
+  wait(3300ms)
+  expect gauges(tab)[1] == "118"
+  tab.hide()
+  wait(2m)
+  tab.show()
+  wait(100ms)
+  expect gauges(tab)[1] == "118"
+}
+
+test "someone who never presses is left as a skull at the crypt's door" {
+  set_time_limit(120s)
+  tab = on_the_stairs()
+  wait(41500ms)
+  expect gauges(tab)[1] == "45 s"
+  wait(10s)
+  expect gauges(tab) == ["30 m", "35 s"]
+  wait(35s)
+  expect tab.is_visible("Caught by the dawn.") and gauges(tab) == ["30 m", "0 s"]
+}
+
+test "the night can be hurried to four times its speed, and slowed again" {
+  tab = watching(Skeleton())
+  wait(500ms)
+  tab.click("Hurry the night")
+  wait(5s)
+  expect gauges(tab)[1] == "25 s"
+  tab.click("Hurry the night")
+  wait(5s)
+  expect gauges(tab)[1] == "20 s"
+}
+
+test "a linked skeleton gets home, and the map follows it" {
+  tab = watching(homecomer())
+  start = tab.bounding_box(css(".traveler")).x
+  wait(26s)
+  expect tab.is_visible("Home before dawn!") and gauges(tab) == ["0 m", "20 s"]
+  expect (tab.bounding_box(css(".traveler")).x - start).is_near(320.0, 0.1)
+}
+
+test "a link that uses a bone twice is refused, and the game can still be played" {
+  tab = open("/?skeleton=jaw.neck-jaw.crown")
+  expect tab.texts(role(:alert)) == ["The skeleton in that link doesn’t hold together."]
+  tab.click("Fall down the stairs")
+  expect tab.address() == "/" and gauges(tab) == ["0 of 16", "128"]
+}
+
+test "the stairs are drawn, and then the graveyard" {
+  tab = on_the_stairs()
+  wait(1s)
+  expect color_at(tab, "#stage", 5.0, 595.0) == 0x141020
+  tab.click("That’ll do")
+  wait(2s)
+  expect color_at(tab, "#stage", 395.0, 453.0) == 0x2f5a58
 }

@@ -1,26 +1,56 @@
 // The state of play, and all that can change it.
+import router
 import ./art/night_scene { night_camera }
 import ./art/stairs_scene { stairs_camera }
 import ./camera { Camera }
 import ./descent { Descent }
 import ./night { Night }
+import ./recipe
 import ./skeleton { Skeleton }
 
-pub type Scene = stairs(Descent) | graveyard(Night)
+// This one crawls home behind the title, over and over.
+const mascot = "right_arm.mouth-ribs.neck-left_arm.right_elbow-left_forearm.left_shoulder"
+  + "-right_foot.right_shoulder-left_foot.crown-right_forearm.left_toe-left_shin.left_elbow"
+  + "-jaw.left_ankle"
 
-pub var scene = Scene.stairs(Descent(Random.below(1_000_000_000)))
+const hurried_speed = 4.0
+
+pub type Scene = title(Night) | stairs(Descent) | graveyard(Night)
+
+pub var scene = title_scene()
 pub var camera = wanted_camera(@scene)
+pub var is_hurrying = false
+
+// The seconds since the last cut.
+pub var scene_age = 0.0
+
+// A link can bring someone else's skeleton.
+live linked_recipe = router.query("skeleton")
+pub live visitor = recipe.parse(@linked_recipe else "")
+pub live is_link_broken = @linked_recipe is not none and @visitor is none
+
+fn title_scene() -> Scene {
+  :title(Night(recipe.parse(mascot) else panic("the mascot is sound")))
+}
 
 fn wanted_camera(shown: Scene) -> Camera {
   match shown {
     :stairs(descent) => stairs_camera(descent)
-    :graveyard(night) => night_camera(night)
+    :title(night) | :graveyard(night) => night_camera(night)
   }
 }
 
 fn cut_to(take next: Scene) {
   @camera = wanted_camera(next)
   @scene = next
+  @scene_age = 0.0
+  @is_hurrying = false
+}
+
+pub fn fall_downstairs() {
+  // The address shouldn't go on naming a skeleton that's no longer the one in play.
+  if @linked_recipe is not none { router.replace("/") }
+  cut_to(:stairs(Descent(Random.below(1_000_000_000))))
 }
 
 pub fn press() {
@@ -29,12 +59,24 @@ pub fn press() {
 
 pub fn let_loose(skeleton: Skeleton) { cut_to(:graveyard(Night(skeleton))) }
 
+pub fn leave_stairs() {
+  if @scene is :stairs(descent) { let_loose(descent.skeleton) }
+}
+
+pub fn toggle_hurry() { @is_hurrying = not @is_hurrying }
+
 pub fn advance(seconds: F64) {
+  @scene_age += seconds
+  played = if @is_hurrying { seconds * hurried_speed } else { seconds }
   match edit @scene {
-    :stairs(descent) => descent.advance(seconds)
-    :graveyard(night) => night.advance(seconds)
+    :stairs(descent) => descent.advance(played)
+    :title(night) | :graveyard(night) => night.advance(played)
   }
 
-  @camera.follow(wanted_camera(@scene), seconds)
-  if @scene is :stairs(descent) and descent.steps_left() == 0 { let_loose(descent.skeleton) }
+  @camera.follow(wanted_camera(@scene), played)
+  match @scene {
+    :title(night) => if night.fate() != :crawling { cut_to(title_scene()) }
+    :stairs(descent) => if descent.steps_left() == 0 { leave_stairs() }
+    :graveyard(_) => {}
+  }
 }

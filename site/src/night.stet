@@ -47,6 +47,8 @@ pub fn Night.finish(edit self) { @advance(F64(night_seconds)) }
 
 pub fn Night.seconds_left(self) -> F64 { F64(night_seconds) - @creature.seconds() }
 
+pub fn Night.meters_left(self) -> F64 { max(graveyard.home - @creature.center.x, 0.0) / 100.0 }
+
 pub fn Night.movement(self) -> Movement { @notes.movement(@creature) }
 
 pub fn Night.stones_cleared(self) -> Int {

@@ -12,11 +12,19 @@ const longest_frame_ms = 100.0
 // A denser canvas than this costs more frames than it's worth.
 const top_pixel_ratio = 2.0
 
+const fade_seconds = 0.5
+
+live description = if game.scene is :stairs(_) {
+  "A skull rolls down the crypt stairs after its bones"
+} else {
+  "A wrongly assembled skeleton crosses a graveyard"
+}
+
 pub view Stage() {
   <canvas
     id="stage"
     role="img"
-    aria-label="A skull rolls down the crypt stairs after its bones"
+    aria-label={@description}
     on.pointerdown={if event.button == 0 { game.press() }}
     on.mount={await animate(element)}
   ></canvas>
@@ -51,6 +59,11 @@ fn fit_to_window(canvas: HTMLCanvasElement, pen: Pen) -> Vector {
 fn draw(pen: Pen, screen: Vector) {
   match game.scene {
     :stairs(descent) => draw_stairs(pen, screen, game.camera, descent)
-    :graveyard(night) => draw_night(pen, screen, game.camera, night)
+    :title(night) | :graveyard(night) => draw_night(pen, screen, game.camera, night)
+  }
+
+  if game.scene_age < fade_seconds {
+    pen.fill_style = "rgb(20 16 32 / {1.0 - game.scene_age / fade_seconds})"
+    pen.fill_rect(0, 0, screen.x, screen.y)
   }
 }

@@ -35,7 +35,7 @@ fn draw_heavens(pen: Pen, size: Vector, dawn: F64) {
     disc(pen, place, 0.4 + 0.7 * noise(star, 3), "rgb(235 230 255 / {twinkle * (1.0 - dawn)})")
   }
 
-  moon = Vector(size.x * (0.8 - 0.72 * dawn), size.y * (0.3 + 0.45 * dawn * dawn))
+  moon = Vector(size.x * (0.17 - 0.08 * dawn), size.y * (0.46 + 0.32 * dawn))
   halo(pen, moon, 130.0, "200 200 255", 0.35 * (1.0 - dawn))
   disc(pen, moon, 26.0, at_dawn(dawn, 0xd5d2ea, 0xf0c4b8))
   for (x, y, radius) in [(-8.0, -7.0, 6.0), (9.0, 5.0, 4.5), (-3.0, 13.0, 3.0)] {

@@ -56,7 +56,7 @@ fn draw_tether(pen: Pen, joint: Vector, bone: Vector, seconds: F64) {
 }
 
 fn draw_tag(pen: Pen, words: Str, center: Vector) {
-  set_font(pen, "italic 15px")
+  set_font(pen, "italic 17px")
   pen.line_join = :round
   pen.line_width = 4
   pen.stroke_style = "#171226"
