@@ -1,0 +1,61 @@
+// The words of an anatomical plate.
+import ./field_notes { Movement }
+import ./graveyard { gravestones }
+import ./night { Night }
+import ./skeleton { Skeleton }
+import ./taxonomy { Name }
+
+// `build` and `habit` give the evidence for the genus and for the species.
+pub data Report { name: Name, build: Text, habit: Text, outcome: Text }
+
+pub fn Report.new(night: Night) -> Report {
+  movement = night.movement()
+  Report {
+    name: taxonomy.name_of(night.skeleton, movement),
+    build: describe_build(night.skeleton),
+    habit: describe_gait(movement) + describe_driver(movement),
+    outcome: describe_outcome(night),
+  }
+}
+
+fn describe_build(skeleton: Skeleton) -> Text {
+  trunk = taxonomy.trunk_of(skeleton) else return "A skull, and no more."
+  bones = skeleton.attachments.size.with_noun("bone", "bones")
+  limbs = skeleton.extremities().size.with_noun("limb", "limbs")
+  proper = match skeleton.attachments.count(it => it.is_proper()) {
+    0 => "None is where it belongs"
+    1 => "One is where it belongs"
+    count => "{count} are where they belong"
+  }
+
+  "A skull and {bones} in {limbs}, built on the {trunk.label}. {proper}."
+}
+
+fn describe_gait(movement: Movement) -> Text {
+  match taxonomy.gait_of(movement) {
+    :lying => "Ended the night where it began."
+    :retreating => "Set off away from home."
+    :somersaulting => "Turned {movement.somersaults} somersaults."
+    :head_spinning => "Spun its head round {movement.head_spins} times."
+    :bounding => "Spent {movement.percent_airborne}% of the journey in the air."
+    :plowing => "Spent {movement.percent_face_down}% of the journey on its face."
+    :strutting => "Hardly let its head touch the ground."
+    :creeping => "Kept low, and now and then bumped its head."
+  }
+}
+
+fn describe_driver(movement: Movement) -> Text {
+  driver = movement.driver else return ""
+  " Pushed off chiefly with the {driver.label}."
+}
+
+fn describe_outcome(night: Night) -> Text {
+  movement = night.movement()
+  if night.fate() == :home {
+    return "Got home in {movement.seconds.to_fixed(1)} seconds, over all {gravestones.size} gravestones."
+  }
+
+  // This rounds up, so that a near miss is never said to be 0.0 m.
+  short_by = (night.meters_left() * 10.0).ceil() / 10.0
+  "Found at sunrise {short_by.to_fixed(1)} m from home, past {night.stones_cleared()} of the {gravestones.size} gravestones."
+}

@@ -1,0 +1,45 @@
+import ./specimens { assembled, homecomer, tripod }
+
+fn report_on(skeleton: Skeleton) -> Report {
+  var night = Night(skeleton)
+  night.finish()
+  Report(night)
+}
+
+test "the build counts bones, limbs and proper places" {
+  expect describe_build(Skeleton()) == "A skull, and no more."
+  expect describe_build(tripod())
+    == "A skull and 5 bones in 3 limbs, built on the spine. One is where it belongs."
+  expect describe_build(assembled([(:ribs, :crown)]))
+    == "A skull and 1 bone in 1 limb, built on the ribcage. None is where it belongs."
+  expect describe_build(assembled([(:jaw, :mouth), (:spine, :neck)]))
+    == "A skull and 2 bones in 2 limbs, built on the jaw. 2 are where they belong."
+}
+
+test "the habit quotes the figure that earned the species" {
+  busy = Movement {
+    meters: 9.0,
+    seconds: 45.0,
+    percent_airborne: 41,
+    percent_face_down: 23,
+    somersaults: 2,
+    head_spins: 7,
+  }
+
+  expect describe_gait(busy) == "Spent 41% of the journey in the air."
+  expect describe_gait(Movement { ..busy, percent_airborne: 5 })
+    == "Spent 23% of the journey on its face."
+  expect describe_gait(Movement { ..busy, somersaults: 6 }) == "Turned 6 somersaults."
+  expect describe_gait(Movement { ..busy, head_spins: 12 }) == "Spun its head round 12 times."
+}
+
+test "a skull on a windmilling arm somersaults as far as the third stone" {
+  report = report_on(assembled([(:left_arm, :neck)]))
+  expect report.name.binomial() == "Brachiocercus volvens"
+  expect report.habit == "Turned 29 somersaults. Pushed off chiefly with the left upper arm."
+  expect report.outcome == "Found at sunrise 16.1 m from home, past 2 of the 5 gravestones."
+}
+
+test "a creature that gets home is timed" {
+  expect report_on(homecomer()).outcome == "Got home in 25.4 seconds, over all 5 gravestones."
+}
