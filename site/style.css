@@ -65,5 +65,26 @@ button.primary kbd { border-color: #14102055; background: none; color: inherit; 
 .route .house { left: 100%; color: #ffd98a; }
 .route .traveler svg { fill: var(--night); }
 
+.plate-screen {
+  position: fixed;
+  inset: 0;
+  display: flex;
+  flex-wrap: wrap;
+  align-items: center;
+  justify-content: center;
+  gap: 1.2rem 3rem;
+  padding: 1rem;
+  overflow-y: auto;
+  background: rgb(20 16 32 / 0.82);
+}
+#plate { width: min(100%, max(24rem, 75dvh - 1.5rem)); box-shadow: 0 0.6rem 3rem #000; animation: arrive 0.6s; }
+.plate-screen section { display: grid; gap: 0.9rem; width: min(100%, 23rem); outline: none; }
+.plate-screen h1 { font-size: 2rem; font-style: italic; font-weight: normal; line-height: 1.1; }
+.plate-screen hgroup p { color: var(--glow); font-size: 1.05rem; }
+.outcome { font-size: 1.2rem; }
+.evidence { color: var(--faded); }
+.actions { display: grid; grid-template-columns: 1fr 1fr; gap: 0.6rem; }
+.actions button { padding-inline: 0.5rem; }
+
 @keyframes arrive { from { opacity: 0; translate: 0 1rem; } }
 @media (prefers-reduced-motion: reduce) { * { animation: none !important; } }

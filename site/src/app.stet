@@ -1,6 +1,8 @@
 import widgets/shortcuts { Command }
+import widgets/toasts
 import ./game
 import ./gauges { NightGauges, StairsGauges }
+import ./plate_screen { PlateScreen }
 import ./stage { Stage }
 import ./title { Title }
 
@@ -27,6 +29,8 @@ view Page() {
       :title(_) => <div class="overlay"><Title/></div>
       :stairs(descent) => <div class="overlay"><StairsGauges descent={descent}/></div>
       :graveyard(night) => <div class="overlay"><NightGauges night={night}/></div>
+      :plate(night) => <PlateScreen night={night}/>
     }
+    <toasts.ToastList/>
   </main>
 }

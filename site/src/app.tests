@@ -1,7 +1,7 @@
 import test_tabs { BrowserTab, css, open_tab, role, wait }
 import ./recipe
 import ./skeleton { Skeleton }
-import ./specimens { homecomer }
+import ./specimens { assembled, homecomer, tripod }
 
 with test_tabs
 
@@ -120,4 +120,69 @@ test "the stairs are drawn, and then the graveyard" {
   tab.click("That’ll do")
   wait(2s)
   expect color_at(tab, "#stage", 395.0, 453.0) == 0x2f5a58
+}
+
+fn plate_words(tab: BrowserTab) -> List<Text> {
+  tab.texts(css(".plate-screen h1, .plate-screen p"))
+}
+
+test "the plate says the same whether the night is watched, hurried or skipped" {
+  set_time_limit(120s)
+  tab = watching(assembled([(:left_arm, :neck)]))
+  match each("watched", "hurried", "skipped") {
+    "watched" => wait(48s)
+    "hurried" => {
+      tab.click("Hurry the night")
+      wait(15s)
+    }
+    else => tab.click("Skip to the plate")
+  }
+
+  expect plate_words(tab) == [
+    "Brachiocercus volvens",
+    "The Somersaulting Arm-Necked Tadpole",
+    "Found at sunrise 16.1 m from home, past 2 of the 5 gravestones.",
+    "A skull and 1 bone in 1 limb, built on the left upper arm. Correctly placed: 0."
+      + " Turned 29 somersaults. Pushed off chiefly with the left upper arm.",
+  ]
+  expect tab.name_of(css("#plate"))
+    == "An anatomical plate. The left upper arm windmills on the neck."
+}
+
+test "the plate shows the bones that were caught, and the next game starts with none" {
+  tab = on_the_stairs()
+  wait(1700ms)
+  offer = tab.texts(css(".offer em"))
+  tab.press("space")
+  tab.click("That’ll do")
+  tab.click("Hurry the night")
+  tab.click("Skip to the plate")
+  description = tab.name_of(css("#plate"))
+  expect description.starts_with("An anatomical plate. The {offer[0]} ")
+    and description.ends_with(" on the mouth.")
+
+  tab.click("Fall down the stairs again")
+  wait(3300ms)
+  expect gauges(tab) == ["0 of 16", "118"]
+}
+
+test "a copied link gives a friend the same plate" {
+  tab = watching(tripod())
+  tab.click("Skip to the plate")
+  tab.click("Copy link")
+  (_, some(query)) = (tab.copied() else "").cut('?') else panic("no link was copied")
+  friend = open_tab("/?{query}", browser: "phone")
+  friend.click("Watch it go")
+  friend.click("Skip to the plate")
+  expect plate_words(friend) == plate_words(tab)
+  expect plate_words(friend)[0] == "Rachiotripus saltans"
+}
+
+test "the plate is saved as a picture, under the creature's name" {
+  tab = watching(tripod())
+  tab.click("Skip to the plate")
+  tab.click("Save plate")
+  expect test_tabs.becomes_true(10s, () => tab.downloads().size == 1)
+  expect tab.downloads()[0].name == "Rachiotripus saltans.png"
+  expect tab.downloads()[0].body[1..4] == "PNG".bytes
 }

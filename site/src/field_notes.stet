@@ -38,6 +38,20 @@ pub fn FieldNotes.observe(edit self, creature: Creature) {
   if @ticks % ticks_between_sketches == 0 { @sketches.push(creature.pose()) }
 }
 
+// Five sketches in a row, from where the creature was making the best time close to the turf.
+pub fn FieldNotes.stride(self) -> List<Pose> {
+  length = min(5, @sketches.size)
+  starts = List.filled_by(@sketches.size - length + 1, index => index)
+  best = starts.max_by(start => merit(@sketches[start..start + length]).sort_key())
+    else panic("there's a sketch")
+  @sketches[best..best + length]
+}
+
+fn merit(poses: [Pose]) -> F64 {
+  bounds = poses.map(it => it.bounds())
+  bounds[bounds.size - 1].middle().x - bounds[0].middle().x + 3.0 * bounds.sum(it => it.bottom)
+}
+
 // `somersaults` and `head_spins` are whole turns in either direction, of the body and of the skull.
 // `driver` is the bone that pushed the most, leaving out the skull.
 pub data Movement {

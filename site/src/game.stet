@@ -14,8 +14,9 @@ const mascot = "right_arm.mouth-ribs.neck-left_arm.right_elbow-left_forearm.left
   + "-jaw.left_ankle"
 
 const hurried_speed = 4.0
+const verdict_seconds = 2.5
 
-pub type Scene = title(Night) | stairs(Descent) | graveyard(Night)
+pub type Scene = title(Night) | stairs(Descent) | graveyard(Night) | plate(Night)
 
 pub var scene = title_scene()
 pub var camera = wanted_camera(@scene)
@@ -23,6 +24,9 @@ pub var is_hurrying = false
 
 // The seconds since the last cut.
 pub var scene_age = 0.0
+
+// The seconds since the creature met its fate.
+var verdict_age = 0.0
 
 // A link can bring someone else's skeleton.
 live linked_recipe = router.query("skeleton")
@@ -36,7 +40,7 @@ fn title_scene() -> Scene {
 fn wanted_camera(shown: Scene) -> Camera {
   match shown {
     :stairs(descent) => stairs_camera(descent)
-    :title(night) | :graveyard(night) => night_camera(night)
+    :title(night) | :graveyard(night) | :plate(night) => night_camera(night)
   }
 }
 
@@ -44,6 +48,7 @@ fn cut_to(take next: Scene) {
   @camera = wanted_camera(next)
   @scene = next
   @scene_age = 0.0
+  @verdict_age = 0.0
   @is_hurrying = false
 }
 
@@ -65,18 +70,33 @@ pub fn leave_stairs() {
 
 pub fn toggle_hurry() { @is_hurrying = not @is_hurrying }
 
+// The rest of the night is still played out, so skipping it doesn't change the plate.
+pub fn show_plate() {
+  :graveyard(watched) = @scene else return
+  var night = copy watched
+  night.finish()
+  cut_to(:plate(night))
+}
+
+fn linger(seconds: F64) {
+  @verdict_age += seconds
+  if @verdict_age >= verdict_seconds { show_plate() }
+}
+
 pub fn advance(seconds: F64) {
   @scene_age += seconds
   played = if @is_hurrying { seconds * hurried_speed } else { seconds }
   match edit @scene {
     :stairs(descent) => descent.advance(played)
     :title(night) | :graveyard(night) => night.advance(played)
+    :plate(_) => return
   }
 
   @camera.follow(wanted_camera(@scene), played)
   match @scene {
     :title(night) => if night.fate() != :crawling { cut_to(title_scene()) }
     :stairs(descent) => if descent.steps_left() == 0 { leave_stairs() }
-    :graveyard(_) => {}
+    :graveyard(night) => if night.fate() != :crawling { linger(seconds) }
+    :plate(_) => {}
   }
 }

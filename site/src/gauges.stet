@@ -60,6 +60,7 @@ pub view NightGauges(night: Night) {
       <button aria-pressed={game.is_hurrying} on.click={game.toggle_hurry()}>
         <Icon name={icons.fast_forward}/>"Hurry the night"
       </button>
+      <button on.click={game.show_plate()}>"Skip to the plate"</button>
     </div>
   </footer>
 }

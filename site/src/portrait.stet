@@ -1,6 +1,6 @@
 // Lays a skeleton out for its plate, with a label for each bone down the two margins.
 import ./bones { Bone }
-import ./pose { Pose }
+import ./pose { Placement, Pose }
 import ./skeleton { Skeleton }
 import ./vector { Vector }
 
@@ -18,7 +18,7 @@ pub fn Portrait.new(skeleton: Skeleton, room: Vector) -> Portrait {
   scale = scale_to_fit(pose, room)
   middle = pose.bounds().middle()
   targets = pose.placements
-    .map(it => (it.bone, (it.middle() - middle) * scale))
+    .map(it => (it.bone, (label_point(it) - middle) * scale))
     .sorted_by(it => it.1.x.sort_key())
   half = targets.size / 2
   Portrait {
@@ -26,6 +26,11 @@ pub fn Portrait.new(skeleton: Skeleton, room: Vector) -> Portrait {
     scale,
     callouts: margin(targets[..half], -1.0, room) + margin(targets[half..], 1.0, room),
   }
+}
+
+// The middle of the skull is an eye, so its label points at the back of the head.
+fn label_point(placement: Placement) -> Vector {
+  if placement.bone == :skull { placement.point(Vector(-15.0, -3.0)) } else { placement.middle() }
 }
 
 // Picks the moment when the bones hide each other least, and then the tilt that fills the room.
@@ -40,7 +45,9 @@ fn clearest_pose(skeleton: Skeleton, room: Vector) -> Pose {
 
 fn crowding(pose: Pose) -> F64 {
   middles = pose.placements.map(it => it.middle())
-  middles.sum(a => middles.sum(b => max(55.0 - a.distance_to(b), 0.0).powi(2)))
+  behind_skull = middles.count(it => it.distance_to(middles[0]) < 26.0)
+  5000.0 * F64(behind_skull)
+    + middles.sum(a => middles.sum(b => max(55.0 - a.distance_to(b), 0.0).powi(2)))
 }
 
 pub fn scale_to_fit(pose: Pose, room: Vector) -> F64 {

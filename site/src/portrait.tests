@@ -11,7 +11,8 @@ test "the figure fits, and every bone has one label, clear of the rest" {
     == Bone.all.filter(it => skeleton.has(it))
   for a in portrait.callouts {
     on_figure = portrait.pose.bounds().middle() + a.target / portrait.scale
-    expect on_figure.distance_to(portrait.pose.of(a.bone).middle()) < 1e-6
+    from_middle = on_figure.distance_to(portrait.pose.of(a.bone).middle())
+    expect from_middle.is_near(if a.bone == :skull { 15.0.hypot(3.0) } else { 0.0 }, 1e-6)
     expect a.y.abs() <= 268.0
     expect portrait.callouts.count(b => a.side == b.side and (a.y - b.y).abs() < 63.9) == 1
   }

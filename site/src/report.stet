@@ -22,18 +22,13 @@ fn describe_build(skeleton: Skeleton) -> Text {
   trunk = taxonomy.trunk_of(skeleton) else return "A skull, and no more."
   bones = skeleton.attachments.size.with_noun("bone", "bones")
   limbs = skeleton.extremities().size.with_noun("limb", "limbs")
-  proper = match skeleton.attachments.count(it => it.is_proper()) {
-    0 => "None is where it belongs"
-    1 => "One is where it belongs"
-    count => "{count} are where they belong"
-  }
-
-  "A skull and {bones} in {limbs}, built on the {trunk.label}. {proper}."
+  proper = skeleton.attachments.count(it => it.is_proper())
+  "A skull and {bones} in {limbs}, built on the {trunk.label}. Correctly placed: {proper}."
 }
 
 fn describe_gait(movement: Movement) -> Text {
   match taxonomy.gait_of(movement) {
-    :lying => "Ended the night where it began."
+    :lying => "Ended within a meter of where it began."
     :retreating => "Set off away from home."
     :somersaulting => "Turned {movement.somersaults} somersaults."
     :head_spinning => "Spun its head round {movement.head_spins} times."

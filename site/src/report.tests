@@ -9,11 +9,11 @@ fn report_on(skeleton: Skeleton) -> Report {
 test "the build counts bones, limbs and proper places" {
   expect describe_build(Skeleton()) == "A skull, and no more."
   expect describe_build(tripod())
-    == "A skull and 5 bones in 3 limbs, built on the spine. One is where it belongs."
+    == "A skull and 5 bones in 3 limbs, built on the spine. Correctly placed: 1."
   expect describe_build(assembled([(:ribs, :crown)]))
-    == "A skull and 1 bone in 1 limb, built on the ribcage. None is where it belongs."
+    == "A skull and 1 bone in 1 limb, built on the ribcage. Correctly placed: 0."
   expect describe_build(assembled([(:jaw, :mouth), (:spine, :neck)]))
-    == "A skull and 2 bones in 2 limbs, built on the jaw. 2 are where they belong."
+    == "A skull and 2 bones in 2 limbs, built on the jaw. Correctly placed: 2."
 }
 
 test "the habit quotes the figure that earned the species" {

@@ -59,7 +59,7 @@ fn fit_to_window(canvas: HTMLCanvasElement, pen: Pen) -> Vector {
 fn draw(pen: Pen, screen: Vector) {
   match game.scene {
     :stairs(descent) => draw_stairs(pen, screen, game.camera, descent)
-    :title(night) | :graveyard(night) => draw_night(pen, screen, game.camera, night)
+    :title(night) | :graveyard(night) | :plate(night) => draw_night(pen, screen, game.camera, night)
   }
 
   if game.scene_age < fade_seconds {

@@ -77,7 +77,7 @@ fn draw_crypt_door(pen: Pen, dawn: F64) {
 }
 
 fn draw_home(pen: Pen, dawn: F64) {
-  fill(pen, "M44 -160 v-40 h-3 v-7 h24 v7 h-3 v40 Z", at_dawn(dawn, 0x39325c, 0x78586f))
+  fill(pen, "M44 -160 v-40 h-3 v-7 h24 v7 h-3 v40 Z", at_dawn(dawn, 0x6a6190, 0x78586f))
   for puff in 0..5 {
     age = (dawn * 9.0 + F64(puff) / 5.0).floor_mod(1.0)
     place = Vector(53.0 + 34.0 * age * age, -212.0 - 60.0 * age)

@@ -10,6 +10,7 @@ pub table Finish | light: Str | shade: Str | ink: Str  | outline: F64 {
   dim            | "#a9a1b4"  | "#847c98"  | "#171226" | 2.6
   chosen         | "#f4fff6"  | "#a5e8c6"  | "#1d9c6c" | 3.4
   engraved       | "#faf3df"  | "#d9c8a2"  | "#33261a" | 1.5
+  sketched       | "#faf3df"  | "#d9c8a2"  | "#33261a" | 4.0
 }
 
 pub const glow_color = "#8dffc8"

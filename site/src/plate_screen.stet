@@ -1,0 +1,71 @@
+// The last screen, which has the plate and what can be done with it.
+import browser
+import icons { Icon }
+import widgets/toasts
+import ./art/plate { draw_plate }
+import ./game
+import ./night { Night }
+import ./recipe
+import ./report { Report }
+import ./skeleton { Skeleton }
+
+pub view PlateScreen(night: Night) {
+  live report = Report(night)
+
+  <div class="plate-screen">
+    <canvas
+      id="plate"
+      width="1800"
+      height="2400"
+      role="img"
+      aria-label={describe(night.skeleton)}
+      on.mount={if element.get_context("2d") is some(pen) { draw_plate(pen, night) }}
+    ></canvas>
+    <section aria-label="Your creature" tabindex="-1" autofocus>
+      <hgroup>
+        <h1>{@report.name.binomial()}</h1>
+        <p>{@report.name.common}</p>
+      </hgroup>
+      <p class="outcome">{@report.outcome}</p>
+      <p class="evidence">"{@report.build} {@report.habit}"</p>
+      <button class="primary" on.click={game.fall_downstairs()}>
+        "Fall down the stairs again"
+      </button>
+      <div class="actions">
+        <button on.click={game.let_loose(night.skeleton)}>
+          <Icon name={icons.rotate_ccw}/>"Watch again"
+        </button>
+        <button on.click={await save_plate(@report.name.binomial())}>
+          <Icon name={icons.download}/>"Save plate"
+        </button>
+        <button on.click={await copy_link(night.skeleton)}>
+          <Icon name={icons.link}/>"Copy link"
+        </button>
+      </div>
+    </section>
+  </div>
+}
+
+fn describe(skeleton: Skeleton) -> Text {
+  labels = skeleton.attachments.map(
+    it => " The {it.bone.label} {it.bone.kind.verb} on the {it.joint.label}."
+  )
+  "An anatomical plate.{labels.join("")}"
+}
+
+fn save_plate(name: Text) {
+  canvas = document.element("canvas#plate")
+  if await canvas.blob("image/png") is some(picture) {
+    Files.download(File([picture], "{name}.png", type: "image/png"))
+  } else {
+    toasts.show("This browser wouldn’t save the plate.", kind: :error)
+  }
+}
+
+fn copy_link(skeleton: Skeleton) {
+  if await Clipboard.write("{window.location.origin}/?skeleton={recipe.write(skeleton)}") {
+    toasts.show("Copied. Whoever opens the link can watch this creature.")
+  } else {
+    toasts.show("This browser wouldn’t copy the link.", kind: :error)
+  }
+}
