@@ -44,7 +44,7 @@ button.primary kbd { border-color: #14102055; background: none; color: inherit; 
   -webkit-user-select: none;
 }
 .overlay button { pointer-events: auto; }
-.overlay header, .overlay footer { display: grid; justify-items: center; gap: min(0.9rem, 1.6vh); }
+.overlay > header, .overlay > footer { display: grid; justify-items: center; gap: min(0.9rem, 1.6vh); }
 .overlay p, .overlay dl { margin: 0; text-shadow: 0 1px 6px var(--night); }
 .overlay p { font-size: clamp(1rem, 2.6vmin, 1.3rem); text-wrap: balance; }
 
@@ -85,6 +85,17 @@ button.primary kbd { border-color: #14102055; background: none; color: inherit; 
 .evidence { color: var(--faded); }
 .actions { display: grid; grid-template-columns: 1fr 1fr; gap: 0.6rem; }
 .actions button { padding-inline: 0.5rem; }
+
+dialog.cabinet { width: min(50rem, 100vw - 1.5rem); max-width: none; background: #1a152c; color: var(--bone); pointer-events: auto; }
+.cabinet header { display: flex; align-items: center; justify-content: space-between; gap: 1rem; }
+.cabinet h2 { font-size: 1.35rem; }
+.cabinet ul { display: grid; grid-template-columns: repeat(auto-fill, minmax(8.5rem, 1fr)); gap: 0.7rem; padding: 0; list-style: none; }
+.cabinet li { display: grid; margin: 0; }
+.cabinet li button { display: grid; align-content: space-between; gap: 0.2rem; padding: 0.6rem; border-radius: 3px; background: #e6d6b0; color: #33261a; line-height: 1.15; text-align: center; }
+.cabinet li button:hover { background: #f5ead0; }
+.cabinet canvas { width: 100%; }
+.cabinet small { color: #5e4d33; }
+.cabinet small.home { color: #9c2f24; font-weight: bold; }
 
 @keyframes arrive { from { opacity: 0; translate: 0 1rem; } }
 @media (prefers-reduced-motion: reduce) { * { animation: none !important; } }

@@ -3,6 +3,7 @@ import widgets/toasts
 import ./game
 import ./gauges { NightGauges, StairsGauges }
 import ./plate_screen { PlateScreen }
+import ./recipe
 import ./stage { Stage }
 import ./title { Title }
 
@@ -29,7 +30,7 @@ view Page() {
       :title(_) => <div class="overlay"><Title/></div>
       :stairs(descent) => <div class="overlay"><StairsGauges descent={descent}/></div>
       :graveyard(night) => <div class="overlay"><NightGauges night={night}/></div>
-      :plate(night) => <PlateScreen night={night}/>
+      :plate(night) => <PlateScreen key={recipe.write(night.skeleton)} night={night}/>
     }
     <toasts.ToastList/>
   </main>

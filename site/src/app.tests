@@ -1,36 +1,9 @@
-import test_tabs { BrowserTab, css, open_tab, role, wait }
-import ./recipe
+import test_tabs { css, open_tab, role, wait }
 import ./skeleton { Skeleton }
 import ./specimens { assembled, homecomer, tripod }
+import ./visits { color_at, gauges, on_the_stairs, open, plate_words, watching }
 
 with test_tabs
-
-// A small window and few frames keep a whole game quick to play.
-fn open(address: Str) -> BrowserTab {
-  tab = open_tab(address)
-  tab.resize(400, 600)
-  tab.set_frame_rate(10)
-  tab
-}
-
-fn on_the_stairs() -> BrowserTab {
-  tab = open("/")
-  tab.click("Fall down the stairs")
-  tab
-}
-
-fn watching(skeleton: Skeleton) -> BrowserTab {
-  tab = open("/?skeleton={recipe.write(skeleton)}")
-  tab.click("Watch it go")
-  tab
-}
-
-fn gauges(tab: BrowserTab) -> List<Text> { tab.texts(css(".gauges dd")) }
-
-fn color_at(tab: BrowserTab, canvas: Str, x: F64, y: F64) -> Int {
-  color = tab.color_at(css(canvas), x, y)
-  color.r * 65536 + color.g * 256 + color.b
-}
 
 test "Space, a tap and the button each catch the offered bone on the glowing joint" {
   tab = on_the_stairs()
@@ -122,10 +95,6 @@ test "the stairs are drawn, and then the graveyard" {
   expect color_at(tab, "#stage", 395.0, 453.0) == 0x2f5a58
 }
 
-fn plate_words(tab: BrowserTab) -> List<Text> {
-  tab.texts(css(".plate-screen h1, .plate-screen p"))
-}
-
 test "the plate says the same whether the night is watched, hurried or skipped" {
   set_time_limit(120s)
   tab = watching(assembled([(:left_arm, :neck)]))
@@ -185,4 +154,42 @@ test "the plate is saved as a picture, under the creature's name" {
   expect test_tabs.becomes_true(10s, () => tab.downloads().size == 1)
   expect tab.downloads()[0].name == "Rachiotripus saltans.png"
   expect tab.downloads()[0].body[1..4] == "PNG".bytes
+}
+
+test "the cabinet ranks the creatures of every tab, keeps each once, and outlasts a reload" {
+  tab = open("/")
+  expect tab.count(css(".controls button")) == 1
+  others =
+    [Skeleton(), homecomer(), assembled([(:left_arm, :neck)]), homecomer()].map(it => watching(it))
+  for other in others { other.click("Skip to the plate") }
+  tab.reload()
+  tab.click("Cabinet (3)")
+  expect tab.texts(css(".cabinet i"))
+    == ["Brachiodipus vertens", "Brachiocercus volvens", "Calvaria iacens"]
+  expect tab.texts(css(".cabinet small")) == ["Home in 25.4 s", "16.1 m short", "30.0 m short"]
+}
+
+test "a creature from the cabinet replaces the plate's words and its picture" {
+  watching(Skeleton()).click("Skip to the plate")
+  tab = watching(homecomer())
+  tab.click("Skip to the plate")
+
+  // A lone skull's eye is at the center of the figure, where the homecomer has only paper.
+  expect color_at(tab, "#plate", 187.0, 161.0) != 0x33261a
+  tab.click("Cabinet (2)")
+  tab.click(css(".cabinet li:last-child button"))
+  expect plate_words(tab)[0] == "Calvaria iacens" and tab.count(css("dialog")) == 0
+  expect color_at(tab, "#plate", 187.0, 161.0) == 0x33261a
+}
+
+test "a plate is still given when the cabinet can't be read or saved" {
+  tab = watching(tripod())
+  if each(true, false) {
+    tab.set_storage_full(true)
+  } else {
+    tab.store(:local, "cabinet", "rubbish")
+  }
+
+  tab.click("Skip to the plate")
+  expect plate_words(tab)[0] == "Rachiotripus saltans"
 }

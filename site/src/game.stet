@@ -1,8 +1,10 @@
 // The state of play, and all that can change it.
 import router
+import storage
 import ./art/night_scene { night_camera }
 import ./art/stairs_scene { stairs_camera }
 import ./camera { Camera }
+import ./collection { Collection, Specimen }
 import ./descent { Descent }
 import ./night { Night }
 import ./recipe
@@ -27,6 +29,9 @@ pub var scene_age = 0.0
 
 // The seconds since the creature met its fate.
 var verdict_age = 0.0
+
+live cabinet = storage.slot("cabinet", Collection {})
+pub live specimens = @cabinet.value.ranked()
 
 // A link can bring someone else's skeleton.
 live linked_recipe = router.query("skeleton")
@@ -70,11 +75,17 @@ pub fn leave_stairs() {
 
 pub fn toggle_hurry() { @is_hurrying = not @is_hurrying }
 
-// The rest of the night is still played out, so skipping it doesn't change the plate.
 pub fn show_plate() {
-  :graveyard(watched) = @scene else return
-  var night = copy watched
+  if @scene is :graveyard(night) { conclude(night) }
+}
+
+pub fn show_plate_of(skeleton: Skeleton) { conclude(Night(skeleton)) }
+
+// The rest of the night is still played out, so skipping it doesn't change the plate.
+fn conclude(take night: Night) {
   night.finish()
+  specimen = Specimen(night)
+  @cabinet.change(it => it.add(specimen))
   cut_to(:plate(night))
 }
 

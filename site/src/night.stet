@@ -47,7 +47,10 @@ pub fn Night.finish(edit self) { @advance(F64(night_seconds)) }
 
 pub fn Night.seconds_left(self) -> F64 { F64(night_seconds) - @creature.seconds() }
 
-pub fn Night.meters_left(self) -> F64 { max(graveyard.home - @creature.center.x, 0.0) / 100.0 }
+// This rounds up to a tenth, so that a near miss is never said to be 0.0 m.
+pub fn Night.meters_left(self) -> F64 {
+  (max(graveyard.home - @creature.center.x, 0.0) / 10.0).ceil() / 10.0
+}
 
 pub fn Night.movement(self) -> Movement { @notes.movement(@creature) }
 

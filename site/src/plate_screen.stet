@@ -3,6 +3,7 @@ import browser
 import icons { Icon }
 import widgets/toasts
 import ./art/plate { draw_plate }
+import ./cabinet { Cabinet }
 import ./game
 import ./night { Night }
 import ./recipe
@@ -41,6 +42,7 @@ pub view PlateScreen(night: Night) {
         <button on.click={await copy_link(night.skeleton)}>
           <Icon name={icons.link}/>"Copy link"
         </button>
+        <Cabinet/>
       </div>
     </section>
   </div>

@@ -50,7 +50,6 @@ fn describe_outcome(night: Night) -> Text {
     return "Got home in {movement.seconds.to_fixed(1)} seconds, over all {gravestones.size} gravestones."
   }
 
-  // This rounds up, so that a near miss is never said to be 0.0 m.
-  short_by = (night.meters_left() * 10.0).ceil() / 10.0
-  "Found at sunrise {short_by.to_fixed(1)} m from home, past {night.stones_cleared()} of the {gravestones.size} gravestones."
+  "Found at sunrise {night.meters_left().to_fixed(1)} m from home,"
+    + " past {night.stones_cleared()} of the {gravestones.size} gravestones."
 }

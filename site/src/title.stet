@@ -1,4 +1,5 @@
 // The first screen.
+import ./cabinet { Cabinet }
 import ./game
 
 pub view Title() {
@@ -22,9 +23,12 @@ pub view Title() {
         <em>"glowing joint"</em>
         ". Any bone will do."
       </p>
-      <button class="primary" autofocus on.click={game.fall_downstairs()}>
-        "Fall down the stairs"
-      </button>
+      <div class="controls">
+        <button class="primary" autofocus on.click={game.fall_downstairs()}>
+          "Fall down the stairs"
+        </button>
+        <Cabinet/>
+      </div>
     }
   </footer>
 }

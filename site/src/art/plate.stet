@@ -38,6 +38,13 @@ pub fn draw_plate(pen: Pen, night: Night) {
   caption(pen, "Fig. 3.  {report.outcome}", "italic 20px", 1134.0)
 }
 
+// Just the figure, to fill a small canvas.
+pub fn draw_thumbnail(pen: Pen, skeleton: Skeleton) {
+  room = Vector(F64(pen.canvas.width), F64(pen.canvas.height))
+  portrait = Portrait(skeleton, room)
+  draw_at(pen, room / 2.0, () => draw_portrait(pen, portrait))
+}
+
 fn caption(pen: Pen, words: Str, style: Str, y: F64, color: Str = ink) {
   set_font(pen, style)
   pen.fill_style = color
@@ -66,9 +73,13 @@ fn draw_figure(pen: Pen, skeleton: Skeleton) {
   portrait = Portrait(skeleton, figure_room)
   draw_at(pen, figure_center, () => {
     draw_ruled_oval(pen)
-    draw_engraved(pen, portrait.pose, portrait.pose.bounds().middle(), portrait.scale)
+    draw_portrait(pen, portrait)
     for callout in portrait.callouts { draw_callout(pen, callout, skeleton) }
   })
+}
+
+fn draw_portrait(pen: Pen, portrait: Portrait) {
+  draw_engraved(pen, portrait.pose, portrait.pose.bounds().middle(), portrait.scale)
 }
 
 // An engraver's tint of fine lines, for the pale bones to stand out against.

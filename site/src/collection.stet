@@ -1,0 +1,40 @@
+// The creatures that someone has had a plate for.
+import json { Json }
+import ./night { Night }
+import ./recipe
+import ./report { Report }
+
+// The recipe is enough to bring the whole plate back. The rest saves replaying a night for a list.
+pub data Specimen { key recipe: Text, binomial: Text, meters_short: F64, seconds: F64 }
+pub Specimen is Json
+
+pub fn Specimen.new(night: Night) -> Specimen {
+  Specimen {
+    recipe: recipe.write(night.skeleton),
+    binomial: Report(night).name.binomial(),
+    meters_short: night.meters_left(),
+    seconds: night.creature.seconds(),
+  }
+}
+
+pub fn Specimen.is_home(self) -> Bool { @meters_short == 0.0 }
+
+pub fn Specimen.result(self) -> Text {
+  if @is_home() {
+    "Home in {@seconds.to_fixed(1)} s"
+  } else {
+    "{@meters_short.to_fixed(1)} m short"
+  }
+}
+
+pub data Collection { specimens: List<Specimen> = [] }
+pub Collection is Json
+
+pub fn Collection.add(edit self, specimen: Specimen) {
+  if not @specimens.any(it => it.recipe == specimen.recipe) { @specimens.push(specimen) }
+}
+
+// The quickest home comes first, and those that fell short follow by how near they got.
+pub fn Collection.ranked(self) -> List<Specimen> {
+  @specimens.sorted_by(it => (it.meters_short.sort_key(), it.seconds.sort_key()))
+}

@@ -1,0 +1,35 @@
+// Steps and questions that the page tests share.
+import test_tabs { BrowserTab, css, open_tab }
+import ./recipe
+import ./skeleton { Skeleton }
+
+// A small window and few frames keep a whole game quick to play.
+pub fn open(address: Str) -> BrowserTab {
+  tab = open_tab(address)
+  tab.resize(400, 600)
+  tab.set_frame_rate(10)
+  tab
+}
+
+pub fn on_the_stairs() -> BrowserTab {
+  tab = open("/")
+  tab.click("Fall down the stairs")
+  tab
+}
+
+pub fn watching(skeleton: Skeleton) -> BrowserTab {
+  tab = open("/?skeleton={recipe.write(skeleton)}")
+  tab.click("Watch it go")
+  tab
+}
+
+pub fn gauges(tab: BrowserTab) -> List<Text> { tab.texts(css(".gauges dd")) }
+
+pub fn color_at(tab: BrowserTab, canvas: Str, x: F64, y: F64) -> Int {
+  color = tab.color_at(css(canvas), x, y)
+  color.r * 65536 + color.g * 256 + color.b
+}
+
+pub fn plate_words(tab: BrowserTab) -> List<Text> {
+  tab.texts(css(".plate-screen h1, .plate-screen p"))
+}
