@@ -28,6 +28,7 @@ button.primary:hover { background: #c4ffe2; }
 button.primary kbd { border-color: #14102055; background: none; color: inherit; }
 @media (hover: none) { button kbd { display: none; } }
 
+button.mute { position: fixed; top: 0.7rem; right: 0.7rem; width: 2.6rem; padding: 0; }
 .controls { display: flex; flex-wrap: wrap; justify-content: center; gap: 0.6rem; }
 
 /* A press anywhere but on a button goes through to the canvas. */

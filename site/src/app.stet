@@ -1,26 +1,37 @@
+import icons { Icon }
 import widgets/shortcuts { Command }
 import widgets/toasts
 import ./game
 import ./gauges { NightGauges, StairsGauges }
 import ./plate_screen { PlateScreen }
 import ./recipe
+import ./sound
 import ./stage { Stage }
 import ./title { Title }
 
-type Shortcut = catch_bone
+type Shortcut = catch_bone | mute
+
+const catch_bone = Command { id: Shortcut.catch_bone, label: "Catch", keys: "space" }
+const mute = Command { id: Shortcut.mute, label: "Mute", keys: "m" }
 
 var listener = shortcuts.Listener()
 
 // On the stairs Space always catches, whichever button has the focus.
 live commands: List<Command<Shortcut>> = if game.scene is :stairs(_) {
-  [Command { id: Shortcut.catch_bone, label: "Catch", keys: "space" }]
+  [catch_bone, mute]
 } else {
-  []
+  [mute]
 }
 
 fn press_key(event: KeyEvent) {
-  // A key that's held down is one press, or it would sweep up every bone that came near.
-  if @listener.press(event, @commands) is some(:catch_bone) and not event.repeat { game.press() }
+  shortcut = @listener.press(event, @commands) else return
+
+  // A key that's held down is one press, or Space would sweep up every bone that came near.
+  if event.repeat { return }
+  match shortcut {
+    :catch_bone => game.press()
+    :mute => sound.toggle()
+  }
 }
 
 view Page() {
@@ -32,6 +43,9 @@ view Page() {
       :graveyard(night) => <div class="overlay"><NightGauges night={night}/></div>
       :plate(night) => <PlateScreen key={recipe.write(night.skeleton)} night={night}/>
     }
+    <button class="mute" aria-label="Mute" aria-pressed={sound.is_muted} on.click={sound.toggle()}>
+      <Icon name={if sound.is_muted { icons.volume_x } else { icons.volume_2 }}/>
+    </button>
     <toasts.ToastList/>
   </main>
 }

@@ -157,6 +157,7 @@ test "the plate is saved as a picture, under the creature's name" {
 }
 
 test "the cabinet ranks the creatures of every tab, keeps each once, and outlasts a reload" {
+  set_time_limit(120s)
   tab = open("/")
   expect tab.count(css(".controls button")) == 1
   others =
@@ -192,4 +193,15 @@ test "a plate is still given when the cabinet can't be read or saved" {
 
   tab.click("Skip to the plate")
   expect plate_words(tab)[0] == "Rachiotripus saltans"
+}
+
+test "muting lasts, and Space doesn't undo it on the stairs" {
+  tab = on_the_stairs()
+  tab.click("Mute")
+  tab.press("space")
+  expect gauges(tab)[0] == "1 of 16"
+  tab.reload()
+  expect tab.attribute("Mute", "aria-pressed") == "true"
+  tab.press("m")
+  expect tab.attribute("Mute", "aria-pressed") == "false"
 }

@@ -9,6 +9,7 @@ import ./descent { Descent }
 import ./night { Night }
 import ./recipe
 import ./skeleton { Skeleton }
+import ./sound
 
 // This one crawls home behind the title, over and over.
 const mascot = "right_arm.mouth-ribs.neck-left_arm.right_elbow-left_forearm.left_shoulder"
@@ -18,11 +19,15 @@ const mascot = "right_arm.mouth-ribs.neck-left_arm.right_elbow-left_forearm.left
 const hurried_speed = 4.0
 const verdict_seconds = 2.5
 
+// A landing that sheds this many centimeters a second makes the loudest clatter.
+const hardest_landing = 300.0
+
 pub type Scene = title(Night) | stairs(Descent) | graveyard(Night) | plate(Night)
 
 pub var scene = title_scene()
 pub var camera = wanted_camera(@scene)
 pub var is_hurrying = false
+live speed = if @is_hurrying { hurried_speed } else { 1.0 }
 
 // The seconds since the last cut.
 pub var scene_age = 0.0
@@ -58,16 +63,24 @@ fn cut_to(take next: Scene) {
 }
 
 pub fn fall_downstairs() {
+  sound.wake()
+
   // The address shouldn't go on naming a skeleton that's no longer the one in play.
   if @linked_recipe is not none { router.replace("/") }
   cut_to(:stairs(Descent(Random.below(1_000_000_000))))
 }
 
 pub fn press() {
-  if edit @scene is :stairs(descent) { _ = descent.press() }
+  if edit @scene is :stairs(descent) {
+    count = descent.skeleton.attachments.size
+    if descent.press() is none { sound.missed() } else { sound.caught(count) }
+  }
 }
 
-pub fn let_loose(skeleton: Skeleton) { cut_to(:graveyard(Night(skeleton))) }
+pub fn let_loose(skeleton: Skeleton) {
+  sound.wake()
+  cut_to(:graveyard(Night(skeleton)))
+}
 
 pub fn leave_stairs() {
   if @scene is :stairs(descent) { let_loose(descent.skeleton) }
@@ -89,25 +102,52 @@ fn conclude(take night: Night) {
   cut_to(:plate(night))
 }
 
-fn linger(seconds: F64) {
-  @verdict_age += seconds
-  if @verdict_age >= verdict_seconds { show_plate() }
-}
-
 pub fn advance(seconds: F64) {
   @scene_age += seconds
-  played = if @is_hurrying { seconds * hurried_speed } else { seconds }
-  match edit @scene {
-    :stairs(descent) => descent.advance(played)
-    :title(night) | :graveyard(night) => night.advance(played)
+  match @scene {
+    :title(_) => parade(seconds)
+    :stairs(_) => roll(seconds)
+    :graveyard(night) => if night.fate() == :crawling {
+      crawl(seconds * @speed)
+    } else {
+      linger(seconds)
+    }
     :plate(_) => return
   }
 
-  @camera.follow(wanted_camera(@scene), played)
-  match @scene {
-    :title(night) => if night.fate() != :crawling { cut_to(title_scene()) }
-    :stairs(descent) => if descent.steps_left() == 0 { leave_stairs() }
-    :graveyard(night) => if night.fate() != :crawling { linger(seconds) }
-    :plate(_) => {}
+  @camera.follow(wanted_camera(@scene), seconds * @speed)
+}
+
+fn parade(seconds: F64) {
+  if edit @scene is :title(night) {
+    night.advance(seconds)
+    if night.fate() != :crawling { cut_to(title_scene()) }
   }
+}
+
+fn roll(seconds: F64) {
+  if edit @scene is :stairs(descent) {
+    glow = descent.glow
+    descent.advance(seconds)
+    if descent.glow != glow { sound.glow_moved() }
+    if descent.steps_left() == 0 { leave_stairs() }
+  }
+}
+
+fn crawl(seconds: F64) {
+  if edit @scene is :graveyard(night) {
+    falling = night.creature.velocity.y
+    night.advance(seconds)
+    jolt = (falling - night.creature.velocity.y) / hardest_landing
+    match night.fate() {
+      :crawling => if jolt > 0.1 { sound.clatter(min(jolt, 1.0)) }
+      :home => sound.homecoming()
+      :caught => sound.sunrise()
+    }
+  }
+}
+
+fn linger(seconds: F64) {
+  @verdict_age += seconds
+  if @verdict_age >= verdict_seconds { show_plate() }
 }
