@@ -76,20 +76,21 @@ button.mute { position: fixed; top: 0.7rem; right: 0.7rem; width: 2.6rem; paddin
   gap: 1.2rem 3rem;
   padding: 1rem;
   overflow-y: auto;
-  background: rgb(20 16 32 / 0.82);
+  outline: none;
+  background: radial-gradient(circle at 38% 45%, #3d2b45, var(--night) 70%);
 }
 #plate { width: min(100%, max(24rem, 75dvh - 1.5rem)); box-shadow: 0 0.6rem 3rem #000; animation: arrive 0.6s; }
-.plate-screen section { display: grid; gap: 0.9rem; width: min(100%, 23rem); outline: none; }
+.plate-screen section { display: grid; gap: 0.9rem; width: min(100%, 23rem); }
 .plate-screen h1 { font-size: 2rem; font-style: italic; font-weight: normal; line-height: 1.1; }
 .plate-screen hgroup p { color: var(--glow); font-size: 1.05rem; }
 .outcome { font-size: 1.2rem; }
-.evidence { color: var(--faded); }
+.evidence { margin: 0; color: var(--faded); }
 .actions { display: grid; grid-template-columns: 1fr 1fr; gap: 0.6rem; }
 .actions button { padding-inline: 0.5rem; }
 
 dialog.cabinet { width: min(50rem, 100vw - 1.5rem); max-width: none; background: #1a152c; color: var(--bone); pointer-events: auto; }
 .cabinet header { display: flex; align-items: center; justify-content: space-between; gap: 1rem; }
-.cabinet h2 { font-size: 1.35rem; }
+.cabinet h2 { font-size: 1.35rem; text-align: start; }
 .cabinet ul { display: grid; grid-template-columns: repeat(auto-fill, minmax(8.5rem, 1fr)); gap: 0.7rem; padding: 0; list-style: none; }
 .cabinet li { display: grid; margin: 0; }
 .cabinet li button { display: grid; align-content: space-between; gap: 0.2rem; padding: 0.6rem; border-radius: 3px; background: #e6d6b0; color: #33261a; line-height: 1.15; text-align: center; }

@@ -36,16 +36,20 @@ fn press_key(event: KeyEvent) {
 
 view Page() {
   <main class="dark" on.keydown={press_key(event)}>
-    <Stage/>
+    if game.scene is not :plate(_) { <Stage/> }
     match game.scene {
       :title(_) => <div class="overlay"><Title/></div>
       :stairs(descent) => <div class="overlay"><StairsGauges descent={descent}/></div>
       :graveyard(night) => <div class="overlay"><NightGauges night={night}/></div>
       :plate(night) => <PlateScreen key={recipe.write(night.skeleton)} night={night}/>
     }
-    <button class="mute" aria-label="Mute" aria-pressed={sound.is_muted} on.click={sound.toggle()}>
-      <Icon name={if sound.is_muted { icons.volume_x } else { icons.volume_2 }}/>
-    </button>
+    if game.scene is not :plate(_) { <MuteButton/> }
     <toasts.ToastList/>
   </main>
+}
+
+view MuteButton() {
+  <button class="mute" aria-label="Mute" aria-pressed={sound.is_muted} on.click={sound.toggle()}>
+    <Icon name={if sound.is_muted { icons.volume_x } else { icons.volume_2 }}/>
+  </button>
 }

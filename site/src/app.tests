@@ -1,13 +1,13 @@
 import test_tabs { css, open_tab, role, wait }
 import ./skeleton { Skeleton }
 import ./specimens { assembled, homecomer, tripod }
-import ./visits { color_at, gauges, on_the_stairs, open, plate_words, watching }
+import ./visits { color_at, cut, gauges, on_the_stairs, open, plate_words, watching }
 
 with test_tabs
 
 test "Space, a tap and the button each catch the offered bone on the glowing joint" {
   tab = on_the_stairs()
-  wait(1s)
+  wait(300ms)
   offer = tab.texts(css(".offer em"))
   expect offer[1] == "crown"
   match each("key", "tap", "button") {
@@ -24,7 +24,7 @@ test "Space, a tap and the button each catch the offered bone on the glowing joi
 test "a press with no bone in reach catches nothing" {
   tab = on_the_stairs()
   for _ in 0..5 { tab.press("space") }
-  expect gauges(tab) == ["1 of 16", "128"] and tab.is_visible("no bone in reach")
+  expect gauges(tab) == ["1 of 16", "126"] and tab.is_visible("no bone in reach")
 }
 
 test "holding Space catches one bone, even while a button has the focus" {
@@ -40,7 +40,7 @@ test "holding Space catches one bone, even while a button has the focus" {
 
 test "the stairs wait while the tab is hidden" {
   tab = on_the_stairs()
-  wait(3300ms)
+  wait(2600ms)
   expect gauges(tab)[1] == "118"
   tab.hide()
   wait(2m)
@@ -52,7 +52,7 @@ test "the stairs wait while the tab is hidden" {
 test "someone who never presses is left as a skull at the crypt's door" {
   set_time_limit(120s)
   tab = on_the_stairs()
-  wait(41500ms)
+  wait(40800ms)
   expect gauges(tab)[1] == "45 s"
   wait(10s)
   expect gauges(tab) == ["30 m", "35 s"]
@@ -62,7 +62,6 @@ test "someone who never presses is left as a skull at the crypt's door" {
 
 test "the night can be hurried to four times its speed, and slowed again" {
   tab = watching(Skeleton())
-  wait(500ms)
   tab.click("Hurry the night")
   wait(5s)
   expect gauges(tab)[1] == "25 s"
@@ -73,10 +72,10 @@ test "the night can be hurried to four times its speed, and slowed again" {
 
 test "a linked skeleton gets home, and the map follows it" {
   tab = watching(homecomer())
-  start = tab.bounding_box(css(".traveler")).x
-  wait(26s)
+  expect tab.bounding_box(css(".traveler")).x < 50.0
+  wait(25300ms)
   expect tab.is_visible("Home before dawn!") and gauges(tab) == ["0 m", "20 s"]
-  expect (tab.bounding_box(css(".traveler")).x - start).is_near(320.0, 0.1)
+  expect tab.bounding_box(css(".traveler")) == tab.bounding_box(css(".house"))
 }
 
 test "a link that uses a bone twice is refused, and the game can still be played" {
@@ -90,7 +89,7 @@ test "the stairs are drawn, and then the graveyard" {
   tab = on_the_stairs()
   wait(1s)
   expect color_at(tab, "#stage", 5.0, 595.0) == 0x141020
-  tab.click("That’ll do")
+  cut(tab, "That’ll do")
   wait(2s)
   expect color_at(tab, "#stage", 395.0, 453.0) == 0x2f5a58
 }
@@ -120,10 +119,10 @@ test "the plate says the same whether the night is watched, hurried or skipped" 
 
 test "the plate shows the bones that were caught, and the next game starts with none" {
   tab = on_the_stairs()
-  wait(1700ms)
+  wait(1s)
   offer = tab.texts(css(".offer em"))
   tab.press("space")
-  tab.click("That’ll do")
+  cut(tab, "That’ll do")
   tab.click("Hurry the night")
   tab.click("Skip to the plate")
   description = tab.name_of(css("#plate"))
@@ -141,17 +140,21 @@ test "a copied link gives a friend the same plate" {
   tab.click("Copy link")
   (_, some(query)) = (tab.copied() else "").cut('?') else panic("no link was copied")
   friend = open_tab("/?{query}", browser: "phone")
-  friend.click("Watch it go")
+  cut(friend, "Watch it go")
   friend.click("Skip to the plate")
   expect plate_words(friend) == plate_words(tab)
   expect plate_words(friend)[0] == "Rachiotripus saltans"
 }
 
 test "the plate is saved as a picture, under the creature's name" {
+  set_time_limit(120s)
   tab = watching(tripod())
   tab.click("Skip to the plate")
   tab.click("Save plate")
-  expect test_tabs.becomes_true(10s, () => tab.downloads().size == 1)
+
+  // The browser encodes the picture in real time, which the test's own clock would skip past.
+  while tab.downloads().is_empty() { wait(10ms) }
+  expect tab.downloads().size == 1
   expect tab.downloads()[0].name == "Rachiotripus saltans.png"
   expect tab.downloads()[0].body[1..4] == "PNG".bytes
 }
@@ -204,4 +207,22 @@ test "muting lasts, and Space doesn't undo it on the stairs" {
   expect tab.attribute("Mute", "aria-pressed") == "true"
   tab.press("m")
   expect tab.attribute("Mute", "aria-pressed") == "false"
+}
+
+test "on a phone the plate starts at its top, and fits across" {
+  tab = watching(tripod())
+  tab.click("Skip to the plate")
+  wait(1s)
+  expect tab.bounding_box(css("#plate")).y >= 0.0
+  expect not tab.overflows_horizontally(css(".plate-screen"))
+}
+
+test "the second half of a double click neither catches a bone nor skips the night" {
+  tab = open("/")
+  tab.click("Fall down the stairs")
+  tab.click("Catch")
+  expect gauges(tab)[0] == "0 of 16"
+  wait(1s)
+  tab.click("That’ll do")
+  expect tab.is_disabled("Skip to the plate") and tab.is_disabled("Hurry the night")
 }

@@ -17,6 +17,7 @@ const mascot = "right_arm.mouth-ribs.neck-left_arm.right_elbow-left_forearm.left
   + "-jaw.left_ankle"
 
 const hurried_speed = 4.0
+const fade_seconds = 0.45
 const verdict_seconds = 2.5
 
 // A landing that sheds this many centimeters a second makes the loudest clatter.
@@ -30,7 +31,12 @@ pub var is_hurrying = false
 live speed = if @is_hurrying { hurried_speed } else { 1.0 }
 
 // The seconds since the last cut.
-pub var scene_age = 0.0
+var scene_age = 0.0
+
+// Each scene fades in from the dark. It takes no presses meanwhile, since they were meant for the
+// scene before, as the second half of a double click is.
+pub live darkness = max(1.0 - @scene_age / fade_seconds, 0.0)
+pub live is_fading_in = @darkness > 0.0
 
 // The seconds since the creature met its fate.
 var verdict_age = 0.0
@@ -71,6 +77,7 @@ pub fn fall_downstairs() {
 }
 
 pub fn press() {
+  if @is_fading_in { return }
   if edit @scene is :stairs(descent) {
     count = descent.skeleton.attachments.size
     if descent.press() is none { sound.missed() } else { sound.caught(count) }

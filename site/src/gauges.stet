@@ -35,7 +35,7 @@ pub view StairsGauges(descent: Descent) {
       <button class="primary" aria-label="Catch" on.click={game.press()}>
         "Catch" <KeyCaps keys="space"/>
       </button>
-      <button on.click={game.leave_stairs()}>"That’ll do"</button>
+      <button disabled={game.is_fading_in} on.click={game.leave_stairs()}>"That’ll do"</button>
     </div>
   </footer>
 }
@@ -57,10 +57,14 @@ pub view NightGauges(night: Night) {
   <footer>
     <Route x={night.creature.center.x}/>
     <div class="controls">
-      <button aria-pressed={game.is_hurrying} on.click={game.toggle_hurry()}>
+      <button
+        disabled={game.is_fading_in}
+        aria-pressed={game.is_hurrying}
+        on.click={game.toggle_hurry()}
+      >
         <Icon name={icons.fast_forward}/>"Hurry the night"
       </button>
-      <button on.click={game.show_plate()}>"Skip to the plate"</button>
+      <button disabled={game.is_fading_in} on.click={game.show_plate()}>"Skip to the plate"</button>
     </div>
   </footer>
 }

@@ -13,7 +13,7 @@ import ./skeleton { Skeleton }
 pub view PlateScreen(night: Night) {
   live report = Report(night)
 
-  <div class="plate-screen">
+  <div class="plate-screen" tabindex="-1" autofocus>
     <canvas
       id="plate"
       width="1800"
@@ -22,7 +22,7 @@ pub view PlateScreen(night: Night) {
       aria-label={describe(night.skeleton)}
       on.mount={if element.get_context("2d") is some(pen) { draw_plate(pen, night) }}
     ></canvas>
-    <section aria-label="Your creature" tabindex="-1" autofocus>
+    <section aria-label="Your creature">
       <hgroup>
         <h1>{@report.name.binomial()}</h1>
         <p>{@report.name.common}</p>

@@ -12,8 +12,6 @@ const longest_frame_ms = 100.0
 // A denser canvas than this costs more frames than it's worth.
 const top_pixel_ratio = 2.0
 
-const fade_seconds = 0.5
-
 live description = if game.scene is :stairs(_) {
   "A skull rolls down the crypt stairs after its bones"
 } else {
@@ -59,11 +57,12 @@ fn fit_to_window(canvas: HTMLCanvasElement, pen: Pen) -> Vector {
 fn draw(pen: Pen, screen: Vector) {
   match game.scene {
     :stairs(descent) => draw_stairs(pen, screen, game.camera, descent)
-    :title(night) | :graveyard(night) | :plate(night) => draw_night(pen, screen, game.camera, night)
+    :title(night) | :graveyard(night) => draw_night(pen, screen, game.camera, night)
+    :plate(_) => return
   }
 
-  if game.scene_age < fade_seconds {
-    pen.fill_style = "rgb(20 16 32 / {1.0 - game.scene_age / fade_seconds})"
+  if game.is_fading_in {
+    pen.fill_style = "rgb(20 16 32 / {game.darkness})"
     pen.fill_rect(0, 0, screen.x, screen.y)
   }
 }

@@ -1,5 +1,5 @@
 // Steps and questions that the page tests share.
-import test_tabs { BrowserTab, css, open_tab }
+import test_tabs { BrowserTab, css, open_tab, wait }
 import ./recipe
 import ./skeleton { Skeleton }
 
@@ -11,15 +11,21 @@ pub fn open(address: Str) -> BrowserTab {
   tab
 }
 
+// Presses a button that starts a scene, and waits for the scene to fade in.
+pub fn cut(tab: BrowserTab, button: Str) {
+  tab.click(button)
+  wait(700ms)
+}
+
 pub fn on_the_stairs() -> BrowserTab {
   tab = open("/")
-  tab.click("Fall down the stairs")
+  cut(tab, "Fall down the stairs")
   tab
 }
 
 pub fn watching(skeleton: Skeleton) -> BrowserTab {
   tab = open("/?skeleton={recipe.write(skeleton)}")
-  tab.click("Watch it go")
+  cut(tab, "Watch it go")
   tab
 }
 
