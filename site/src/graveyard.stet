@@ -8,13 +8,14 @@ pub const home = 3000.0
 // `shaft` is the length of its straight sides.
 pub data Gravestone { x: F64, shaft: F64, radius: F64, lean: F64, name: Text }
 
-// Each is harder to climb than the last.
+// Each is taller than the last. About one skeleton in five that is put together at random gets
+// home.
 pub const gravestones: List<Gravestone> = [
   Gravestone { x: 480.0, shaft: 4.0, radius: 24.0, lean: 0.3, name: "Tim" },
-  Gravestone { x: 950.0, shaft: 22.0, radius: 26.0, lean: 0.55, name: "Ada" },
-  Gravestone { x: 1450.0, shaft: 36.0, radius: 28.0, lean: 0.5, name: "Otto" },
-  Gravestone { x: 1970.0, shaft: 50.0, radius: 30.0, lean: 0.45, name: "Maud" },
-  Gravestone { x: 2500.0, shaft: 66.0, radius: 33.0, lean: 0.4, name: "Enoch" },
+  Gravestone { x: 950.0, shaft: 16.0, radius: 26.0, lean: 0.65, name: "Ada" },
+  Gravestone { x: 1450.0, shaft: 28.0, radius: 28.0, lean: 0.65, name: "Otto" },
+  Gravestone { x: 1970.0, shaft: 42.0, radius: 30.0, lean: 0.62, name: "Maud" },
+  Gravestone { x: 2500.0, shaft: 58.0, radius: 33.0, lean: 0.58, name: "Enoch" },
 ]
 
 // The center of the stone's round top.

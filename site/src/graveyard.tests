@@ -14,6 +14,6 @@ test "each stone can be stood on, and is clear just above" {
 }
 
 test "a knob at the foot of a stone feels both the stone and the turf" {
-  found = touches(Knob { center: Vector(2462.0, -5.0), radius: 6.0 })
-  expect found.map(it => it.normal.x.round_to(2)) == [-0.92, 0.0]
+  found = touches(Knob { center: Vector(2459.0, -5.0), radius: 6.0 })
+  expect found.map(it => it.normal.x.round_to(2)) == [-0.84, 0.0]
 }
