@@ -1,4 +1,5 @@
 import test_tabs { css, open_tab, role, wait }
+import ./night { Night }
 import ./skeleton { Skeleton }
 import ./specimens { assembled, homecomer, tripod }
 import ./visits { color_at, cut, gauges, on_the_stairs, open, plate_words, watching }
@@ -225,4 +226,27 @@ test "the second half of a double click neither catches a bone nor skips the nig
   wait(1s)
   tab.click("That’ll do")
   expect tab.is_disabled("Skip to the plate") and tab.is_disabled("Hurry the night")
+}
+
+test "the plate's map traces the skull's own path, and no farther than it went" {
+  var night = Night(homecomer())
+  night.finish()
+  over_last_stone = night.notes.sketches
+      .map(it => it.of(:skull).origin)
+      .first_where(it => it.x > 2520.0)
+    else panic("it gets home")
+
+  // The map is 700 of the plate's 900 units wide, and the plate is 368 pixels wide.
+  x = (100.0 + over_last_stone.x * 700.0 / 3000.0) * 368.0 / 900.0
+  y = (1104.0 + over_last_stone.y * 700.0 / 3000.0) * 368.0 / 900.0
+  gets_there = each(true, false)
+  tab = watching(if gets_there { homecomer() } else { tripod() })
+  tab.click("Skip to the plate")
+  expect tab.bounding_box(css("#plate")).width == 368.0
+  expect (color_at(tab, "#plate", x, y) == 0x9c2f24) == gets_there
+}
+
+test "nothing that's pressed at random breaks the page" {
+  set_time_limit(120s)
+  open("/").run_random_steps(40)
 }
