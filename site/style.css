@@ -58,6 +58,7 @@ button.mute { position: fixed; top: 0.7rem; right: 0.7rem; width: 2.6rem; paddin
 .gauges dt { color: var(--bone); font-size: 0.72rem; letter-spacing: 0.1em; text-transform: uppercase; }
 .gauges dd { margin: 0; font-size: 1.7rem; line-height: 1.1; font-variant-numeric: lining-nums tabular-nums; }
 .song { color: var(--faded); font-style: italic; }
+.offer { padding: 0.1rem 1rem; border-radius: 2rem; background: rgb(20 16 32 / 0.85); }
 .verdict span { display: block; margin-top: 5vh; font-size: clamp(2rem, 8vmin, 4.5rem); font-weight: bold; animation: arrive 0.5s; }
 
 .route { position: relative; width: min(34rem, 80vw); height: 1.6rem; border-bottom: 2px solid #5b5180; }
@@ -83,7 +84,7 @@ button.mute { position: fixed; top: 0.7rem; right: 0.7rem; width: 2.6rem; paddin
 .plate-screen section { display: grid; gap: 0.9rem; width: min(100%, 23rem); }
 .plate-screen h1 { font-size: 2rem; font-style: italic; font-weight: normal; line-height: 1.1; }
 .plate-screen hgroup p { color: var(--glow); font-size: 1.05rem; }
-.outcome { font-size: 1.2rem; }
+.outcome { margin: 0; font-size: 1.2rem; }
 .evidence { margin: 0; color: var(--faded); }
 .actions { display: grid; grid-template-columns: 1fr 1fr; gap: 0.6rem; }
 .actions button { padding-inline: 0.5rem; }
