@@ -250,3 +250,15 @@ test "nothing that's pressed at random breaks the page" {
   set_time_limit(120s)
   open("/").run_random_steps(40)
 }
+
+test "a second viewing starts unhurried, and has its verdict too" {
+  set_time_limit(120s)
+  tab = watching(homecomer())
+  tab.click("Hurry the night")
+  wait(10s)
+  cut(tab, "Watch again")
+  expect gauges(tab)[1] == "45 s"
+  tab.click("Hurry the night")
+  wait(7s)
+  expect tab.is_visible("Home before dawn!")
+}
