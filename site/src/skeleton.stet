@@ -2,6 +2,8 @@
 // make a skeleton that breaks them.
 import ./bones { Bone, Joint }
 
+part proofs/skeleton
+
 pub data Attachment { key bone: Bone, joint: Joint }
 
 // The skull is always there, and the other bones are listed in the order that they were caught.
@@ -65,13 +67,24 @@ pub fn Skeleton.attach(edit self, bone: Bone, joint: Joint) -> Bool {
 
 // The bones that nothing hangs from. Each is the end of a limb.
 pub fn Skeleton.extremities(self) -> List<Bone> {
+  claim result.size == limbs_in(@attachments)
+
   @attachments.map(it => it.bone).filter(bone => not @attachments.any(it => it.joint.owner == bone))
 }
 
 // How many bones hang from this one, directly or through others.
 pub fn Skeleton.load_on(self, bone: Bone) -> Int {
+  claim result == load_in(@attachments, bone)
+
   var branch: List<Bone> = [bone]
-  for attachment in @attachments {
+  for at, attachment in @attachments {
+    invariant branch.size
+      == 1 + @attachments[..at].count(it => hangs_from(@attachments, it.bone, bone))
+    invariant every other: Bone {
+      branch.has(other) == (other == bone or hangs_from(@attachments[..at], other, bone))
+    }
+
+    proof hangs_by_its_joint(self, at, bone)
     if branch.has(attachment.joint.owner) { branch.push(attachment.bone) }
   }
 
@@ -80,3 +93,26 @@ pub fn Skeleton.load_on(self, bone: Bone) -> Int {
 
 // Left and right may be swapped, since nobody could tell in the dark.
 pub fn Attachment.is_proper(self) -> Bool { @joint.proper == @bone.kind }
+
+// The rest is for claims, and shares no code with the counts above.
+
+// A limb ends at each bone whose joints are all empty.
+pub spec fn limbs_in(attachments: [Attachment]) -> Int {
+  attachments.count(it => is_bare(attachments, it.bone))
+}
+
+pub spec fn is_bare(attachments: [Attachment], bone: Bone) -> Bool {
+  every other in attachments { other.joint.owner != bone }
+}
+
+pub spec fn load_in(attachments: [Attachment], carrier: Bone) -> Int {
+  attachments.count(it => hangs_from(attachments, it.bone, carrier))
+}
+
+// Whether `carrier` is on the way from `bone` to the skull.
+pub spec fn hangs_from(attachments: [Attachment], bone: Bone, carrier: Bone) -> Bool {
+  last = attachments.last() else return false
+  earlier = attachments[..attachments.size - 1]
+  if last.bone != bone { return hangs_from(earlier, bone, carrier) }
+  last.joint.owner == carrier or hangs_from(earlier, last.joint.owner, carrier)
+}

@@ -1,4 +1,4 @@
-import ./specimens { tripod }
+import ./specimens { jumble, tripod }
 
 test "a bare skull has three free joints" {
   expect Skeleton().free_joints() == [:neck, :crown, :mouth]
@@ -31,4 +31,23 @@ test "whatever is tried, every bone hangs from the skull" (tries: List<(Bone, Jo
   for (bone, joint) in tries { _ = skeleton.attach(bone, joint) }
   expect skeleton.load_on(:skull) == Set.of(skeleton.attachments.map(it => it.bone)).size
   expect not skeleton.free_joints().is_empty()
+}
+
+test "the counts agree with following each bone up to the skull" (seed: u16) {
+  skeleton = jumble(seed, seed % 17)
+  var carriers = List<Bone>()
+  for attachment in skeleton.attachments {
+    var bone = attachment.bone
+    while skeleton.attachments.first_where(it => it.bone == bone) is some(link) {
+      bone = link.joint.owner
+      carriers.push(bone)
+    }
+  }
+
+  for bone in Bone.all {
+    expect skeleton.load_on(bone) == carriers.count(it => it == bone)
+  }
+
+  expect skeleton.extremities()
+    == skeleton.attachments.map(it => it.bone).filter(it => not carriers.has(it))
 }

@@ -1,0 +1,127 @@
+// Lemmas about the counts of load and limbs.
+part of skeleton
+
+proof fn unchanged_by_later(attachments: [Attachment], size: Int, bone: Bone, carrier: Bone) {
+  require 0 <= size <= attachments.size
+  require every i in size..attachments.size { attachments[i].bone != bone }
+  claim hangs_from(attachments, bone, carrier) == hangs_from(attachments[..size], bone, carrier)
+
+  if size < attachments.size {
+    unchanged_by_later(attachments[..attachments.size - 1], size, bone, carrier)
+  }
+}
+
+proof fn hangs_by_its_joint(skeleton: Skeleton, at: Int, carrier: Bone) {
+  require 0 <= at < skeleton.attachments.size
+
+  spec all = skeleton.attachments
+  claim hangs_from(all, all[at].bone, carrier)
+    == (all[at].joint.owner == carrier or hangs_from(all, all[at].joint.owner, carrier))
+  claim hangs_from(all, all[at].joint.owner, carrier)
+    == hangs_from(all[..at], all[at].joint.owner, carrier)
+  claim not hangs_from(all[..at], all[at].bone, carrier)
+
+  unchanged_by_later(all, at + 1, all[at].bone, carrier)
+  unchanged_by_later(all, at, all[at].joint.owner, carrier)
+  unchanged_by_later(all[..at], 0, all[at].bone, carrier)
+}
+
+// Where the bones hang decides their loads, and the order of the list has no say.
+pub proof fn loads_ignore_order(a: Skeleton, b: Skeleton, carrier: Bone) {
+  require is_permutation(a.attachments, b.attachments)
+  claim load_in(a.attachments, carrier) == load_in(b.attachments, carrier)
+
+  prove every at in 0..a.attachments.size {
+    hangs_from(a.attachments, a.attachments[at].bone, carrier)
+      == hangs_from(b.attachments, a.attachments[at].bone, carrier)
+  } by {
+    hangs_alike(a, b, at, carrier)
+  }
+
+  count_same(
+    a.attachments,
+    it => hangs_from(a.attachments, it.bone, carrier),
+    it => hangs_from(b.attachments, it.bone, carrier),
+  )
+}
+
+proof fn hangs_alike(a: Skeleton, b: Skeleton, at: Int, carrier: Bone) {
+  require is_permutation(a.attachments, b.attachments), 0 <= at < a.attachments.size
+  decreases at
+
+  spec attachment = a.attachments[at]
+  claim hangs_from(a.attachments, attachment.bone, carrier)
+    == hangs_from(b.attachments, attachment.bone, carrier)
+
+  hangs_by_its_joint(a, at, carrier)
+  prove b.attachments.has(attachment)
+  if b.attachments.find(attachment) is some(there) { hangs_by_its_joint(b, there, carrier) }
+  unchanged_by_later(a.attachments, 0, :skull, carrier)
+  unchanged_by_later(b.attachments, 0, :skull, carrier)
+  if a.attachments[..at].find_where(it => it.bone == attachment.joint.owner) is some(parent) {
+    hangs_alike(a, b, parent, carrier)
+  }
+}
+
+pub proof fn limbs_ignore_order(a: Skeleton, b: Skeleton) {
+  require is_permutation(a.attachments, b.attachments)
+  claim limbs_in(a.attachments) == limbs_in(b.attachments)
+}
+
+pub proof fn one_to_six_limbs(skeleton: Skeleton) {
+  require not skeleton.attachments.is_empty()
+  claim 1 <= limbs_in(skeleton.attachments) <= 6
+
+  limbs_follow_forks(skeleton, skeleton.attachments.size)
+}
+
+spec fn is_used(attachments: [Attachment], joint: Joint) -> Bool {
+  any it in attachments { it.joint == joint }
+}
+
+// A limb starts at each of the skull's joints, and wherever both joints of another bone are used.
+spec fn forks_in(attachments: [Attachment]) -> Int {
+  Int(is_used(attachments, :neck))
+    + Int(is_used(attachments, :crown))
+    + Int(is_used(attachments, :mouth))
+    + Int(is_used(attachments, :back) and is_used(attachments, :tailbone))
+    + Int(is_used(attachments, :left_shoulder) and is_used(attachments, :right_shoulder))
+    + Int(is_used(attachments, :left_hip) and is_used(attachments, :right_hip))
+}
+
+proof fn limbs_follow_forks(skeleton: Skeleton, size: Int) {
+  require 0 <= size <= skeleton.attachments.size
+  decreases size
+  claim limbs_in(skeleton.attachments[..size]) == forks_in(skeleton.attachments[..size])
+
+  if size > 0 {
+    limbs_follow_forks(skeleton, size - 1)
+    (before, after) = (skeleton.attachments[..size - 1], skeleton.attachments[..size])
+    last = skeleton.attachments[size - 1]
+    owner = last.joint.owner
+    prove after == before + [last]
+    prove is_bare(after, last.bone)
+    prove limbs_in(after) == before.count(it => is_bare(after, it.bone)) + 1
+    if before.find_where(it => it.bone == owner) is some(parent) {
+      count_differs_at(
+        before,
+        parent,
+        it => is_bare(before, it.bone),
+        it => is_bare(after, it.bone),
+      )
+    } else {
+      count_same(before, it => is_bare(before, it.bone), it => is_bare(after, it.bone))
+    }
+
+    prove limbs_in(after) == limbs_in(before) + Int(owner == :skull or not is_bare(before, owner))
+    prove every joint: Joint {
+      is_used(after, joint) == (is_used(before, joint) or joint == last.joint)
+    }
+
+    prove not is_used(before, last.joint)
+    prove forks_in(after)
+        == forks_in(before) + Int(owner == :skull or not is_bare(before, owner)) by {
+      cases last.joint
+    }
+  }
+}
