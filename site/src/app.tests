@@ -187,6 +187,22 @@ test "a creature from the cabinet replaces the plate's words and its picture" {
   expect color_at(tab, "#plate", 187.0, 161.0) == 0x33261a
 }
 
+test "a card from an earlier version agrees with its plate once that has been opened" {
+  tab = open("/")
+  tab.store(
+    :local,
+    "cabinet",
+    `{"specimens":[{"recipe":"jaw.mouth-spine.neck","binomial":"Gnathodipus arans","meters_short":0.0,"seconds":9.0}]}`,
+  )
+  tab.click("Cabinet (1)")
+  expect tab.texts(css(".cabinet i, .cabinet small")) == ["Gnathodipus arans", "Home in 9.0 s"]
+  tab.click(css(".cabinet li button"))
+  name = plate_words(tab)[0]
+  expect name.starts_with("Rachiodipus ")
+  tab.click("Cabinet (1)")
+  expect tab.texts(css(".cabinet i")) == [name] and tab.has_text(css(".cabinet small"), "m short")
+}
+
 test "a plate is still given when the cabinet can't be read or saved" {
   tab = watching(tripod())
   if each(true, false) {

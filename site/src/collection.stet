@@ -30,8 +30,12 @@ pub fn Specimen.result(self) -> Text {
 pub data Collection { specimens: List<Specimen> = [] }
 pub Collection is Json
 
+// A card that's there already is replaced, since an earlier version may have written it.
 pub fn Collection.add(edit self, specimen: Specimen) {
-  if not @specimens.any(it => it.recipe == specimen.recipe) { @specimens.push(specimen) }
+  match @specimens.find_where(it => it.recipe == specimen.recipe) {
+    some(at) => @specimens[at] = specimen
+    none => @specimens.push(specimen)
+  }
 }
 
 // The quickest home comes first, and those that fell short follow by how near they got.

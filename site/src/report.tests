@@ -13,7 +13,7 @@ test "the build counts bones, limbs and proper places" {
   expect describe_build(assembled([(:ribs, :crown)]))
     == "A skull and 1 bone in 1 limb, built on the ribcage. Correctly placed: 0."
   expect describe_build(assembled([(:jaw, :mouth), (:spine, :neck)]))
-    == "A skull and 2 bones in 2 limbs, built on the jaw. Correctly placed: 2."
+    == "A skull and 2 bones in 2 limbs, built on the spine. Correctly placed: 2."
 }
 
 test "the habit quotes the figure that earned the species" {

@@ -1,7 +1,11 @@
 // Names a creature. The genus comes from how it's built, and the species from how it moved.
 import ./bones { Bone, Joint, Kind }
 import ./field_notes { Movement }
-import ./skeleton { Skeleton }
+import ./skeleton {
+  Attachment, Skeleton, limbs_in, load_in, one_to_six_limbs, limbs_ignore_order, loads_ignore_order,
+}
+
+part proofs/taxonomy
 
 pub table Gait  | latin: Str | english: Str {
   lying         | "iacens"   | "Stay-at-Crypt"
@@ -37,9 +41,25 @@ pub data Name { genus: Text, species: Text, common: Text }
 pub fn Name.binomial(self) -> Text { "{@genus} {@species}" }
 
 pub fn name_of(skeleton: Skeleton, movement: Movement) -> Name {
+  claim is_genus_of(result.genus, skeleton.attachments)
+  claim result.species == gait_of(movement).latin
+
   gait = gait_of(movement)
   (genus, noun) = build_of(skeleton)
   Name { genus, species: gait.latin, common: "The {gait.english} {noun}" }
+}
+
+spec fn is_genus_of(genus: Str, attachments: [Attachment]) -> Bool {
+  if attachments.is_empty() { return genus == "Calvaria" }
+  if attachments.size >= 4 and every it in attachments { it.joint.proper == it.bone.kind } {
+    return genus == "Homo"
+  }
+
+  any trunk in attachments {
+    is_trunk(trunk, attachments) and any form: Form {
+      form.limbs == limbs_in(attachments) and genus == "{greek_root(trunk.bone.kind)}{form.latin}"
+    }
+  }
 }
 
 // So many bones, all in their proper places, can't be an accident.
@@ -47,38 +67,52 @@ const fewest_human_bones = 4
 
 // Gives the genus, and the same in English.
 fn build_of(skeleton: Skeleton) -> (Text, Text) {
+  claim is_genus_of(result.0, skeleton.attachments)
+
   trunk = trunk_of(skeleton) else return ("Calvaria", "Numbskull")
   if skeleton.attachments.size >= fewest_human_bones
       and skeleton.attachments.all(it => it.is_proper()) {
     return ("Homo", "Person")
   }
 
+  proof one_to_six_limbs(skeleton)
   form = form_of(skeleton.extremities().size)
   ("{greek_root(trunk.kind)}{form.latin}", "{headgear_of(skeleton)} {form.english}")
 }
 
-// The bone that carries the most others. Of several, it's the first that was caught.
+// The bone that carries the most others. A tie goes to the neck, and then to the crown.
 pub fn trunk_of(skeleton: Skeleton) -> Bone? {
-  skeleton.attachments.map(it => it.bone).min_by(bone => -skeleton.load_on(bone))
+  claim (result is none) == skeleton.attachments.is_empty()
+  claim if result is some(bone) {
+    any it in skeleton.attachments { it.bone == bone and is_trunk(it, skeleton.attachments) }
+  }
+
+  skeleton.attachments.min_by(it => (-skeleton.load_on(it.bone), Int(it.joint)))?.bone
 }
 
-table Form  | latin: Str | english: Str {
-  tadpole   | "cercus"   | "Tadpole"
-  biped     | "dipus"    | "Biped"
-  tripod    | "tripus"   | "Tripod"
-  quadruped | "tetrapus" | "Quadruped"
-  starfish  | "pentapus" | "Starfish"
-  beetle    | "hexapus"  | "Beetle"
+spec fn is_trunk(trunk: Attachment, attachments: [Attachment]) -> Bool {
+  every other in attachments {
+    load_in(attachments, other.bone) < load_in(attachments, trunk.bone)
+      or (load_in(attachments, other.bone) == load_in(attachments, trunk.bone)
+        and Int(trunk.joint) <= Int(other.joint))
+  }
 }
 
 // The skull has three joints and only three other bones fork, so six limbs is the most.
-table form_of(limbs: Int) -> Form {
-  1    => :tadpole
-  2    => :biped
-  3    => :tripod
-  4    => :quadruped
-  5    => :starfish
-  else => :beetle
+table Form  | limbs: Int | latin: Str | english: Str {
+  tadpole   | 1          | "cercus"   | "Tadpole"
+  biped     | 2          | "dipus"    | "Biped"
+  tripod    | 3          | "tripus"   | "Tripod"
+  quadruped | 4          | "tetrapus" | "Quadruped"
+  starfish  | 5          | "pentapus" | "Starfish"
+  beetle    | 6          | "hexapus"  | "Beetle"
+}
+
+fn form_of(limbs: Int) -> Form {
+  proved require 1 <= limbs <= 6
+  claim result.limbs == limbs
+
+  Form.all[limbs - 1]
 }
 
 table greek_root(kind: Kind) -> Str {

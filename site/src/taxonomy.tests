@@ -40,6 +40,51 @@ test "the genus follows the bone that carries the most, and not the first one ca
   expect (name.genus, name.common) == ("Pelycodipus", "The Creeping Hip-Necked Biped")
 }
 
+test "a tie goes to the neck and then to the crown, whichever was caught first" {
+  (pairs, genus) = each(
+    ([(Bone.jaw, Joint.mouth), (:spine, :neck)], "Rachiodipus"),
+    ([(Bone.jaw, Joint.crown), (:spine, :neck)], "Rachiodipus"),
+    ([(Bone.jaw, Joint.crown), (:spine, :mouth)], "Gnathodipus"),
+  )
+  expect name_of(assembled(pairs), plod).genus == genus
+  expect name_of(assembled(pairs.reversed()), plod).genus == genus
+}
+
+test "each kind of trunk has its own root" {
+  trunks: List<Bone> = [
+    :jaw, :spine, :ribs, :pelvis, :left_thigh, :right_shin, :left_foot, :right_arm, :left_forearm,
+    :right_hand,
+  ]
+  expect trunks.map(it => name_of(assembled([(it, :crown)]), plod).genus) == [
+    "Gnathocercus", "Rachiocercus", "Pleurocercus", "Pelycocercus", "Merocercus", "Cnemocercus",
+    "Podocercus", "Brachiocercus", "Olenocercus", "Cheirocercus",
+  ]
+}
+
+test "each new limb changes the ending, up to the sixth" {
+  var skeleton = assembled([(:spine, :neck), (:ribs, :tailbone), (:pelvis, :left_shoulder)])
+  expect skeleton.attach(:jaw, :left_hip)
+  var names = [name_of(skeleton, plod)].map(it => "{it.genus}, {it.common}")
+  limbs: List<(Bone, Joint)> = [
+    (:left_hand, :right_hip), (:right_hand, :right_shoulder), (:left_foot, :back),
+    (:right_foot, :mouth), (:left_shin, :crown),
+  ]
+  for (bone, joint) in limbs {
+    expect skeleton.attach(bone, joint)
+    name = name_of(skeleton, plod)
+    names.push("{name.genus}, {name.common}")
+  }
+
+  expect names == [
+    "Rachiocercus, The Creeping Bareheaded Tadpole",
+    "Rachiodipus, The Creeping Bareheaded Biped",
+    "Rachiotripus, The Creeping Bareheaded Tripod",
+    "Rachiotetrapus, The Creeping Bareheaded Quadruped",
+    "Rachiopentapus, The Creeping Foot-Tongued Starfish",
+    "Rachiohexapus, The Creeping Shin-Crowned Beetle",
+  ]
+}
+
 test "a skull by itself is a numbskull" {
   name = name_of(Skeleton(), Movement { meters: 0.0, seconds: 45.0 })
   expect (name.binomial(), name.common) == ("Calvaria iacens", "The Stay-at-Crypt Numbskull")
