@@ -1,14 +1,7 @@
-import ./specimens { assembled, jumble }
+import ./specimens { assembled, center_of, jumble }
 import ./bones { Joint }
 
 type BoneCount = Int where 0 <= it <= 16
-
-// These measure the pose that would be drawn, and not the creature's own books.
-fn center_of(pose: Pose) -> Vector {
-  var total = Vector {}
-  for it in pose.placements { total += it.middle() * it.bone.kind.mass }
-  total / pose.placements.sum(it => it.bone.kind.mass)
-}
 
 fn widest_gap(skeleton: Skeleton, pose: Pose) -> F64 {
   gaps =

@@ -10,11 +10,13 @@ const ticks_between_sketches = ticks_a_second / 6
 // six poses for each second, from the very first.
 pub type FieldNotes {
   pub readonly sketches: List<Pose>,
-  ticks: Int = 0,
+  pub readonly ticks: Int = 0,
   airborne_ticks: Int = 0,
   face_down_ticks: Int = 0,
   shoves: Map<Bone, F64> = Map(),
 }
+  // No tick is counted twice, or as both in the air and on its face.
+  claim @airborne_ticks >= 0 and @face_down_ticks >= 0 and @airborne_ticks + @face_down_ticks <= @ticks
 
 pub fn FieldNotes.new(creature: Creature) -> FieldNotes {
   FieldNotes { sketches: [creature.pose()] }
@@ -22,6 +24,11 @@ pub fn FieldNotes.new(creature: Creature) -> FieldNotes {
 
 // Call this after each of the creature's ticks.
 pub fn FieldNotes.observe(edit self, creature: Creature) {
+  spec has_skull_down = any it in creature.contacts { 0 <= it.part < creature.parts.size and creature.parts[it.part].bone == :skull }
+  claim @ticks == old @ticks + 1
+  claim @airborne_ticks == old @airborne_ticks + Int(creature.contacts.size == 0)
+  claim @face_down_ticks == old @face_down_ticks + Int(has_skull_down)
+
   var is_face_down = false
   for contact in creature.contacts {
     bone = creature.parts[contact.part].bone
@@ -65,6 +72,10 @@ pub data Movement {
 }
 
 pub fn FieldNotes.movement(self, creature: Creature) -> Movement {
+  claim is_percent(result.percent_airborne, @airborne_ticks, @ticks)
+  claim is_percent(result.percent_face_down, @face_down_ticks, @ticks)
+  claim identical(result.meters, creature.center.x / 100.0)
+
   start = @sketches[0]
   turns =
     creature.parts.map(it => ((it.angle - start.of(it.bone).angle).abs() / tau).to_int_clamped())
@@ -78,4 +89,9 @@ pub fn FieldNotes.movement(self, creature: Creature) -> Movement {
     head_spins: turns[0],
     driver: @shoves.keys().max_by(bone => @shoves[bone]),
   }
+}
+
+// It's rounded down, so that it never flatters.
+spec fn is_percent(percent: Int, part: Int, whole: Int) -> Bool {
+  if whole == 0 { percent == 0 } else { percent * whole <= 100 * part < (percent + 1) * whole }
 }

@@ -19,6 +19,8 @@ pub type Night {
 }
   // Nothing moves after dawn.
   claim @creature.ticks <= dawn_tick
+  // The notes cover the whole journey so far.
+  claim @notes.ticks == @creature.ticks
 
 pub fn Night.new(skeleton: Skeleton) -> Night {
   creature = Creature(skeleton)

@@ -1,5 +1,6 @@
 import ./bones { Bone }
-import ./specimens { assembled, homecomer, tripod }
+import ./specimens { assembled, center_of, homecomer, jumble, tripod }
+import ./vector { Vector }
 
 fn finished(skeleton: Skeleton) -> Night {
   var night = Night(skeleton)
@@ -41,6 +42,41 @@ test "the notes agree with a count that's made from the poses" {
 
   movement = finished(tripod()).movement()
   expect (movement.percent_airborne, movement.percent_face_down) == (airborne / 81, face_down / 81)
+}
+
+// The turns are added up from which way each bone is drawn pointing, tick by tick.
+test "the distance, the turns and the driver agree with an onlooker's" {
+  skeleton = each(assembled([(:left_arm, :neck)]), homecomer(), tripod(), jumble(2, 12))
+  var creature = Creature(skeleton), pose = creature.pose()
+  var turned = pose.placements.map(_ => 0.0), shoves = Bone.all.map(_ => 0.0)
+  while creature.ticks < 8100 and creature.center.x < 3000.0 {
+    creature.tick()
+    next = creature.pose()
+    for index, it in next.placements {
+      (from, to) = (Vector.toward(pose.placements[index].angle), Vector.toward(it.angle))
+      turned[index] += from.cross(to).atan2(from.dot(to)).to_degrees() / 360.0
+    }
+
+    for it in creature.contacts {
+      shoves[Int(next.placements[it.part].bone)] += max(it.impulse().x, 0.0)
+    }
+
+    pose = next
+  }
+
+  movement = finished(skeleton).movement()
+  expect movement.meters.is_near(center_of(pose).x / 100.0, 1e-6)
+  expect movement.seconds == F64(creature.ticks) / 180.0
+  expect F64(movement.head_spins) == turned[0].abs().floor()
+
+  var somersaults = 0
+  while turned[0].abs() >= F64(somersaults + 1)
+      and 2 * turned.count(it => it.abs() >= F64(somersaults + 1)) >= turned.size {
+    somersaults += 1
+  }
+
+  expect movement.somersaults == somersaults
+  expect movement.driver == Bone.all[1..].max_by(it => shoves[Int(it)])
 }
 
 test "a windmilling arm rolls its skull along, and a kicking thigh drags it" {

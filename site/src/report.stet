@@ -9,6 +9,10 @@ import ./taxonomy { Name }
 pub data Report { name: Name, build: Text, habit: Text, outcome: Text }
 
 pub fn Report.new(night: Night) -> Report {
+  // The name is that of this night's own skeleton and measurements.
+  claim taxonomy.is_genus_of(result.name.genus, night.skeleton.attachments)
+  claim result.name.species == taxonomy.gait_of(night.movement()).latin
+
   movement = night.movement()
   Report {
     name: taxonomy.name_of(night.skeleton, movement),
@@ -26,16 +30,17 @@ fn describe_build(skeleton: Skeleton) -> Text {
   "A skull and {bones} in {limbs}, built on the {trunk.label}. Correctly placed: {proper}."
 }
 
+// Each sentence says only what was measured.
 fn describe_gait(movement: Movement) -> Text {
   match taxonomy.gait_of(movement) {
     :lying => "Ended within a meter of where it began."
-    :retreating => "Set off away from home."
+    :retreating => "Ended {(-movement.meters).to_fixed(1)} m farther from home than it began."
     :somersaulting => "Turned {movement.somersaults} somersaults."
     :head_spinning => "Spun its head round {movement.head_spins} times."
     :bounding => "Spent {movement.percent_airborne}% of the journey in the air."
     :plowing => "Spent {movement.percent_face_down}% of the journey on its face."
     :strutting => "Hardly let its head touch the ground."
-    :creeping => "Kept low, and now and then bumped its head."
+    :creeping => "Had its head on the ground for {movement.percent_face_down}% of the journey."
   }
 }
 

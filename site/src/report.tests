@@ -31,6 +31,15 @@ test "the habit quotes the figure that earned the species" {
     == "Spent 23% of the journey on its face."
   expect describe_gait(Movement { ..busy, somersaults: 6 }) == "Turned 6 somersaults."
   expect describe_gait(Movement { ..busy, head_spins: 12 }) == "Spun its head round 12 times."
+
+  plod = Movement { ..busy, percent_airborne: 5, percent_face_down: 11 }
+  expect describe_gait(plod) == "Had its head on the ground for 11% of the journey."
+  expect describe_gait(Movement { ..plod, percent_face_down: 2 })
+    == "Hardly let its head touch the ground."
+  expect describe_gait(Movement { ..plod, meters: 0.9 })
+    == "Ended within a meter of where it began."
+  expect describe_gait(Movement { ..plod, meters: -3.2 })
+    == "Ended 3.2 m farther from home than it began."
 }
 
 test "a skull on a windmilling arm somersaults as far as the fourth stone" {

@@ -1,7 +1,9 @@
 // Skeletons that the tests of several files share.
 import random
 import ./bones { Bone, Joint }
+import ./pose { Pose }
 import ./skeleton { Skeleton }
+import ./vector { Vector }
 
 pub fn assembled(pairs: [(Bone, Joint)]) -> Skeleton {
   var skeleton = Skeleton()
@@ -33,3 +35,10 @@ pub fn jumble(seed: Int, count: Int) -> Skeleton {
 
 // A creature that's known to get home.
 pub fn homecomer() -> Skeleton { jumble(1, 7) }
+
+// This measures the pose that would be drawn, and not the creature's own books.
+pub fn center_of(pose: Pose) -> Vector {
+  var total = Vector {}
+  for it in pose.placements { total += it.middle() * it.bone.kind.mass }
+  total / pose.placements.sum(it => it.bone.kind.mass)
+}

@@ -20,12 +20,20 @@ pub table Gait  | latin: Str | english: Str {
 
 // The first that fits is the one that an onlooker would remember.
 pub fn gait_of(movement: Movement) -> Gait {
+  claim fits(result, movement)
+  claim every other: Gait {
+    if Int(other) < Int(result) { not fits(other, movement) }
+  }
+
   // Nobody is credited with something that they never did.
   claim if result == :somersaulting { movement.somersaults > 0 }
   claim if result == :head_spinning { movement.head_spins > 0 }
   claim if result == :bounding { movement.percent_airborne > 0 }
   claim if result == :plowing { movement.percent_face_down > 0 }
   claim if result == :retreating { movement.meters < 0.0 }
+
+  // Nor is anybody who got somewhere called a layabout, or the other way about.
+  claim (result == :lying) == (movement.meters.abs() < 1.0)
 
   if movement.meters <= -1.0 { return :retreating }
   if movement.meters < 1.0 { return :lying }
@@ -34,6 +42,20 @@ pub fn gait_of(movement: Movement) -> Gait {
   if movement.percent_airborne >= 30 { return :bounding }
   if movement.percent_face_down >= 20 { return :plowing }
   if movement.percent_face_down < 3 { :strutting } else { :creeping }
+}
+
+// What has to have been measured, for each gait to be a fair description.
+spec fn fits(gait: Gait, movement: Movement) -> Bool {
+  match gait {
+    :lying => -1.0 < movement.meters < 1.0
+    :retreating => movement.meters <= -1.0
+    :somersaulting => movement.somersaults >= 5
+    :head_spinning => movement.head_spins >= 10
+    :bounding => movement.percent_airborne >= 30
+    :plowing => movement.percent_face_down >= 20
+    :strutting => movement.percent_face_down <= 2
+    :creeping => 3 <= movement.percent_face_down <= 19
+  }
 }
 
 pub data Name { genus: Text, species: Text, common: Text }
@@ -49,7 +71,7 @@ pub fn name_of(skeleton: Skeleton, movement: Movement) -> Name {
   Name { genus, species: gait.latin, common: "The {gait.english} {noun}" }
 }
 
-spec fn is_genus_of(genus: Str, attachments: [Attachment]) -> Bool {
+pub spec fn is_genus_of(genus: Str, attachments: [Attachment]) -> Bool {
   if attachments.is_empty() { return genus == "Calvaria" }
   if attachments.size >= 4 and every it in attachments { it.joint.proper == it.bone.kind } {
     return genus == "Homo"
