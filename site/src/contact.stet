@@ -1,6 +1,7 @@
 // A bone pushing on the ground.
 import ./graveyard { Touch }
 import ./part { Part, Spot }
+import ./pose { Knob }
 import ./vector { Vector }
 
 // Old bones are burred, like a snake's belly. They catch when they shove away from home, and slip
@@ -8,22 +9,29 @@ import ./vector { Vector }
 const catching_friction = 1.6
 const slipping_friction = 0.15
 
+// A bone that slides at less than this many centimeters a second is being held still.
+const still_speed = 0.01
+
 // A bone may rest this many centimeters deep. Any deeper, it's eased out at a limited speed.
 const resting_depth = 0.4
 const easing = 30.0
 const top_easing_speed = 120.0
 
-// `part` is a position in the creature's list. `press` is this tick's impulse out of the ground,
-// and `grip` is its impulse along the ground, toward home.
+// `part` is a position in the creature's list, and `knob` is the one of its knobs that touches, in
+// the bone's own frame. `press` is this tick's impulse out of the ground, and `grip` is its impulse
+// along the ground, toward home.
 pub type Contact {
   pub readonly part: Int,
+  pub readonly knob: Knob,
   pub readonly spot: Spot,
-  touch: Touch,
+  pub readonly touch: Touch,
   pub readonly press: F64 = 0.0,
   pub readonly grip: F64 = 0.0,
 }
 
-pub fn Contact.new(part: Int, spot: Spot, touch: Touch) -> Contact { Contact { part, spot, touch } }
+pub fn Contact.new(part: Int, knob: Knob, spot: Spot, touch: Touch) -> Contact {
+  Contact { part, knob, spot, touch }
+}
 
 // What the ground gives back to the bone.
 pub fn Contact.impulse(self) -> Vector {
@@ -44,4 +52,26 @@ pub fn Contact.solve(edit self, edit part: Part) {
   grip = to_stop.clamp(-slipping_friction * press, catching_friction * press)
   part.push(@spot, homeward * (grip - @grip))
   @grip = grip
+}
+
+// Whether the grip is pushing the bone the way that it's already sliding.
+pub fn Contact.is_driving(self, part: Part) -> Bool {
+  slip = part.velocity_at(@spot).dot(@touch.normal.quarter_turned())
+  (@grip > 0.0 and slip > still_speed) or (@grip < 0.0 and slip < -still_speed)
+}
+
+// Takes back this tick's grip.
+pub fn Contact.let_go(edit self, edit part: Part) {
+  part.push(@spot, @touch.normal.quarter_turned() * -@grip)
+  @grip = 0.0
+}
+
+// The rest is for claims, and shares no code with the solver.
+
+// The bone is still, to a tenth of a millimeter a second, or else the grip isn't with its slide.
+pub spec fn Contact.only_resists(self, part: Part) -> Bool {
+  velocity_x = part.velocity.x + -@spot.arm.y * part.spin + @spot.slide.x
+  velocity_y = part.velocity.y + @spot.arm.x * part.spin + @spot.slide.y
+  homeward = velocity_x * -@touch.normal.y + velocity_y * @touch.normal.x
+  not (homeward > 0.01 and @grip > 0.0) and not (homeward < -0.01 and @grip < 0.0)
 }

@@ -67,10 +67,16 @@ pub fn Creature.tick(edit self) {
     @velocity.x == old @velocity.x
   }
 
+  // Friction only resists. No bone ends the tick sliding the way that the ground's grip pushed it.
+  claim every it in @contacts {
+    0 <= it.part < @parts.size and it.only_resists(@parts[it.part])
+  }
+
   for edit part in @parts { part.velocity.y += gravity * tick_seconds }
   flex(edit @parts, edit @hinges, @seconds())
   @contacts = find_contacts(@parts, @center)
   solve(edit @parts, edit @hinges, edit @contacts)
+  release_driving_grips(edit @parts, edit @contacts)
 
   @velocity += total_impulse(@contacts) / @mass
   @velocity.y += gravity * tick_seconds
@@ -97,7 +103,7 @@ fn find_contacts(parts: [Part], center: Vector) -> List<Contact> {
       spot = part.spot(knob.center)
       for touch in graveyard.touches(Knob { ..knob, center: center + part.offset + spot.arm }) {
         rim = Spot { ..spot, arm: spot.arm - touch.normal * knob.radius }
-        contacts.push(Contact(index, rim, touch))
+        contacts.push(Contact(index, knob, rim, touch))
       }
     }
   }
@@ -110,6 +116,19 @@ fn solve(edit parts: [Part], edit hinges: [Hinge], edit contacts: [Contact]) {
   for _ in 0..solver_rounds {
     for edit hinge in hinges { hinge.solve(edit parts, tick_seconds) }
     for edit contact in contacts { contact.solve(edit parts[contact.part]) }
+  }
+}
+
+// Where a bone touches in several places, a later contact can undo the slide that an earlier one
+// was gripping against. That grip would drive the creature, so it's let go for this tick.
+fn release_driving_grips(edit parts: [Part], edit contacts: [Contact]) {
+  claim terminates
+
+  while contacts.find_where(it => it.is_driving(parts[it.part])) is some(at) {
+    decreases contacts.count(it => it.grip != 0.0)
+
+    edit contact = contacts[at]
+    contact.let_go(edit parts[contact.part])
   }
 }
 

@@ -39,6 +39,33 @@ test "the ground never pulls, and only grips a bone that presses on it" {
   }
 }
 
+// How fast the point of a bone at `arm` from its middle has moved, going by two drawings of it.
+// `along` is how far that point's knob is along the bone.
+fn drawn_velocity(from: Placement, to: Placement, arm: Vector, along: F64) -> Vector {
+  from_middle = along - from.bone.kind.length / 2.0
+  moved = to.middle()
+    - from.middle()
+    + arm.quarter_turned() * (to.angle - from.angle)
+    + Vector.toward(from.angle) * (from_middle * (to.stretch - from.stretch))
+  moved * F64(ticks_a_second)
+}
+
+test "the friction never pushes a bone the way that it's sliding" {
+  var creature = Creature(jumble(each(0..3), each(2, 6, 11, 16)))
+  for _ in 0..15 * ticks_a_second {
+    before = creature.pose()
+    creature.tick()
+    after = creature.pose()
+    for it in creature.contacts {
+      (from, to) = (before.placements[it.part], after.placements[it.part])
+      homeward = it.touch.normal.quarter_turned()
+      slip = drawn_velocity(from, to, it.spot.arm, it.knob.center.x).dot(homeward)
+      friction = it.impulse().dot(homeward)
+      expect slip.abs() < 0.011 or friction.abs() < 1e-9 or slip * friction < 0.0
+    }
+  }
+}
+
 test "it holds together, and stays above the turf, all night" {
   skeleton = jumble(each(0..3), each(4, 10, 16))
   var creature = Creature(skeleton)

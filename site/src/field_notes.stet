@@ -16,7 +16,9 @@ pub type FieldNotes {
   shoves: Map<Bone, F64> = Map(),
 }
   // No tick is counted twice, or as both in the air and on its face.
-  claim @airborne_ticks >= 0 and @face_down_ticks >= 0 and @airborne_ticks + @face_down_ticks <= @ticks
+  claim @airborne_ticks >= 0
+    and @face_down_ticks >= 0
+    and @airborne_ticks + @face_down_ticks <= @ticks
 
 pub fn FieldNotes.new(creature: Creature) -> FieldNotes {
   FieldNotes { sketches: [creature.pose()] }
@@ -24,7 +26,10 @@ pub fn FieldNotes.new(creature: Creature) -> FieldNotes {
 
 // Call this after each of the creature's ticks.
 pub fn FieldNotes.observe(edit self, creature: Creature) {
-  spec has_skull_down = any it in creature.contacts { 0 <= it.part < creature.parts.size and creature.parts[it.part].bone == :skull }
+  spec has_skull_down = any it in creature.contacts {
+    0 <= it.part < creature.parts.size and creature.parts[it.part].bone == :skull
+  }
+
   claim @ticks == old @ticks + 1
   claim @airborne_ticks == old @airborne_ticks + Int(creature.contacts.size == 0)
   claim @face_down_ticks == old @face_down_ticks + Int(has_skull_down)
