@@ -1,7 +1,7 @@
 // A bone pushing on the ground.
-import ./graveyard { Touch }
+import ./graveyard { Touch, is_true_touch }
 import ./part { Part, Spot }
-import ./pose { Knob }
+import ./pose { Knob, knobs_of }
 import ./vector { Vector }
 
 // Old bones are burred, like a snake's belly. They catch when they shove away from home, and slip
@@ -28,6 +28,8 @@ pub type Contact {
   pub readonly press: F64 = 0.0,
   pub readonly grip: F64 = 0.0,
 }
+  // The ground never pulls, and grips no harder than the bone's pressing allows.
+  claim not (@press < 0.0 or @grip > 1.6 * @press or @grip < -0.15 * @press)
 
 pub fn Contact.new(part: Int, knob: Knob, spot: Spot, touch: Touch) -> Contact {
   Contact { part, knob, spot, touch }
@@ -74,4 +76,23 @@ pub spec fn Contact.only_resists(self, part: Part) -> Bool {
   velocity_y = part.velocity.y + @spot.arm.x * part.spin + @spot.slide.y
   homeward = velocity_x * -@touch.normal.y + velocity_y * @touch.normal.x
   not (homeward > 0.01 and @grip > 0.0) and not (homeward < -0.01 and @grip < 0.0)
+}
+
+// It's one of the part's own knobs, and that has reached the ground, with the creature at `center`.
+pub spec fn Contact.is_real(self, part: Part, center: Vector) -> Bool {
+  (along, across) = ((@knob.center.x - part.bone.kind.length / 2.0) * part.stretch, @knob.center.y)
+  place = Vector {
+    x: center.x + part.offset.x + (part.axis.x * along + -part.axis.y * across),
+    y: center.y + part.offset.y + (part.axis.y * along + part.axis.x * across),
+  }
+
+  (any knob in knobs_of(part.bone.kind) { identical(knob, @knob) })
+    and is_true_touch(@touch, Knob { center: place, radius: @knob.radius })
+}
+
+// The impulse toward home that these contacts get from the ground.
+pub spec fn homeward_impulse(contacts: [Contact]) -> F64 {
+  last = contacts.last() else return 0.0
+  homeward_impulse(contacts[..contacts.size - 1])
+    + (last.touch.normal.x * last.press + -last.touch.normal.y * last.grip)
 }

@@ -2,7 +2,7 @@
 //
 // Its travel is kept apart from its wriggling. The parts only know where they are from the center
 // of mass, and the center answers to nothing but gravity and the bones that touch the ground.
-import ./contact { Contact }
+import ./contact { Contact, homeward_impulse }
 import ./graveyard
 import ./hinge { Hinge }
 import ./motions { motion_of }
@@ -59,8 +59,13 @@ pub fn Creature.tick(edit self) {
 
   // Its speed toward home changes by just what the ground gave its bones, and it goes at that
   // speed.
-  claim identical(@velocity.x, old @velocity.x + total_impulse(@contacts).x / @mass)
+  claim identical(@velocity.x, old @velocity.x + homeward_impulse(@contacts) / @mass)
   claim identical(@center.x, old @center.x + @velocity.x * tick_seconds)
+
+  // Each contact is a bone that really was touching the turf or a gravestone.
+  claim every it in @contacts {
+    0 <= it.part < (old @parts).size and it.is_real((old @parts)[it.part], old @center)
+  }
 
   // It can't swim through the air.
   claim if @contacts.is_empty() and @mass > 0.0 and (old @velocity.x).is_finite() {
@@ -86,6 +91,8 @@ pub fn Creature.tick(edit self) {
 }
 
 fn flex(edit parts: [Part], edit hinges: [Hinge], seconds: F64) {
+  claim are_in_same_places(parts, old parts)
+
   (now, next) = (flustered(seconds), flustered(seconds + tick_seconds))
   for edit hinge in hinges {
     bone = parts[hinge.child].bone
@@ -97,6 +104,10 @@ fn flex(edit parts: [Part], edit hinges: [Hinge], seconds: F64) {
 fn flustered(seconds: F64) -> F64 { seconds + seconds * seconds / 200.0 }
 
 fn find_contacts(parts: [Part], center: Vector) -> List<Contact> {
+  claim every it in result {
+    0 <= it.part < parts.size and it.is_real(parts[it.part], center)
+  }
+
   var contacts = List<Contact>()
   for index, part in parts {
     for knob in knobs_of(part.bone.kind) {
@@ -113,6 +124,8 @@ fn find_contacts(parts: [Part], center: Vector) -> List<Contact> {
 
 // Satisfying one hinge or contact upsets its neighbors, so they take turns until they nearly agree.
 fn solve(edit parts: [Part], edit hinges: [Hinge], edit contacts: [Contact]) {
+  claim are_same_touches(contacts, old contacts)
+
   for _ in 0..solver_rounds {
     for edit hinge in hinges { hinge.solve(edit parts, tick_seconds) }
     for edit contact in contacts { contact.solve(edit parts[contact.part]) }
@@ -123,6 +136,11 @@ fn solve(edit parts: [Part], edit hinges: [Hinge], edit contacts: [Contact]) {
 // was gripping against. That grip would drive the creature, so it's let go for this tick.
 fn release_driving_grips(edit parts: [Part], edit contacts: [Contact]) {
   claim terminates
+  claim every it in contacts {
+    0 <= it.part < parts.size and it.only_resists(parts[it.part])
+  }
+
+  claim are_same_touches(contacts, old contacts)
 
   while contacts.find_where(it => it.is_driving(parts[it.part])) is some(at) {
     decreases contacts.count(it => it.grip != 0.0)
@@ -134,8 +152,24 @@ fn release_driving_grips(edit parts: [Part], edit contacts: [Contact]) {
 
 fn total_impulse(contacts: [Contact]) -> Vector {
   claim if contacts.is_empty() { result.x == 0.0 }
+  claim identical(result.x, homeward_impulse(contacts))
 
   var total = Vector {}
   for contact in contacts { total += contact.impulse() }
   total
+}
+
+// The solver changes speeds and impulses. It moves no bone, and makes up no contact.
+spec fn are_in_same_places(parts: [Part], before: [Part]) -> Bool {
+  parts.size == before.size and every at, it in parts {
+    identical(it, Part { ..before[at], velocity: it.velocity, spin: it.spin, growth: it.growth })
+  }
+}
+
+spec fn are_same_touches(contacts: [Contact], before: [Contact]) -> Bool {
+  contacts.size == before.size and every at, it in contacts {
+    it.part == before[at].part
+      and identical(it.knob, before[at].knob)
+      and identical(it.touch, before[at].touch)
+  }
 }

@@ -1,4 +1,4 @@
-import ./specimens { assembled, center_of, jumble }
+import ./specimens { assembled, center_of, homecomer, jumble, tripod }
 import ./bones { Joint }
 
 type BoneCount = Int where 0 <= it <= 16
@@ -29,6 +29,41 @@ test "its speed only changes while a bone is on the ground" {
     expect is_touching or new_speed.is_near(speed, 1e-9)
     speed = new_speed
   }
+}
+
+// How deep a knob is in the turf and in each stone, worked out with the stone stood upright.
+fn depths_of(knob: Knob) -> List<F64> {
+  in_stones = graveyard.gravestones.map(stone => {
+    upright = (knob.center - Vector(stone.x, 0.0)).along(Vector.toward(-stone.lean))
+    above_shaft = max(-upright.y - stone.shaft, 0.0)
+    stone.radius + knob.radius - upright.x.hypot(above_shaft)
+  })
+
+  in_stones + [knob.center.y + knob.radius]
+}
+
+test "the drawn creature is moved by just the bones that are drawn touching the ground" {
+  skeleton = each(homecomer(), tripod(), jumble(2, 16))
+  var creature = Creature(skeleton), velocity = Vector {}, stone_contacts = 0
+  mass = creature.pose().placements.sum(it => it.bone.kind.mass)
+  for _ in 0..30 * ticks_a_second {
+    before = creature.pose()
+    creature.tick()
+    var expected = velocity + Vector(0.0, 981.0 / 180.0)
+    for it in creature.contacts { expected += it.impulse() / mass }
+    velocity = (center_of(creature.pose()) - center_of(before)) * 180.0
+    expect velocity.distance_to(expected) < 1e-6
+
+    for index, placement in before.placements {
+      depths = Pose { placements: [placement] }.knobs().flat_map(depths_of).filter(it => it >= 0.0)
+      found = creature.contacts.filter(it => it.part == index).map(it => it.touch.depth)
+      expect found.size == depths.size and found.sum().is_near(depths.sum(), 1e-6)
+    }
+
+    stone_contacts += creature.contacts.count(it => it.touch.normal.x != 0.0)
+  }
+
+  expect stone_contacts > 0
 }
 
 test "the ground never pulls, and only grips a bone that presses on it" {
@@ -66,13 +101,14 @@ test "the friction never pushes a bone the way that it's sliding" {
   }
 }
 
-test "it holds together, and stays above the turf, all night" {
+test "it holds together, and stays out of the turf and the stones, all night" {
   skeleton = jumble(each(0..3), each(4, 10, 16))
   var creature = Creature(skeleton)
   while creature.seconds() < 45.0 {
     for _ in 0..7 { creature.tick() }
     expect widest_gap(skeleton, creature.pose()) < 5.0
     expect creature.pose().bounds().bottom < 10.0
+    expect creature.pose().knobs().flat_map(depths_of).all(it => it < 10.0)
   }
 }
 

@@ -27,6 +27,11 @@ fn Gravestone.upward(self) -> Vector { Vector(@lean.sin(), -@lean.cos()) }
 pub data Touch { normal: Vector, depth: F64 }
 
 pub fn touches(knob: Knob) -> List<Touch> {
+  claim every touch in result { is_true_touch(touch, knob) }
+  claim if knob.center.y + knob.radius >= 0.0 {
+    any touch in result { is_on_turf(touch, knob) }
+  }
+
   var found = gravestones.filter_map(stone => stone.touch(knob))
   depth = knob.center.y + knob.radius
   if depth >= 0.0 { found.push(Touch { normal: Vector(0.0, -1.0), depth }) }
@@ -34,12 +39,38 @@ pub fn touches(knob: Knob) -> List<Touch> {
 }
 
 fn Gravestone.touch(self, knob: Knob) -> Touch? {
+  claim if result is some(touch) { is_on_stone(touch, knob, self) }
+
   from_foot = knob.center - Vector(@x, 0.0)
   if from_foot.x.abs() > @shaft + @radius + knob.radius { return none }
 
   upward = @upward()
   away = from_foot - upward * min(from_foot.dot(upward), @shaft)
   depth = @radius + knob.radius - away.length()
-  if depth < 0.0 { return none }
+  if not depth >= 0.0 { return none }
   Touch { normal: if away.length() > 0.0 { away / away.length() } else { upward }, depth }
+}
+
+// The rest is for claims. The knob has reached the ground, and the touch points straight out of it.
+pub spec fn is_true_touch(touch: Touch, knob: Knob) -> Bool {
+  is_on_turf(touch, knob) or any stone in gravestones { is_on_stone(touch, knob, stone) }
+}
+
+spec fn is_on_turf(touch: Touch, knob: Knob) -> Bool {
+  knob.center.y + knob.radius >= 0.0 and touch.normal.x == 0.0 and touch.normal.y == -1.0
+}
+
+// A stone is all that's within its radius of a line, which runs up from its foot to its head.
+spec fn is_on_stone(touch: Touch, knob: Knob, stone: Gravestone) -> Bool {
+  (up_x, up_y) = (stone.lean.sin(), -stone.lean.cos())
+  (x, y) = (knob.center.x - stone.x, knob.center.y - 0.0)
+  height = min(x * up_x + y * up_y, stone.shaft)
+  (out_x, out_y) = (x - up_x * height, y - up_y * height)
+  distance = (out_x * out_x + out_y * out_y).sqrt()
+  stone.radius + knob.radius - distance >= 0.0
+    and if distance > 0.0 {
+      identical(touch.normal, Vector { x: out_x / distance, y: out_y / distance })
+    } else {
+      identical(touch.normal, Vector { x: up_x, y: up_y })
+    }
 }
