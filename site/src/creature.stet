@@ -2,6 +2,7 @@
 //
 // Its travel is kept apart from its wriggling. The parts only know where they are from the center
 // of mass, and the center answers to nothing but gravity and the bones that touch the ground.
+import ./bones { Bone }
 import ./contact { Contact, homeward_impulse }
 import ./graveyard
 import ./hinge { Hinge }
@@ -26,10 +27,29 @@ pub type Creature {
   mass: F64,
   hinges: List<Hinge>,
 }
+  // Every part but the skull has a hinge of its own, on an earlier part that has that joint.
+  claim @parts.size == @hinges.size + 1
+  claim every at, hinge in @hinges {
+    hinge.child == at + 1
+      and 0 <= hinge.parent <= at
+      and @parts[hinge.parent].bone == hinge.joint.owner
+  }
+
+// It has just the skeleton's bones, each on the joint where it was caught.
+pub spec fn Creature.is_built_from(self, skeleton: Skeleton) -> Bool {
+  @hinges.size == skeleton.attachments.size
+    and @parts[0].bone == :skull
+    and every at, it in skeleton.attachments {
+      @parts[at + 1].bone == it.bone and @hinges[at].joint == it.joint
+    }
+}
 
 // The creature starts at rest, with its center over the crypt's door and its lowest bone `drop`
 // above the turf.
 pub fn Creature.new(skeleton: Skeleton, drop: F64 = 10.0) -> Creature {
+  claim result.is_built_from(skeleton)
+  claim result.center.x == 0.0 and result.velocity.x == 0.0
+
   pose = Pose(skeleton, Vector {}, 0.0, 0.0)
   mass = pose.placements.sum(it => it.bone.kind.mass)
   var center = Vector {}
@@ -56,6 +76,14 @@ pub fn Creature.pose(self) -> Pose {
 
 pub fn Creature.tick(edit self) {
   claim @ticks == old @ticks + 1
+
+  // It keeps its bones and its joints, and each muscle works at the motion of its own bone.
+  claim @parts.size == (old @parts).size
+    and every at, it in @parts { it.bone == (old @parts)[at].bone }
+  claim every at, it in @hinges { it.joint == (old @hinges)[at].joint }
+  claim every at, it in @hinges {
+    works_its_bone(it, @parts[at + 1].bone, (old self).seconds())
+  }
 
   // Its speed toward home changes by just what the ground gave its bones, and it goes at that
   // speed.
@@ -92,6 +120,13 @@ pub fn Creature.tick(edit self) {
 
 fn flex(edit parts: [Part], edit hinges: [Hinge], seconds: F64) {
   claim are_in_same_places(parts, old parts)
+  claim hinges.size == (old hinges).size and every at, it in hinges {
+    it.joint == (old hinges)[at].joint
+      and it.parent == (old hinges)[at].parent
+      and it.child == (old hinges)[at].child
+      and 0 <= it.child < parts.size
+      and works_its_bone(it, parts[it.child].bone, seconds)
+  }
 
   (now, next) = (flustered(seconds), flustered(seconds + tick_seconds))
   for edit hinge in hinges {
@@ -124,7 +159,9 @@ fn find_contacts(parts: [Part], center: Vector) -> List<Contact> {
 
 // Satisfying one hinge or contact upsets its neighbors, so they take turns until they nearly agree.
 fn solve(edit parts: [Part], edit hinges: [Hinge], edit contacts: [Contact]) {
-  claim are_same_touches(contacts, old contacts)
+  claim are_in_same_places(parts, old parts) and are_same_touches(contacts, old contacts)
+  claim hinges.size == (old hinges).size
+    and every at, it in hinges { it.wants_same_as((old hinges)[at]) }
 
   for _ in 0..solver_rounds {
     for edit hinge in hinges { hinge.solve(edit parts, tick_seconds) }
@@ -140,7 +177,7 @@ fn release_driving_grips(edit parts: [Part], edit contacts: [Contact]) {
     0 <= it.part < parts.size and it.only_resists(parts[it.part])
   }
 
-  claim are_same_touches(contacts, old contacts)
+  claim are_in_same_places(parts, old parts) and are_same_touches(contacts, old contacts)
 
   while contacts.find_where(it => it.is_driving(parts[it.part])) is some(at) {
     decreases contacts.count(it => it.grip != 0.0)
@@ -157,6 +194,14 @@ fn total_impulse(contacts: [Contact]) -> Vector {
   var total = Vector {}
   for contact in contacts { total += contact.impulse() }
   total
+}
+
+spec fn works_its_bone(hinge: Hinge, bone: Bone, seconds: F64) -> Bool {
+  hinge.is_aimed(
+    motion_of(bone, flustered(seconds)),
+    motion_of(bone, flustered(seconds + tick_seconds)),
+    tick_seconds,
+  )
 }
 
 // The solver changes speeds and impulses. It moves no bone, and makes up no contact.

@@ -20,8 +20,8 @@ const mending = 0.25
 // `parent` and `child` are positions in the creature's list of parts. `pull` and `twist` are this
 // tick's impulses, which are also the first guess for the next tick's.
 pub type Hinge {
-  joint: Joint,
-  parent: Int,
+  pub readonly joint: Joint,
+  pub readonly parent: Int,
   pub readonly child: Int,
   on_parent: Spot = Spot {},
   on_child: Spot = Spot {},
@@ -35,6 +35,8 @@ pub fn Hinge.new(joint: Joint, parent: Int, child: Int) -> Hinge { Hinge { joint
 
 // Starts a tick of `seconds`, in which the bone wants to go from one motion to the next.
 pub fn Hinge.aim(edit self, edit parts: [Part], now: Motion, next: Motion, seconds: F64) {
+  claim @is_aimed(now, next, seconds)
+
   parts[@child].growth = (next.stretch - parts[@child].stretch) / seconds
   @on_parent = parts[@parent].spot(@joint.place())
   @on_child = parts[@child].spot(Vector {})
@@ -79,4 +81,16 @@ fn Hinge.apply_pull(self, edit parts: [Part], pull: Vector) {
 fn Hinge.apply_twist(self, edit parts: [Part], twist: F64) {
   parts[@child].spin += twist / parts[@child].inertia
   parts[@parent].spin -= twist / parts[@parent].inertia
+}
+
+// The muscle is trying to turn at the motion's own pace, give or take its hurry to catch up.
+pub spec fn Hinge.is_aimed(self, now: Motion, next: Motion, seconds: F64) -> Bool {
+  any hurry: F64 {
+    not (hurry.abs() > 5.0) and identical(@wanted_spin, (next.bend - now.bend) / seconds + hurry)
+  }
+}
+
+// They're the same joint, and want the same. Only their impulses may differ.
+pub spec fn Hinge.wants_same_as(self, other: Hinge) -> Bool {
+  identical(self, Hinge { ..other, pull: @pull, twist: @twist })
 }

@@ -19,6 +19,8 @@ pub type Night {
 }
   // Nothing moves after dawn.
   claim @creature.ticks <= dawn_tick
+  // What crawls is the skeleton that was caught, and that the plate describes.
+  claim @creature.is_built_from(@skeleton)
   // The notes cover the whole journey so far.
   claim @notes.ticks == @creature.ticks
 

@@ -1,7 +1,7 @@
 // Where a skeleton's bones are at one moment.
 import ./bones { Bone, Joint, Kind }
 import ./motions { motion_of }
-import ./skeleton { Skeleton }
+import ./skeleton { Attachment, Skeleton }
 import ./vector { Vector }
 
 pub data Placement { bone: Bone, origin: Vector = Vector {}, angle: F64 = 0.0, stretch: F64 = 1.0 }
@@ -42,6 +42,19 @@ pub data Pose { placements: List<Placement> }
 
 // The pose that the bones take at `seconds` if nothing is in their way.
 pub fn Pose.new(skeleton: Skeleton, skull_at: Vector, skull_angle: F64, seconds: F64) -> Pose {
+  claim result.placements.size == skeleton.attachments.size + 1
+  claim identical(result.placements[0], Placement {
+    bone: :skull,
+    origin: skull_at,
+    angle: skull_angle,
+  })
+
+  claim every at, it in skeleton.attachments {
+    any parent in 0..=at {
+      hangs_on(result.placements[at + 1], result.placements[parent], it, seconds)
+    }
+  }
+
   var pose = Pose { placements: [Placement { bone: :skull, origin: skull_at, angle: skull_angle }] }
   for attachment in skeleton.attachments {
     (bone, joint) = (attachment.bone, attachment.joint)
@@ -52,6 +65,21 @@ pub fn Pose.new(skeleton: Skeleton, skull_at: Vector, skull_angle: F64, seconds:
   }
 
   pose
+}
+
+// The bone starts at its joint, and is making its own motion there.
+spec fn hangs_on(
+  child: Placement,
+  parent: Placement,
+  attachment: Attachment,
+  seconds: F64,
+) -> Bool {
+  (joint, motion) = (attachment.joint, motion_of(attachment.bone, seconds))
+  child.bone == attachment.bone
+    and parent.bone == joint.owner
+    and identical(child.origin, parent.point(Vector(joint.x, joint.y)))
+    and identical(child.angle, parent.angle + joint.degrees.to_radians() + motion.bend)
+    and identical(child.stretch, motion.stretch)
 }
 
 pub fn Pose.of(self, bone: Bone) -> Placement {
