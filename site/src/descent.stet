@@ -8,7 +8,7 @@ import ./vector { Vector }
 pub const glow_seconds = 0.7
 
 // How many centimeters away from the glowing joint a bone can be caught.
-pub const reach = 260
+const reach = 260.0
 
 // `glow_age` is how long this joint has glowed, and `last_catch` is when a bone was last attached.
 // The skull has turned by `roll`, and is `height` above the stairs.
@@ -24,6 +24,8 @@ pub type Descent {
 }
   // The glow is always on a joint that can take a bone.
   claim @skeleton.is_free(@glow)
+  // Every bone that isn't on the skeleton is on the stairs, once.
+  claim staircase.has_each_bone_once(@tumblers)
 
 pub fn Descent.new(seed: Int) -> Descent {
   Descent { skeleton: Skeleton(), glow: :neck, tumblers: staircase.scatter(seed) }
@@ -43,24 +45,40 @@ pub fn Descent.steps_left(self) -> Int {
   staircase.step_count - steps
 }
 
-pub fn Descent.loose(self) -> List<Tumbler> { @tumblers.filter(it => not @skeleton.has(it.bone)) }
+pub fn Descent.loose(self) -> List<Tumbler> {
+  claim every it in result { @is_loose(it) }
+  claim every it in @tumblers {
+    if @is_loose(it) {
+      any other in result { identical(other, it) }
+    }
+  }
 
-// The whole centimeters between a bone and the glowing joint.
-fn Descent.distance_to(self, tumbler: Tumbler) -> Int {
-  tumbler.position(@seconds).distance_to(@glow_position()).to_int_clamped()
+  @tumblers.filter(it => not @skeleton.has(it.bone))
 }
 
 // The bone that a press would catch now.
 pub fn Descent.nearest(self) -> Tumbler? {
-  claim (result is none) == @loose().all(it => @distance_to(it) > reach)
+  claim (result is not none) == any it in @tumblers { @is_loose(it) and @gap_to(it) <= 260.0 }
   claim if result is some(found) {
-    not @skeleton.has(found.bone)
-      and (any it in @tumblers { identical(it, found) })
-      and every other in @loose() { @distance_to(found) <= @distance_to(other) }
+    @is_loose(found)
+      and @gap_to(found) <= 260.0
+      and every other in @tumblers { not (@is_loose(other) and @gap_to(other) < @gap_to(found)) }
   }
 
-  found = try @loose().min_by(it => @distance_to(it))
-  if @distance_to(found) <= reach { found } else { none }
+  glow = @glow_position()
+  in_reach = @loose().filter(it => it.position(@seconds).distance_to(glow) <= reach)
+  in_reach.min_by(it => it.position(@seconds).distance_to(glow))
+}
+
+// These two are for claims, and don't use the code that lists and measures the bones.
+spec fn Descent.is_loose(self, tumbler: Tumbler) -> Bool {
+  (any it in @tumblers { identical(it, tumbler) })
+    and every it in @skeleton.attachments { it.bone != tumbler.bone }
+}
+
+spec fn Descent.gap_to(self, tumbler: Tumbler) -> F64 {
+  (joint, bone) = (@pose().place_of(@glow), tumbler.position(@seconds))
+  ((joint.x - bone.x) * (joint.x - bone.x) + (joint.y - bone.y) * (joint.y - bone.y)).sqrt()
 }
 
 // Attaches the nearest bone to the glowing joint, and returns it.
@@ -85,6 +103,12 @@ pub fn Descent.press(edit self) -> Tumbler? {
 pub fn Descent.advance(edit self, seconds: F64) {
   // Only a press attaches a bone.
   claim @skeleton == old @skeleton
+  claim @glow
+    == if old @glow_age + seconds >= glow_seconds {
+      @skeleton.free_joint_after(old @glow)
+    } else {
+      old @glow
+    }
 
   @seconds += seconds
 

@@ -56,7 +56,10 @@ pub fn Pose.new(skeleton: Skeleton, skull_at: Vector, skull_angle: F64, seconds:
   }
 
   var pose = Pose { placements: [Placement { bone: :skull, origin: skull_at, angle: skull_angle }] }
-  for attachment in skeleton.attachments {
+  for done, attachment in skeleton.attachments {
+    invariant pose.placements.size == done + 1
+    invariant every at in 0..done { any parent in 0..=at { hangs_on(pose.placements[at + 1], pose.placements[parent], skeleton.attachments[at], seconds) } }
+
     (bone, joint) = (attachment.bone, attachment.joint)
     motion = motion_of(bone, seconds)
     angle = pose.of(joint.owner).angle + joint.degrees.to_radians() + motion.bend
@@ -86,7 +89,13 @@ pub fn Pose.of(self, bone: Bone) -> Placement {
   @placements.first_where(it => it.bone == bone) else panic("that bone isn't attached")
 }
 
-pub fn Pose.place_of(self, joint: Joint) -> Vector { @of(joint.owner).point(joint.place()) }
+pub fn Pose.place_of(self, joint: Joint) -> Vector {
+  claim any it in @placements {
+    it.bone == joint.owner and identical(result, it.point(Vector(joint.x, joint.y)))
+  }
+
+  @of(joint.owner).point(joint.place())
+}
 
 pub fn Pose.knobs(self) -> List<Knob> {
   @placements.flat_map(placement => {

@@ -39,8 +39,10 @@ pub fn Skeleton.free_joints(self) -> List<Joint> { Joint.all.filter(joint => @is
 pub fn Skeleton.free_joint_after(self, joint: Joint) -> Joint {
   claim @is_free(result)
 
-  free = @free_joints()
-  free.first_where(it => Int(it) > Int(joint)) else free[0]
+  // No free joint is skipped, so the glow comes to each in turn.
+  claim every other: Joint { not (@is_free(other) and is_between(joint, other, result)) }
+
+  @free_joints().min_by(it => (Int(it) <= Int(joint), Int(it))) else panic("some joint is free")
 }
 
 // Nothing hangs from the newest bone yet, so the glow always has somewhere to go.
@@ -95,6 +97,15 @@ pub fn Skeleton.load_on(self, bone: Bone) -> Int {
 pub fn Attachment.is_proper(self) -> Bool { @joint.proper == @bone.kind }
 
 // The rest is for claims, and shares no code with the counts above.
+
+// Whether going round the joints from `from` passes `joint` before it gets to `to`.
+spec fn is_between(from: Joint, joint: Joint, to: Joint) -> Bool {
+  if Int(from) < Int(to) {
+    Int(from) < Int(joint) < Int(to)
+  } else {
+    Int(joint) > Int(from) or Int(joint) < Int(to)
+  }
+}
 
 // A limb ends at each bone whose joints are all empty.
 pub spec fn limbs_in(attachments: [Attachment]) -> Int {

@@ -30,11 +30,17 @@ pub data Tumbler {
 
 // Every bone but the skull, in the order that the skull will overtake them.
 pub fn scatter(seed: Int) -> List<Tumbler> {
+  claim has_each_bone_once(result)
+
   var rng = random.new(seed), bones = Bone.all.filter(bone => bone != :skull)
+  prove every one: Bone { bones.count_of(one) == Int(one != :skull) } by { cases one }
   rng.shuffle(edit bones)
+  prove every one: Bone { bones.count_of(one) == Int(one != :skull) }
 
   var tumblers = List<Tumbler>()
   for index, bone in bones {
+    invariant every one: Bone { tumblers.count(it => it.bone == one) == bones[..index].count_of(one) }
+
     overtaken = first_overtaking + seconds_between_bones * F64(index)
     tumblers.push(Tumbler {
       bone,
@@ -47,6 +53,10 @@ pub fn scatter(seed: Int) -> List<Tumbler> {
   }
 
   tumblers
+}
+
+pub spec fn has_each_bone_once(tumblers: [Tumbler]) -> Bool {
+  every bone: Bone { tumblers.count(it => it.bone == bone) == Int(bone != :skull) }
 }
 
 // A bone's middle never comes nearer to a step than this.
