@@ -37,11 +37,13 @@ pub fn Skeleton.free_joints(self) -> List<Joint> { Joint.all.filter(joint => @is
 
 // Goes round the free joints in a fixed order.
 pub fn Skeleton.free_joint_after(self, joint: Joint) -> Joint {
+  claim never panics
   claim @is_free(result)
 
   // No free joint is skipped, so the glow comes to each in turn.
   claim every other: Joint { not (@is_free(other) and is_between(joint, other, result)) }
 
+  proof some_joint_is_free(self)
   @free_joints().min_by(it => (Int(it) <= Int(joint), Int(it))) else panic("some joint is free")
 }
 
