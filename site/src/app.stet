@@ -3,11 +3,14 @@ import widgets/shortcuts { Command }
 import widgets/toasts
 import ./game
 import ./gauges { NightGauges, StairsGauges }
+import ./luck { Luck, RandomLuck }
 import ./plate_screen { PlateScreen }
 import ./recipe
 import ./sound
 import ./stage { Stage }
 import ./title { Title }
+
+with Luck = RandomLuck {}
 
 type Shortcut = catch_bone | mute
 

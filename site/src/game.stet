@@ -6,6 +6,7 @@ import ./art/stairs_scene { stairs_camera }
 import ./camera { Camera }
 import ./collection { Collection, Specimen }
 import ./descent { Descent }
+import ./luck { Luck }
 import ./night { Night }
 import ./recipe
 import ./skeleton { Skeleton }
@@ -73,7 +74,7 @@ pub fn fall_downstairs() {
 
   // The address shouldn't go on naming a skeleton that's no longer the one in play.
   if @linked_recipe is not none { router.replace("/") }
-  cut_to(:stairs(Descent(Random.below(1_000_000_000))))
+  cut_to(:stairs(Descent(Luck.seed())))
 }
 
 pub fn press() {

@@ -58,7 +58,16 @@ pub fn Pose.new(skeleton: Skeleton, skull_at: Vector, skull_angle: F64, seconds:
   var pose = Pose { placements: [Placement { bone: :skull, origin: skull_at, angle: skull_angle }] }
   for done, attachment in skeleton.attachments {
     invariant pose.placements.size == done + 1
-    invariant every at in 0..done { any parent in 0..=at { hangs_on(pose.placements[at + 1], pose.placements[parent], skeleton.attachments[at], seconds) } }
+    invariant every at in 0..done {
+      any parent in 0..=at {
+        hangs_on(
+          pose.placements[at + 1],
+          pose.placements[parent],
+          skeleton.attachments[at],
+          seconds,
+        )
+      }
+    }
 
     (bone, joint) = (attachment.bone, attachment.joint)
     motion = motion_of(bone, seconds)

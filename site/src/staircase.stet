@@ -39,7 +39,9 @@ pub fn scatter(seed: Int) -> List<Tumbler> {
 
   var tumblers = List<Tumbler>()
   for index, bone in bones {
-    invariant every one: Bone { tumblers.count(it => it.bone == one) == bones[..index].count_of(one) }
+    invariant every one: Bone {
+      tumblers.count(it => it.bone == one) == bones[..index].count_of(one)
+    }
 
     overtaken = first_overtaking + seconds_between_bones * F64(index)
     tumblers.push(Tumbler {
