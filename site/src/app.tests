@@ -74,8 +74,8 @@ test "the night can be hurried to four times its speed, and slowed again" {
 test "a linked skeleton gets home, and the map follows it" {
   tab = watching(homecomer())
   expect tab.bounding_box(css(".traveler")).x < 50.0
-  wait(28600ms)
-  expect tab.is_visible("Home before dawn!") and gauges(tab) == ["0 m", "17 s"]
+  wait(24s)
+  expect tab.is_visible("Home before dawn!") and gauges(tab) == ["0 m", "22 s"]
   expect tab.bounding_box(css(".traveler")) == tab.bounding_box(css(".house"))
 }
 
@@ -110,9 +110,9 @@ test "the plate says the same whether the night is watched, hurried or skipped" 
   expect plate_words(tab) == [
     "Brachiocercus volvens",
     "The Somersaulting Arm-Necked Tadpole",
-    "Found at sunrise 16.1 m from home, past 2 of the 5 gravestones.",
+    "Found at sunrise 11.2 m from home, past 3 of the 5 gravestones.",
     "A skull and 1 bone in 1 limb, built on the left upper arm. Correctly placed: 0."
-      + " Turned 26 somersaults. Pushed off chiefly with the left upper arm.",
+      + " Turned 29 somersaults. Pushed off chiefly with the left upper arm.",
   ]
   expect tab.name_of(css("#plate"))
     == "An anatomical plate. The left upper arm windmills on the neck."
@@ -171,7 +171,7 @@ test "the cabinet ranks the creatures of every tab, keeps each once, and outlast
   tab.click("Cabinet (3)")
   expect tab.texts(css(".cabinet i"))
     == ["Brachiodipus vertens", "Brachiocercus volvens", "Calvaria iacens"]
-  expect tab.texts(css(".cabinet small")) == ["Home in 28.8 s", "16.1 m short", "30.0 m short"]
+  expect tab.texts(css(".cabinet small")) == ["Home in 23.5 s", "11.2 m short", "30.0 m short"]
 }
 
 test "a creature from the cabinet replaces the plate's words and its picture" {
@@ -275,6 +275,6 @@ test "a second viewing starts unhurried, and has its verdict too" {
   cut(tab, "Watch again")
   expect gauges(tab)[1] == "45 s"
   tab.click("Hurry the night")
-  wait(8s)
+  wait(7s)
   expect tab.is_visible("Home before dawn!")
 }

@@ -56,13 +56,27 @@ pub fn Contact.solve(edit self, edit part: Part) {
   @grip = grip
 }
 
+// How fast the bone is sliding along the ground, toward home.
+fn Contact.slip(self, part: Part) -> F64 {
+  part.velocity_at(@spot).dot(@touch.normal.quarter_turned())
+}
+
 // Whether the grip is pushing the bone the way that it's already sliding.
 pub fn Contact.is_driving(self, part: Part) -> Bool {
-  slip = part.velocity_at(@spot).dot(@touch.normal.quarter_turned())
+  slip = @slip(part)
   (@grip > 0.0 and slip > still_speed) or (@grip < 0.0 and slip < -still_speed)
 }
 
-// Takes back this tick's grip.
+// Takes back as much of this tick's grip as is making the bone slide.
+pub fn Contact.loosen(edit self, edit part: Part) {
+  homeward = @touch.normal.quarter_turned()
+  to_stop = @grip - @slip(part) / part.give(@spot, homeward)
+  grip = to_stop.clamp(min(@grip, 0.0), max(@grip, 0.0))
+  part.push(@spot, homeward * (grip - @grip))
+  @grip = grip
+}
+
+// Takes back all of it.
 pub fn Contact.let_go(edit self, edit part: Part) {
   part.push(@spot, @touch.normal.quarter_turned() * -@grip)
   @grip = 0.0

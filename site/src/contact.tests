@@ -18,6 +18,16 @@ test "friction slows a slide, more so away from home, and never reverses it" {
   expect not contact.is_driving(part)
 }
 
+test "a grip that has come to drive is loosened until the bone is still, and never turned round" {
+  (overshoot, speed, grip) = each((5.0, 0.0, 24.0), (20.0, 5.0, 0.0))
+  var (contact, part) = landing(-15.0)
+  part.velocity.x = overshoot
+  expect contact.is_driving(part)
+  contact.loosen(edit part)
+  expect part.velocity.x.is_near(speed, 1e-9) and contact.grip.is_near(grip, 1e-9)
+  expect not contact.is_driving(part)
+}
+
 test "letting go gives the bone its slide back, and still holds it up" {
   var (contact, part) = landing(-100.0)
   contact.let_go(edit part)

@@ -17,6 +17,7 @@ pub const ticks_a_second = 180
 const tick_seconds = 1.0 / F64(ticks_a_second)
 const gravity = 981.0
 const solver_rounds = 6
+const most_loosenings = 100
 
 pub type Creature {
   pub readonly center: Vector,
@@ -170,7 +171,7 @@ fn solve(edit parts: [Part], edit hinges: [Hinge], edit contacts: [Contact]) {
 }
 
 // Where a bone touches in several places, a later contact can undo the slide that an earlier one
-// was gripping against. That grip would drive the creature, so it's let go for this tick.
+// was gripping against. That grip would drive the creature, so it's loosened.
 fn release_driving_grips(edit parts: [Part], edit contacts: [Contact]) {
   claim terminates
   claim every it in contacts {
@@ -179,6 +180,14 @@ fn release_driving_grips(edit parts: [Part], edit contacts: [Contact]) {
 
   claim are_in_same_places(parts, old parts) and are_same_touches(contacts, old contacts)
 
+  for _ in 0..most_loosenings {
+    at = contacts.find_where(it => it.is_driving(parts[it.part])) else return
+    edit contact = contacts[at]
+    contact.loosen(edit parts[contact.part])
+  }
+
+  // Loosening one grip can set another driving. Letting go is sure to end that, but jolts the
+  // joints.
   while contacts.find_where(it => it.is_driving(parts[it.part])) is some(at) {
     decreases contacts.count(it => it.grip != 0.0)
 

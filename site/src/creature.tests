@@ -1,4 +1,4 @@
-import ./specimens { assembled, center_of, homecomer, jumble, tripod }
+import ./specimens { assembled, center_of, chain, homecomer, jumble, tripod }
 import ./bones { Joint }
 
 type BoneCount = Int where 0 <= it <= 16
@@ -109,6 +109,16 @@ test "it holds together, and stays out of the turf and the stones, all night" {
     expect widest_gap(skeleton, creature.pose()) < 5.0
     expect creature.pose().bounds().bottom < 10.0
     expect creature.pose().knobs().flat_map(depths_of).all(it => it < 10.0)
+  }
+}
+
+// These two came apart by more when a driving grip was let go all at once.
+test "a long chain holds together at every tick" {
+  skeleton = chain(each(1360, 1419))
+  var creature = Creature(skeleton)
+  while creature.seconds() < 45.0 {
+    creature.tick()
+    expect widest_gap(skeleton, creature.pose()) < 5.0
   }
 }
 

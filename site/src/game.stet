@@ -13,8 +13,8 @@ import ./skeleton { Skeleton }
 import ./sound
 
 // This one crawls home behind the title, over and over.
-const mascot = "right_arm.mouth-ribs.neck-left_arm.right_elbow-left_forearm.left_shoulder"
-  + "-right_foot.right_shoulder-left_foot.crown-right_forearm.left_toe-left_shin.left_elbow"
+const mascot = "right_arm.mouth-ribs.neck-left_arm.right_elbow-right_foot.right_shoulder"
+  + "-left_forearm.left_shoulder-left_foot.crown-right_forearm.left_toe-left_shin.left_elbow"
   + "-jaw.left_ankle"
 
 const hurried_speed = 4.0

@@ -42,13 +42,13 @@ test "the habit quotes the figure that earned the species" {
     == "Ended 3.2 m farther from home than it began."
 }
 
-test "a skull on a windmilling arm somersaults as far as the third stone" {
+test "a skull on a windmilling arm somersaults as far as the fourth stone" {
   report = report_on(assembled([(:left_arm, :neck)]))
   expect report.name.binomial() == "Brachiocercus volvens"
-  expect report.habit == "Turned 26 somersaults. Pushed off chiefly with the left upper arm."
-  expect report.outcome == "Found at sunrise 16.1 m from home, past 2 of the 5 gravestones."
+  expect report.habit == "Turned 29 somersaults. Pushed off chiefly with the left upper arm."
+  expect report.outcome == "Found at sunrise 11.2 m from home, past 3 of the 5 gravestones."
 }
 
 test "a creature that gets home is timed" {
-  expect report_on(homecomer()).outcome == "Got home in 28.8 seconds, over all 5 gravestones."
+  expect report_on(homecomer()).outcome == "Got home in 23.5 seconds, over all 5 gravestones."
 }

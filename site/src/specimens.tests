@@ -33,6 +33,18 @@ pub fn jumble(seed: Int, count: Int) -> Skeleton {
   skeleton
 }
 
+// All sixteen bones end to end, which strains the joints the most.
+pub fn chain(seed: Int) -> Skeleton {
+  var rng = random.new(seed), skeleton = Skeleton(), last = Bone.skull
+  for bone in rng.sample(Bone.all[1..], 16) {
+    joints = skeleton.free_joints().filter(it => it.owner == last)
+    _ = skeleton.attach(bone, joints[rng.below(joints.size)])
+    last = bone
+  }
+
+  skeleton
+}
+
 // A creature that's known to get home.
 pub fn homecomer() -> Skeleton { jumble(1, 7) }
 
