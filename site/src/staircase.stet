@@ -33,7 +33,7 @@ pub fn scatter(seed: Int) -> List<Tumbler> {
   claim has_each_bone_once(result)
 
   var rng = random.new(seed), bones = Bone.all.filter(bone => bone != :skull)
-  prove every one: Bone { bones.count_of(one) == Int(one != :skull) } by { cases one }
+  prove every one: Bone { bones.count_of(one) == Int(one != :skull) }
   rng.shuffle(edit bones)
   prove every one: Bone { bones.count_of(one) == Int(one != :skull) }
 

@@ -71,6 +71,7 @@ pub fn name_of(skeleton: Skeleton, movement: Movement) -> Name {
   Name { genus, species: gait.latin, common: "The {gait.english} {noun}" }
 }
 
+// A lone skull and a proper skeleton have names of their own. The rest go by trunk and limbs.
 pub spec fn is_genus_of(genus: Str, attachments: [Attachment]) -> Bool {
   if attachments.is_empty() { return genus == "Calvaria" }
   if attachments.size >= 4 and every it in attachments { it.joint.proper == it.bone.kind } {

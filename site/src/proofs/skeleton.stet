@@ -1,6 +1,7 @@
 // Lemmas about the counts of load and limbs.
 part of skeleton
 
+// What a bone hangs from is settled when it's attached.
 proof fn unchanged_by_later(attachments: [Attachment], size: Int, bone: Bone, carrier: Bone) {
   require 0 <= size <= attachments.size
   require every i in size..attachments.size { attachments[i].bone != bone }
@@ -11,6 +12,7 @@ proof fn unchanged_by_later(attachments: [Attachment], size: Int, bone: Bone, ca
   }
 }
 
+// A bone hangs from its joint's owner, and from all that the owner hangs from.
 proof fn hangs_by_its_joint(skeleton: Skeleton, at: Int, carrier: Bone) {
   require 0 <= at < skeleton.attachments.size
 
@@ -22,7 +24,6 @@ proof fn hangs_by_its_joint(skeleton: Skeleton, at: Int, carrier: Bone) {
   claim not hangs_from(all[..at], all[at].bone, carrier)
 
   unchanged_by_later(all, at + 1, all[at].bone, carrier)
-  unchanged_by_later(all, at, all[at].joint.owner, carrier)
   unchanged_by_later(all[..at], 0, all[at].bone, carrier)
 }
 
@@ -37,12 +38,6 @@ pub proof fn loads_ignore_order(a: Skeleton, b: Skeleton, carrier: Bone) {
   } by {
     hangs_alike(a, b, at, carrier)
   }
-
-  count_same(
-    a.attachments,
-    it => hangs_from(a.attachments, it.bone, carrier),
-    it => hangs_from(b.attachments, it.bone, carrier),
-  )
 }
 
 proof fn hangs_alike(a: Skeleton, b: Skeleton, at: Int, carrier: Bone) {
@@ -54,7 +49,6 @@ proof fn hangs_alike(a: Skeleton, b: Skeleton, at: Int, carrier: Bone) {
     == hangs_from(b.attachments, attachment.bone, carrier)
 
   hangs_by_its_joint(a, at, carrier)
-  prove b.attachments.has(attachment)
   if b.attachments.find(attachment) is some(there) { hangs_by_its_joint(b, there, carrier) }
   unchanged_by_later(a.attachments, 0, :skull, carrier)
   unchanged_by_later(b.attachments, 0, :skull, carrier)
@@ -89,6 +83,7 @@ spec fn forks_in(attachments: [Attachment]) -> Int {
     + Int(is_used(attachments, :left_hip) and is_used(attachments, :right_hip))
 }
 
+// Each new bone either lengthens a limb or starts one at a fork.
 proof fn limbs_follow_forks(skeleton: Skeleton, size: Int) {
   require 0 <= size <= skeleton.attachments.size
   decreases size
@@ -118,7 +113,6 @@ proof fn limbs_follow_forks(skeleton: Skeleton, size: Int) {
       is_used(after, joint) == (is_used(before, joint) or joint == last.joint)
     }
 
-    prove not is_used(before, last.joint)
     prove forks_in(after)
         == forks_in(before) + Int(owner == :skull or not is_bare(before, owner)) by {
       cases last.joint
