@@ -2,7 +2,6 @@
 //
 // Its travel is kept apart from its wriggling. The parts only know where they are from the center
 // of mass, and the center answers to nothing but gravity and the bones that touch the ground.
-import ./bones { Bone }
 import ./contact { Contact, homeward_impulse }
 import ./graveyard
 import ./hinge { Hinge }
@@ -82,9 +81,7 @@ pub fn Creature.tick(edit self) {
   claim @parts.size == (old @parts).size
     and every at, it in @parts { it.bone == (old @parts)[at].bone }
   claim every at, it in @hinges { it.joint == (old @hinges)[at].joint }
-  claim every at, it in @hinges {
-    works_its_bone(it, @parts[at + 1].bone, (old self).seconds())
-  }
+  claim every it in @hinges { works_its_bone(it, old @parts, (old self).seconds()) }
 
   // Its speed toward home changes by just what the ground gave its bones, and it goes at that
   // speed.
@@ -125,8 +122,7 @@ fn flex(edit parts: [Part], edit hinges: [Hinge], seconds: F64) {
     it.joint == (old hinges)[at].joint
       and it.parent == (old hinges)[at].parent
       and it.child == (old hinges)[at].child
-      and 0 <= it.child < parts.size
-      and works_its_bone(it, parts[it.child].bone, seconds)
+      and works_its_bone(it, old parts, seconds)
   }
 
   (now, next) = (flustered(seconds), flustered(seconds + tick_seconds))
@@ -205,8 +201,10 @@ fn total_impulse(contacts: [Contact]) -> Vector {
   total
 }
 
-spec fn works_its_bone(hinge: Hinge, bone: Bone, seconds: F64) -> Bool {
+spec fn works_its_bone(hinge: Hinge, parts: [Part], seconds: F64) -> Bool {
+  bone = parts.get(hinge.child)?.bone else return false
   hinge.is_aimed(
+    parts,
     motion_of(bone, flustered(seconds)),
     motion_of(bone, flustered(seconds + tick_seconds)),
     tick_seconds,

@@ -35,7 +35,7 @@ pub fn Hinge.new(joint: Joint, parent: Int, child: Int) -> Hinge { Hinge { joint
 
 // Starts a tick of `seconds`, in which the bone wants to go from one motion to the next.
 pub fn Hinge.aim(edit self, edit parts: [Part], now: Motion, next: Motion, seconds: F64) {
-  claim @is_aimed(now, next, seconds)
+  claim @is_aimed(old parts, now, next, seconds)
 
   parts[@child].growth = (next.stretch - parts[@child].stretch) / seconds
   @on_parent = parts[@parent].spot(@joint.place())
@@ -83,11 +83,12 @@ fn Hinge.apply_twist(self, edit parts: [Part], twist: F64) {
   parts[@parent].spin -= twist / parts[@parent].inertia
 }
 
-// The muscle is trying to turn at the motion's own pace, give or take its hurry to catch up.
-pub spec fn Hinge.is_aimed(self, now: Motion, next: Motion, seconds: F64) -> Bool {
-  any hurry: F64 {
-    not (hurry.abs() > 5.0) and identical(@wanted_spin, (next.bend - now.bend) / seconds + hurry)
-  }
+// The muscle wants to turn at the motion's own pace, and to make up what it's behind by.
+pub spec fn Hinge.is_aimed(self, parts: [Part], now: Motion, next: Motion, seconds: F64) -> Bool {
+  if not (0 <= @child < parts.size and 0 <= @parent < parts.size) { return false }
+  behind = now.bend - (parts[@child].angle - parts[@parent].angle - @joint.degrees.to_radians())
+  hurry = (behind * eagerness).clamp(-top_catch_up, top_catch_up)
+  identical(@wanted_spin, (next.bend - now.bend) / seconds + hurry)
 }
 
 // They're the same joint, and want the same. Only their impulses may differ.
