@@ -14,37 +14,59 @@ M turns the sound off and on.
 
 A jaw chatters, a spine writhes, a ribcage heaves and a pelvis shimmies. Thighs kick, shins stamp and feet tap. Upper arms windmill, forearms row and hands claw. If you keep getting stuck, try an upper arm on the skull, with something long on the end of it.
 
+## An open question
+
+The brief says that a thigh kicks wherever it ends up. Here muscles have limited strength, and the weight of other bones can overpower one. In a sample of whole crawling skeletons, a bone at the end of a limb made over nine tenths of its swing on average, and one that carried others made about six tenths. About one in thirty of those hardly kept its own beat at all. Much stronger muscles pull the joints apart, so mending that means retuning the game. Should it be?
+
 ## The rules, and how each is checked
 
 **Each bone is attached at most once, and the skeleton is always one branching piece.**
-- Proved, for every skeleton, including one from a link: no bone appears twice, no joint holds two bones, and each bone hangs from the skull or from a bone that was attached before it.
+- Proved, for every skeleton, including one from a link: no bone appears twice, no joint holds two bones, and each bone hangs from the skull or from a bone that was attached before it. The creature in the graveyard has just those bones, on those joints, all night.
 - Only tested: the simulated bones stay together as they crawl, to within 5 cm.
 
 **A press attaches the nearest bone to the glowing joint.**
-- Proved: there's always a free joint, and the glow is on one. A press adds the nearest loose bone at that joint, or changes nothing if none is within reach. Time passing attaches nothing.
-- Only tested: listing the loose bones, measuring how far off they are, and that the glow visits every free joint.
+- Proved: there's always a free joint, and the glow is on one and skips none as it moves. Every bone that isn't attached is on the stairs, once. A press adds the loose bone whose middle is nearest to that joint, if one is within 2.6 m, and otherwise changes nothing. Time passing attaches nothing.
+- The proof takes the places of the bones and the joint from the code that works them out for drawing.
+- Only tested: that the joint which glows on the canvas, the bone that's lit and the dotted line between them are what a press joins. The small ring that shows where the glow goes next isn't checked.
 
-**Each bone brings its own motion, wherever it ends up.** This is only tested.
+**Each bone brings its own motion, wherever it ends up.**
+- Proved: on the stairs, every attached bone starts at its joint and makes its own motion there. In the graveyard, every muscle tries in each tick to turn its bone by that bone's own motion.
+- Only tested: what each motion is, the stretching in the graveyard, and how much a muscle achieves. Every bone is measured at every joint, in the air and with nothing hanging from it. On whole crawling skeletons the stretches are exact, but the bends are only judged on average (see the open question).
 
-**Travel comes only from bones pushing on the ground.**
-- Proved: in each tick, the creature's horizontal speed changes by exactly the impulse of its contacts over its mass, and its center moves at that speed.
-- Only tested: finding those contacts and their impulses, and keeping the bones balanced about that center. A creature that thrashes in the air falls straight down, its speed changes only while a bone touches the ground, and a bare skull goes nowhere.
+**Travel comes only from bones pushing on the ground.** The ground feels each bone as a few round knobs.
+- Proved: the creature starts with no speed toward home. In each tick, that speed changes by exactly the impulse of its contacts over its mass, and its center moves at that speed. Each contact is a knob of one of its bones that has reached the turf or a gravestone. The ground never pulls, and its grip is limited by how hard the bone presses.
+- Proved: the friction only ever resists. No bone ends a tick sliding, at over 0.1 mm a second, the way that the ground's grip pushed it. That holds because each tick looks for such a grip and loosens it.
+- Those proofs would also hold of a ground that missed a bone or never gripped, and they're about the simulation's own figures.
+- Only tested: that every touch is found, the size of each impulse, and that the drawn bones are where the simulation has them and balance about that center. A creature that thrashes in the air falls straight down, none goes through a gravestone, and a bare skull goes nowhere.
 
-**The plate names the creature from its structure and the way it moved.** The genus comes from the bone that carries the most others, and the number of limbs. The species comes from what was measured on the way: distance, somersaults, head spins, time in the air and time on its face.
-- Proved: a creature is never named for somersaulting, spinning its head, bounding, plowing or retreating unless the measurements show some.
-- Only tested: the measuring, the choice among gaits, the genus and the plate's sentences.
+**The plate names the creature from its structure and the way it moved.** The genus comes from the bone that carries the most others, and the number of limbs. A tie goes to the bone on the neck, and then to the one on the crown. A lone skull is *Calvaria*, and four or more bones that are all in their proper places are *Homo*. The species is the first of these that fits:
 
-It's also proved that the night never runs past dawn, and that a creature's fate is final. The controls, gauges, links and cabinet are only tested. Tests read just a few pixels of the drawings, and nothing checks how the sounds sound.
+| Species | The creature |
+|-|-|
+| *iacens* | ended less than a meter from where it began |
+| *recedens* | ended a meter or more farther from home |
+| *volvens* | turned 5 somersaults or more |
+| *vertens* | spun its head 10 times or more |
+| *saltans* | spent 30% or more of the time in the air |
+| *arans* | had its skull on the ground for 20% or more of it |
+| *incedens* | had its skull on the ground for under 3% |
+| *repens* | had its skull on the ground for 3% to 19%, however high it was in between |
+
+- Proved: the genus follows that rule, with the limbs and loads rightly counted, and doesn't depend on the order in which the bones were caught. The species follows the table, from that night's own measurements. The distance is the center's, and the shares of time come from counting the contacts of every tick.
+- Only tested: counting somersaults and head spins, finding the bone that pushed the most, the Latin and English words, and the plate's sentences. Tests read the words beside the picture, and not those drawn in it.
+
+It's also proved that the night never runs past dawn, and that a creature's fate is final. The proofs don't rule out a panic, and say nothing of a call that ends in one. The controls, gauges, links and cabinet are only tested. Tests read just some pixels of the drawings, and nothing checks how the sounds sound.
 
 ## What the brief left open
 
 - A bone can be caught from 2.6 m away. One that's left behind is lost, and a skull with no bones still gets its night and its plate.
 - The rule about travel is for the graveyard. On the stairs everything is falling, at a set pace.
 - Bones grip better when they shove away from home than when they slide toward it, like a snake's scales. That's why most creatures head the right way. The friction only ever resists.
-- Muscles have limited strength, so a bone that's pinned can miss a beat. They all quicken as dawn nears. Bones pass through each other.
+- Muscles have limited strength, so a bone that's pinned or heavily loaded can miss its beats. They all quicken as dawn nears. Bones pass through each other.
+- The crawl is chaotic. The same bones on the same joints, caught in another order, have the same genus but can fare differently and earn another species. A link keeps the order, so a friend sees the same night.
 - A creature is home when its center of mass reaches the door.
 - The game waits while its tab is hidden, and takes no presses while a scene fades in.
-- A friend's creature goes in your cabinet too, once you've seen its plate.
+- A friend's creature goes in your cabinet too, once you've seen its plate. A card keeps the name and result that it was given until its plate is seen again, so one from an earlier version may change then.
 
 ## The code
 
@@ -56,10 +78,11 @@ It's also proved that the night never runs past dawn, and that a creature's fate
 | In site/src | Files |
 |-|-|
 | Assembly | bones, skeleton, motions, pose, recipe |
-| The stairs | staircase, descent |
+| The stairs | staircase, descent, luck |
 | Physics | part, hinge, contact, graveyard, creature, night |
 | The plate's content | field_notes, taxonomy, report, portrait, collection |
 | State and views | game, sound, app, stage, title, gauges, plate_screen, cabinet |
 | Drawing | camera, and all of art/ |
+| Lemmas | proofs/ |
 
 The page uses Stet's look, icons, dialog, toasts and shortcuts. It leaves out extra/data_table, since the cabinet is a gallery of pictures in one fixed order, and tooltips, since every button but the loudspeaker has words on it.
