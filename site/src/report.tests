@@ -52,3 +52,10 @@ test "a skull on a windmilling arm somersaults as far as the fourth stone" {
 test "a creature that gets home is timed" {
   expect report_on(homecomer()).outcome == "Got home in 23.5 seconds, over all 5 gravestones."
 }
+
+// Its skull turns 41 times one way and its far arm 41 times the other, about an arm that stays put.
+test "a creature that never turns over isn't said to somersault" {
+  report = report_on(assembled([(:right_arm, :neck), (:left_arm, :right_elbow)]))
+  expect report.habit.starts_with("Spun its head round 41 times.")
+  expect report.name.binomial() == "Brachiocercus vertens"
+}
