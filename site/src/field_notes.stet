@@ -82,18 +82,32 @@ pub fn FieldNotes.movement(self, creature: Creature) -> Movement {
   claim identical(result.meters, creature.center.x / 100.0)
 
   start = @sketches[0]
-  turns =
-    creature.parts.map(it => ((it.angle - start.of(it.bone).angle).abs() / tau).to_int_clamped())
+  turns = creature.parts.map(it => ((it.angle - start.of(it.bone).angle) / tau).to_int_clamped())
   Movement {
     meters: creature.center.x / 100.0,
     seconds: creature.seconds(),
     percent_airborne: 100 * @airborne_ticks / max(@ticks, 1),
     percent_face_down: 100 * @face_down_ticks / max(@ticks, 1),
-    // One windmilling limb isn't a somersault, so the skull and half of the bones have to go round.
-    somersaults: min(turns[0], turns.sorted()[turns.size / 2]),
-    head_spins: turns[0],
+    somersaults: somersaults_in(turns),
+    head_spins: turns[0].abs(),
     driver: @shoves.keys().max_by(bone => @shoves[bone]),
   }
+}
+
+// `turns` has each bone's whole turns, clockwise, and the skull's come first.
+fn somersaults_in(turns: [Int]) -> Int {
+  claim result == 0 or (result > 0 and has_somersaulted(turns, result))
+  claim not has_somersaulted(turns, result + 1)
+
+  min(turns[0].abs(), turns.map(it => it.abs()).sorted()[turns.size / 2])
+}
+
+// A spinning head or a windmilling limb isn't a somersault. Most of the skeleton has to go round
+// the same way, skull and all.
+spec fn has_somersaulted(turns: [Int], times: Int) -> Bool {
+  skull = turns.first() else return false
+  (skull >= times and 2 * turns.count(it => it >= times) > turns.size)
+    or (skull <= -times and 2 * turns.count(it => it <= -times) > turns.size)
 }
 
 // It's rounded down, so that it never flatters.
