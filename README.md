@@ -45,7 +45,7 @@ The brief says that a thigh kicks wherever it ends up. Here muscles have limited
 |-|-|
 | *iacens* | ended less than a meter from where it began |
 | *recedens* | ended a meter or more farther from home |
-| *volvens* | turned 5 somersaults or more |
+| *volvens* | turned 5 somersaults or more, in which most of the skeleton went round the same way, skull and all |
 | *vertens* | spun its head 10 times or more |
 | *saltans* | spent 30% or more of the time in the air |
 | *arans* | had its skull on the ground for 20% or more of it |

@@ -108,11 +108,11 @@ test "the plate says the same whether the night is watched, hurried or skipped" 
   }
 
   expect plate_words(tab) == [
-    "Brachiocercus volvens",
-    "The Somersaulting Arm-Necked Tadpole",
+    "Brachiocercus vertens",
+    "The Head-Spinning Arm-Necked Tadpole",
     "Found at sunrise 11.2 m from home, past 3 of the 5 gravestones.",
     "A skull and 1 bone in 1 limb, built on the left upper arm. Correctly placed: 0."
-      + " Turned 29 somersaults. Pushed off chiefly with the left upper arm.",
+      + " Spun its head round 29 times. Pushed off chiefly with the left upper arm.",
   ]
   expect tab.name_of(css("#plate"))
     == "An anatomical plate. The left upper arm windmills on the neck."
@@ -170,7 +170,7 @@ test "the cabinet ranks the creatures of every tab, keeps each once, and outlast
   tab.reload()
   tab.click("Cabinet (3)")
   expect tab.texts(css(".cabinet i"))
-    == ["Brachiodipus vertens", "Brachiocercus volvens", "Calvaria iacens"]
+    == ["Brachiodipus vertens", "Brachiocercus vertens", "Calvaria iacens"]
   expect tab.texts(css(".cabinet small")) == ["Home in 23.5 s", "11.2 m short", "30.0 m short"]
 }
 

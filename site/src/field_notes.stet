@@ -99,7 +99,32 @@ fn somersaults_in(turns: [Int]) -> Int {
   claim result == 0 or (result > 0 and has_somersaulted(turns, result))
   claim not has_somersaulted(turns, result + 1)
 
-  min(turns[0].abs(), turns.map(it => it.abs()).sorted()[turns.size / 2])
+  with_skull = turns.map(it => if turns[0] < 0 { -it } else { it })
+  reached_by_most(with_skull).clamp(0, with_skull[0])
+}
+
+// The largest number that more than half of these have reached.
+fn reached_by_most(numbers: [Int]) -> Int {
+  claim every mark: Int {
+    (mark <= result) == (2 * numbers.count(it => it >= mark) > numbers.size)
+  }
+
+  (sorted, middle) = (numbers.sorted(), (numbers.size - 1) / 2)
+  found = sorted[middle]
+  prove every mark: Int {
+    (mark <= found) == (2 * sorted.count(it => it >= mark) > sorted.size)
+  } by {
+    at = if mark <= found { middle } else { middle + 1 }
+    prove sorted == sorted[..at] + sorted[at..]
+    count_join(sorted[..at], sorted[at..], it => it >= mark)
+    prove if mark <= found {
+      sorted[at..].count(it => it >= mark) == sorted.size - at
+    } else {
+      sorted[..at].count(it => it >= mark) == 0
+    }
+  }
+
+  found
 }
 
 // A spinning head or a windmilling limb isn't a somersault. Most of the skeleton has to go round

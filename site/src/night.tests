@@ -1,5 +1,5 @@
 import ./bones { Bone }
-import ./specimens { assembled, center_of, homecomer, jumble, tripod }
+import ./specimens { acrobat, assembled, center_of, homecomer, jumble, tripod }
 import ./vector { Vector }
 
 fn finished(skeleton: Skeleton) -> Night {
@@ -46,7 +46,7 @@ test "the notes agree with a count that's made from the poses" {
 
 // The turns are added up from which way each bone is drawn pointing, tick by tick.
 test "the distance, the turns and the driver agree with an onlooker's" {
-  skeleton = each(assembled([(:left_arm, :neck)]), homecomer(), tripod(), jumble(2, 12))
+  skeleton = each(assembled([(:left_arm, :neck)]), acrobat(), homecomer(), tripod(), jumble(2, 12))
   var creature = Creature(skeleton), pose = creature.pose()
   var turned = pose.placements.map(_ => 0.0), shoves = Bone.all.map(_ => 0.0)
   while creature.ticks < 8100 and creature.center.x < 3000.0 {
@@ -69,9 +69,10 @@ test "the distance, the turns and the driver agree with an onlooker's" {
   expect movement.seconds == F64(creature.ticks) / 180.0
   expect F64(movement.head_spins) == turned[0].abs().floor()
 
+  way = if turned[0] < 0.0 { -1.0 } else { 1.0 }
   var somersaults = 0
   while turned[0].abs() >= F64(somersaults + 1)
-      and 2 * turned.count(it => it.abs() >= F64(somersaults + 1)) >= turned.size {
+      and 2 * turned.count(it => it * way >= F64(somersaults + 1)) > turned.size {
     somersaults += 1
   }
 
@@ -81,7 +82,7 @@ test "the distance, the turns and the driver agree with an onlooker's" {
 
 test "a windmilling arm rolls its skull along, and a kicking thigh drags it" {
   rolled = finished(assembled([(:left_arm, :neck)])).movement()
-  expect rolled.somersaults > 20 and rolled.driver == Bone.left_arm
+  expect rolled.head_spins > 20 and rolled.somersaults == 0 and rolled.driver == Bone.left_arm
   dragged = finished(assembled([(:left_thigh, :neck), (:jaw, :crown)])).movement()
   expect dragged.head_spins == 0 and dragged.driver == Bone.left_thigh
 }

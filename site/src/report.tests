@@ -1,4 +1,4 @@
-import ./specimens { assembled, homecomer, tripod }
+import ./specimens { acrobat, assembled, homecomer, tripod }
 
 fn report_on(skeleton: Skeleton) -> Report {
   var night = Night(skeleton)
@@ -42,11 +42,17 @@ test "the habit quotes the figure that earned the species" {
     == "Ended 3.2 m farther from home than it began."
 }
 
-test "a skull on a windmilling arm somersaults as far as the fourth stone" {
+test "a skull on a windmilling arm spins its way as far as the fourth stone" {
   report = report_on(assembled([(:left_arm, :neck)]))
-  expect report.name.binomial() == "Brachiocercus volvens"
-  expect report.habit == "Turned 29 somersaults. Pushed off chiefly with the left upper arm."
+  expect report.name.binomial() == "Brachiocercus vertens"
+  expect report.habit == "Spun its head round 29 times. Pushed off chiefly with the left upper arm."
   expect report.outcome == "Found at sunrise 11.2 m from home, past 3 of the 5 gravestones."
+}
+
+test "a creature whose body goes round with its skull somersaults" {
+  report = report_on(acrobat())
+  expect report.name.binomial() == "Brachiodipus volvens"
+  expect report.habit.starts_with("Turned 9 somersaults.")
 }
 
 test "a creature that gets home is timed" {

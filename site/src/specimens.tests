@@ -45,6 +45,9 @@ pub fn chain(seed: Int) -> Skeleton {
   skeleton
 }
 
+// Its skull and its jaw roll over and over together, pushed by the arm.
+pub fn acrobat() -> Skeleton { assembled([(:left_arm, :neck), (:jaw, :mouth)]) }
+
 // A creature that's known to get home.
 pub fn homecomer() -> Skeleton { jumble(1, 7) }
 
