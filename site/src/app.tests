@@ -278,3 +278,11 @@ test "a second viewing starts unhurried, and has its verdict too" {
   wait(7s)
   expect tab.is_visible("Home before dawn!")
 }
+
+test "a reload in the graveyard doesn't lose the creature" {
+  tab = on_the_stairs()
+  tab.press("space")
+  cut(tab, "That’ll do")
+  tab.reload()
+  expect tab.is_visible("Cabinet (1)")
+}
