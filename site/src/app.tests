@@ -1,4 +1,5 @@
 import test_tabs { css, open_tab, role, wait }
+import ./bones { Bone }
 import ./night { Night }
 import ./skeleton { Skeleton }
 import ./specimens { assembled, homecomer, tripod }
@@ -285,4 +286,33 @@ test "a reload in the graveyard doesn't lose the creature" {
   cut(tab, "That’ll do")
   tab.reload()
   expect tab.is_visible("Cabinet (1)")
+}
+
+test "however the stairs end and the night is cut short, the cabinet has that creature" {
+  set_time_limit(120s)
+  (catches, waits_for_bottom, watched) = each((0, false, 0s), (2, false, 5s), (3, true, 0s))
+  tab = on_the_stairs()
+  var joined = ""
+  for _ in 0..catches {
+    wait(3s)
+    offer = tab.texts(css(".offer em"))
+    bone = Bone.all.first_where(it => it.label == offer[0]) else panic("a bone is offered")
+    joined.add(" The {bone.label} {bone.kind.verb} on the {offer[1]}.")
+    tab.press("space")
+  }
+
+  if waits_for_bottom { wait(41s - 3s * catches) } else { tab.click("That’ll do") }
+  wait(watched)
+  expect tab.is_visible("Skip to the plate")
+  tab.close()
+
+  later = open("/")
+  later.click("Cabinet (1)")
+  card = later.texts(css(".cabinet i, .cabinet small"))
+  cut(later, css(".cabinet li button"))
+  expect later.name_of(css("#plate")) == "An anatomical plate.{joined}"
+
+  // The card already told of the whole night, so seeing the plate doesn't change it.
+  later.click("Cabinet (1)")
+  expect later.texts(css(".cabinet i, .cabinet small")) == card
 }
