@@ -8,7 +8,7 @@ It's a web page written in Stet. Stet's pages are experimental, and this one has
 
 1. **The stairs.** Press Space, click or tap to attach the nearest bone to the glowing joint. A dotted line shows which bone that is, and a small ring shows where the glow goes next. "That’ll do" leaves the stairs early.
 2. **The graveyard.** The creature has 45 seconds to cross 30 meters and five gravestones, with no help from you. You can hurry the night or skip it, and it ends the same way.
-3. **The plate.** The creature is drawn, labeled and named. Save the picture, or copy a link that lets a friend watch it. The cabinet keeps each creature in your browser.
+3. **The plate.** The creature is drawn, labeled and named. Save the picture, or copy a link that lets a friend watch it. The cabinet keeps each creature in your browser, from the moment that it leaves the stairs.
 
 M turns the sound off and on.
 

@@ -1,4 +1,4 @@
-// The creatures that someone has had a plate for.
+// The creatures that someone has assembled, or has had a plate for.
 import json { Json }
 import ./night { Night }
 import ./recipe

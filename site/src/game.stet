@@ -90,8 +90,14 @@ pub fn let_loose(skeleton: Skeleton) {
   cut_to(:graveyard(Night(skeleton)))
 }
 
+// The creature gets its card at once, so that it isn't lost if the page is closed in the night.
 pub fn leave_stairs() {
-  if @scene is :stairs(descent) { let_loose(descent.skeleton) }
+  if @scene is :stairs(descent) {
+    var night = Night(descent.skeleton)
+    night.finish()
+    put_in_cabinet(night)
+    let_loose(night.skeleton)
+  }
 }
 
 pub fn toggle_hurry() { @is_hurrying = not @is_hurrying }
@@ -105,9 +111,13 @@ pub fn show_plate_of(skeleton: Skeleton) { conclude(Night(skeleton)) }
 // The rest of the night is still played out, so skipping it doesn't change the plate.
 fn conclude(take night: Night) {
   night.finish()
+  put_in_cabinet(night)
+  cut_to(:plate(night))
+}
+
+fn put_in_cabinet(night: Night) {
   specimen = Specimen(night)
   @cabinet.change(it => it.add(specimen))
-  cut_to(:plate(night))
 }
 
 pub fn advance(seconds: F64) {
