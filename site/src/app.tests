@@ -316,3 +316,17 @@ test "however the stairs end and the night is cut short, the cabinet has that cr
   later.click("Cabinet (1)")
   expect later.texts(css(".cabinet i, .cabinet small")) == card
 }
+
+// On this screen "Fall down the stairs again" appears just where the first tap was.
+test "a double tap on Skip leaves the plate showing" {
+  tab = watching(tripod())
+  tab.resize(375, 812)
+  tab.point_at("Skip to the plate", 70.0, 20.0)
+  for _ in 0..2 {
+    tab.pointer_down()
+    tab.pointer_up()
+    wait(150ms)
+  }
+
+  expect tab.count(css("#plate")) == 1
+}
