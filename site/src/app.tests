@@ -330,3 +330,32 @@ test "a double tap on Skip leaves the plate showing" {
 
   expect tab.count(css("#plate")) == 1
 }
+
+test "however a plate comes, its buttons all wait until it has faded in" {
+  set_time_limit(120s)
+  watching(Skeleton()).click("Skip to the plate")
+  tab = watching(homecomer())
+  way = each("skip", "verdict", "title", "its own card", "another card")
+  match way {
+    "skip" => tab.click("Skip to the plate")
+    "verdict" => {
+      tab.click("Hurry the night")
+      while tab.count(css("#plate")) == 0 { wait(100ms) }
+    }
+    else => {
+      cut(tab, "Skip to the plate")
+      if way == "title" { tab.visit("/") }
+      tab.click("Cabinet (2)")
+      tab.click(css(".cabinet li:nth-child({if way == "another card" { 2 } else { 1 }}) button"))
+    }
+  }
+
+  wait(300ms)
+  expect tab.count(css("#plate")) == 1 and tab.count(css("button:not([disabled])")) == 0
+  wait(200ms)
+  expect tab.count(css("button:not([disabled])")) == 5
+
+  // The keyboard hasn't lost its place meanwhile.
+  tab.press("tab")
+  expect tab.is_focused("Fall down the stairs again")
+}
