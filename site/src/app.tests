@@ -126,7 +126,7 @@ test "the plate shows the bones that were caught, and the next game starts with 
   tab.press("space")
   cut(tab, "That’ll do")
   tab.click("Hurry the night")
-  tab.click("Skip to the plate")
+  cut(tab, "Skip to the plate")
   description = tab.name_of(css("#plate"))
   expect description.starts_with("An anatomical plate. The {offer[0]} ")
     and description.ends_with(" on the mouth.")
@@ -138,7 +138,7 @@ test "the plate shows the bones that were caught, and the next game starts with 
 
 test "a copied link gives a friend the same plate" {
   tab = watching(tripod())
-  tab.click("Skip to the plate")
+  cut(tab, "Skip to the plate")
   tab.click("Copy link")
   (_, some(query)) = (tab.copied() else "").cut('?') else panic("no link was copied")
   friend = open_tab("/?{query}", browser: "phone")
@@ -151,7 +151,7 @@ test "a copied link gives a friend the same plate" {
 test "the plate is saved as a picture, under the creature's name" {
   set_time_limit(120s)
   tab = watching(tripod())
-  tab.click("Skip to the plate")
+  cut(tab, "Skip to the plate")
   tab.click("Save plate")
 
   // The browser encodes the picture in real time, which the test's own clock would skip past.
@@ -178,7 +178,7 @@ test "the cabinet ranks the creatures of every tab, keeps each once, and outlast
 test "a creature from the cabinet replaces the plate's words and its picture" {
   watching(Skeleton()).click("Skip to the plate")
   tab = watching(homecomer())
-  tab.click("Skip to the plate")
+  cut(tab, "Skip to the plate")
 
   // A lone skull's eye is at the center of the figure, where the homecomer has only paper.
   expect color_at(tab, "#plate", 187.0, 161.0) != 0x33261a
@@ -197,7 +197,7 @@ test "a card from an earlier version agrees with its plate once that has been op
   )
   tab.click("Cabinet (1)")
   expect tab.texts(css(".cabinet i, .cabinet small")) == ["Gnathodipus arans", "Home in 9.0 s"]
-  tab.click(css(".cabinet li button"))
+  cut(tab, css(".cabinet li button"))
   name = plate_words(tab)[0]
   expect name.starts_with("Rachiodipus ")
   tab.click("Cabinet (1)")

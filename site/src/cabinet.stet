@@ -9,11 +9,11 @@ import ./recipe
 import ./skeleton { Skeleton }
 
 // A button that opens the cabinet. There's none until the cabinet has something in it.
-pub view Cabinet() {
+pub view Cabinet(is_disabled: Bool = false) {
   var is_open = false
 
   if not game.specimens.is_empty() {
-    <button on.click={@is_open = true}>
+    <button disabled={is_disabled} on.click={@is_open = true}>
       <Icon name={icons.library}/>"Cabinet ({game.specimens.size})"
     </button>
   }

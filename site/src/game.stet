@@ -18,7 +18,8 @@ const mascot = "right_arm.mouth-ribs.neck-left_arm.right_elbow-right_foot.right_
   + "-jaw.left_ankle"
 
 const hurried_speed = 4.0
-const fade_seconds = 0.45
+const fade_ms = 450
+const fade_seconds = F64(fade_ms) / 1000.0
 const verdict_seconds = 2.5
 
 // A landing that sheds this many centimeters a second makes the loudest clatter.
@@ -38,6 +39,14 @@ var scene_age = 0.0
 // scene before, as the second half of a double click is.
 pub live darkness = max(1.0 - @scene_age / fade_seconds, 0.0)
 pub live is_fading_in = @darkness > 0.0
+
+// The plate has no frames to age it.
+task fade_in_plate {
+  run while @scene is :plate(_) and @is_fading_in
+
+  await sleep(Duration.from_ms(fade_ms))
+  @scene_age = fade_seconds
+}
 
 // The seconds since the creature met its fate.
 var verdict_age = 0.0

@@ -13,7 +13,7 @@ import ./skeleton { Skeleton }
 pub view PlateScreen(night: Night) {
   live report = Report(night)
 
-  <div class="plate-screen" tabindex="-1" autofocus>
+  <div class="plate-screen" tabindex="-1" autofocus={game.is_fading_in}>
     <canvas
       id="plate"
       width="1800"
@@ -29,20 +29,20 @@ pub view PlateScreen(night: Night) {
       </hgroup>
       <p class="outcome">{@report.outcome}</p>
       <p class="evidence">"{@report.build} {@report.habit}"</p>
-      <button class="primary" on.click={game.fall_downstairs()}>
+      <button class="primary" disabled={game.is_fading_in} on.click={game.fall_downstairs()}>
         "Fall down the stairs again"
       </button>
       <div class="actions">
-        <button on.click={game.let_loose(night.skeleton)}>
+        <button disabled={game.is_fading_in} on.click={game.let_loose(night.skeleton)}>
           <Icon name={icons.rotate_ccw}/>"Watch again"
         </button>
-        <button on.click={await save_plate(@report.name.binomial())}>
+        <button disabled={game.is_fading_in} on.click={await save_plate(@report.name.binomial())}>
           <Icon name={icons.download}/>"Save plate"
         </button>
-        <button on.click={await copy_link(night.skeleton)}>
+        <button disabled={game.is_fading_in} on.click={await copy_link(night.skeleton)}>
           <Icon name={icons.link}/>"Copy link"
         </button>
-        <Cabinet/>
+        <Cabinet is_disabled={game.is_fading_in}/>
       </div>
     </section>
   </div>
