@@ -359,3 +359,12 @@ test "however a plate comes, its buttons all wait until it has faded in" {
   tab.press("tab")
   expect tab.is_focused("Fall down the stairs again")
 }
+
+test "a friend's link leaves the address when a creature of your own is opened" {
+  watching(Skeleton()).click("Skip to the plate")
+  tab = watching(homecomer())
+  cut(tab, "Skip to the plate")
+  tab.click("Cabinet (2)")
+  tab.click(css(".cabinet li:last-child button"))
+  expect plate_words(tab)[0] == "Calvaria iacens" and tab.address() == "/"
+}
