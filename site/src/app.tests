@@ -368,3 +368,26 @@ test "a friend's link leaves the address when a creature of your own is opened" 
   tab.click(css(".cabinet li:last-child button"))
   expect plate_words(tab)[0] == "Calvaria iacens" and tab.address() == "/"
 }
+
+test "a link stays in the address for just as long as its creature is the one in play" {
+  set_time_limit(120s)
+  watching(Skeleton()).click("Skip to the plate")
+  tab = watching(homecomer())
+  link = tab.address()
+  (its_card, other_card) =
+    (css(".cabinet li:first-child button"), css(".cabinet li:last-child button"))
+  for button in ["Skip to the plate", "Cabinet (2)", its_card, "Watch again", "Skip to the plate"] {
+    cut(tab, button)
+    expect tab.address() == link and link != "/"
+  }
+
+  if each(true, false) {
+    tab.click("Fall down the stairs again")
+  } else {
+    tab.click("Cabinet (2)")
+    cut(tab, other_card)
+    tab.click("Watch again")
+  }
+
+  expect tab.address() == "/"
+}
