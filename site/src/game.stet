@@ -70,7 +70,17 @@ fn wanted_camera(shown: Scene) -> Camera {
   }
 }
 
+// The address shouldn't go on naming a skeleton that's no longer the one in play.
+fn keeps_link(shown: Scene) -> Bool {
+  match shown {
+    :title(_) => true
+    :stairs(_) => false
+    :graveyard(night) | :plate(night) => @visitor == night.skeleton
+  }
+}
+
 fn cut_to(take next: Scene) {
+  if @linked_recipe is not none and not keeps_link(next) { router.replace("/") }
   @camera = wanted_camera(next)
   @scene = next
   @scene_age = 0.0
@@ -80,9 +90,6 @@ fn cut_to(take next: Scene) {
 
 pub fn fall_downstairs() {
   sound.wake()
-
-  // The address shouldn't go on naming a skeleton that's no longer the one in play.
-  if @linked_recipe is not none { router.replace("/") }
   cut_to(:stairs(Descent(Luck.seed())))
 }
 
