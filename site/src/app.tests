@@ -391,3 +391,14 @@ test "a link stays in the address for just as long as its creature is the one in
 
   expect tab.address() == "/"
 }
+
+// It backs nearly five meters past the crypt before it turns for home.
+test "the plate's map has room for a path that goes back behind the crypt" {
+  tab = watching(assembled([(:right_hand, :mouth), (:left_hand, :neck), (:left_forearm, :crown)]))
+  cut(tab, "Skip to the plate")
+
+  // The map's ground begins 60 units from the plate's edge, and this looks at the margin before it.
+  for y in 1070..1104 {
+    expect tab.color_at(css("#plate"), 50.0 * 368.0 / 900.0, F64(y) * 368.0 / 900.0).g > 0x90
+  }
+}
