@@ -130,10 +130,21 @@ fn draw_stride(pen: Pen, poses: [Pose]) {
   }
 }
 
+// The map's ground runs on for this many centimeters at each end.
+const spare_ground = 170.0
+
+// The map starts at the crypt, unless the creature went back behind it.
+fn start_of_map(path: [Vector], end: F64) -> F64 {
+  // There's ground under the farthest that it went back.
+  claim every it in path { not (it.x + spare_ground < result) }
+
+  min(end, 0.0)
+}
+
 // The whole graveyard from the side, with the path that the skull took.
 fn draw_journey(pen: Pen, night: Night) {
   path = (night.notes.sketches + [night.creature.pose()]).map(pose => pose.of(:skull).origin)
-  start = min(night.creature.center.x, 0.0)
+  start = start_of_map(path, night.creature.center.x)
   scale = 700.0 / (home - start)
   pen.clip(Path2D("M-60 -80 H760 V1 H-60 Z"))
   pen.scale(scale, scale)
@@ -154,7 +165,7 @@ fn draw_journey(pen: Pen, night: Night) {
     )
   }
 
-  stroke(pen, "M{start - 170.0} 0 H{home + 170.0}", faint_ink, 5.0)
+  stroke(pen, "M{start - spare_ground} 0 H{home + spare_ground}", faint_ink, 5.0)
   pen.line_join = :round
   line(pen, path, red_ink, 5.0)
   draw_skeleton(pen, night.creature.pose(), :sketched)
