@@ -138,7 +138,9 @@ fn start_of_map(path: [Vector], end: F64) -> F64 {
   // There's ground under the farthest that it went back.
   claim every it in path { not (it.x + spare_ground < result) }
 
-  min(end, 0.0)
+  var start = min(end, 0.0)
+  for it in path { start = min(start, it.x + spare_ground) }
+  start
 }
 
 // The whole graveyard from the side, with the path that the skull took.
