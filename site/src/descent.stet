@@ -1,6 +1,6 @@
 // The skull's roll down the stairs, on which the player assembles it.
 import ./bones { Bone, Joint }
-import ./pose { Pose }
+import ./pose { Pose, hangs_on }
 import ./skeleton { Attachment, Skeleton }
 import ./staircase { Tumbler }
 import ./vector { Vector }
@@ -36,7 +36,17 @@ pub fn Descent.skull_position(self) -> Vector {
   Vector(x, staircase.slope_at(x) - @height)
 }
 
-pub fn Descent.pose(self) -> Pose { Pose(@skeleton, @skull_position(), @roll, @seconds) }
+pub fn Descent.pose(self) -> Pose {
+  // Every bone that has been caught is making its motion, by the stairs' own clock.
+  claim result.placements.size == @skeleton.attachments.size + 1
+  claim every at, it in @skeleton.attachments {
+    any parent in 0..=at {
+      hangs_on(result.placements[at + 1], result.placements[parent], it, @seconds)
+    }
+  }
+
+  Pose(@skeleton, @skull_position(), @roll, @seconds)
+}
 
 pub fn Descent.glow_position(self) -> Vector { @pose().place_of(@glow) }
 
@@ -91,6 +101,9 @@ pub fn Descent.press(edit self) -> Tumbler? {
     identical(self, old self)
   }
 
+  // The glow skips no joint when a catch moves it on.
+  claim if result is not none { @glow == @skeleton.free_joint_after(old @glow) }
+
   caught = try @nearest()
   _ = @skeleton.attach(caught.bone, @glow)
   @glow = @skeleton.free_joint_after(@glow)
@@ -103,6 +116,7 @@ pub fn Descent.press(edit self) -> Tumbler? {
 pub fn Descent.advance(edit self, seconds: F64) {
   // Only a press attaches a bone.
   claim @skeleton == old @skeleton
+  claim identical(@seconds, old @seconds + seconds)
   claim @glow
     == if old @glow_age + seconds >= glow_seconds {
       @skeleton.free_joint_after(old @glow)

@@ -80,7 +80,7 @@ pub fn Pose.new(skeleton: Skeleton, skull_at: Vector, skull_angle: F64, seconds:
 }
 
 // The bone starts at its joint, and is making its own motion there.
-spec fn hangs_on(
+pub spec fn hangs_on(
   child: Placement,
   parent: Placement,
   attachment: Attachment,
