@@ -114,9 +114,8 @@ fn reached_by_most(numbers: [Int]) -> Int {
   prove every mark: Int {
     (mark <= found) == (2 * sorted.count(it => it >= mark) > sorted.size)
   } by {
+    // Either everything from the middle on has reached the mark, or nothing up to it has.
     at = if mark <= found { middle } else { middle + 1 }
-    prove sorted == sorted[..at] + sorted[at..]
-    count_join(sorted[..at], sorted[at..], it => it >= mark)
     prove if mark <= found {
       sorted[at..].count(it => it >= mark) == sorted.size - at
     } else {

@@ -24,7 +24,6 @@ proof fn hangs_by_its_joint(skeleton: Skeleton, at: Int, carrier: Bone) {
   claim not hangs_from(all[..at], all[at].bone, carrier)
 
   unchanged_by_later(all, at + 1, all[at].bone, carrier)
-  unchanged_by_later(all[..at], 0, all[at].bone, carrier)
 }
 
 // Where the bones hang decides their loads, and the order of the list has no say.
