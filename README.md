@@ -14,9 +14,13 @@ M turns the sound off and on.
 
 A jaw chatters, a spine writhes, a ribcage heaves and a pelvis shimmies. Thighs kick, shins stamp and feet tap. Upper arms windmill, forearms row and hands claw. If you keep getting stuck, try an upper arm on the skull, with something long on the end of it.
 
-## An open question
+## Open questions
 
-The brief says that a thigh kicks wherever it ends up. Here muscles have limited strength, and the weight of other bones can overpower one. In a sample of whole crawling skeletons, a bone at the end of a limb made over nine tenths of its swing on average, and one that carried others made about six tenths. About one in thirty of those hardly kept its own beat at all. Much stronger muscles pull the joints apart, so mending that means retuning the game. Should it be?
+1. **Should a loaded bone always keep its beat?** The brief says that a thigh kicks wherever it ends up. Here muscles have limited strength, and the weight of other bones can overpower one. On average a bone at the end of a limb makes over nine tenths of its swing, and one that carries others about six tenths. One random skeleton in eight has a bone that keeps under a tenth of its own beat, such as the thigh in `?skeleton=right_thigh.neck-left_forearm.crown-ribs.right_knee-right_hand.left_wrist-pelvis.right_shoulder`. Much stronger muscles pull the joints apart, so mending that means retuning the game.
+2. **Should the order of catching matter?** The crawl is chaotic. The same bones on the same joints, caught in another order, earn another species about one time in five, and meet another fate one time in seven. Simulating them in a fixed order would end that, but would change the night behind most links and cards that people already have.
+3. **Which bone "pushed off chiefly"?** The plate adds up each bone's pushes toward home, and ignores its braking and its knocks against the stones. On one plate in five, the bone that's named held the creature back more than it pushed. Going by the balance would name another bone.
+4. **Should the stairs be drawn smaller, so that everything fits?** On a phone, the middle of the offered bone is off the screen for about 2% of the time, and so is the glow if the skeleton is one long chain. The words at the bottom still name both.
+5. **Is the ground firm enough?** A bone can sink into it for a moment, by over 10 cm in about one night in a thousand. The most that's been seen is 11 cm. A firmer ground would change every night.
 
 ## The rules, and how each is checked
 
@@ -27,17 +31,17 @@ The brief says that a thigh kicks wherever it ends up. Here muscles have limited
 **A press attaches the nearest bone to the glowing joint.**
 - Proved: there's always a free joint, and the glow is on one and skips none as it moves. Every bone that isn't attached is on the stairs, once. A press adds the loose bone whose middle is nearest to that joint, if one is within 2.6 m, and otherwise changes nothing. Time passing attaches nothing.
 - The proof takes the places of the bones and the joint from the code that works them out for drawing.
-- Only tested: that the joint which glows on the canvas, the bone that's lit and the dotted line between them are what a press joins. The small ring that shows where the glow goes next isn't checked.
+- Only tested: how soon the glow moves on, and that the joint which glows on the canvas, the bone that's lit and the dotted line between them are what a press joins. The small ring that shows where the glow goes next isn't checked.
 
 **Each bone brings its own motion, wherever it ends up.**
 - Proved: on the stairs, every attached bone starts at its joint and makes its own motion there. In the graveyard, every muscle tries in each tick to turn its bone by that bone's own motion.
-- Only tested: what each motion is, the stretching in the graveyard, and how much a muscle achieves. Every bone is measured at every joint, in the air and with nothing hanging from it. On whole crawling skeletons the stretches are exact, but the bends are only judged on average (see the open question).
+- Only tested: what each motion is, how it quickens through the night, the stretching in the graveyard, and how much a muscle achieves. Every bone is measured at every joint, in the air and with nothing hanging from it. On whole crawling skeletons the stretches are exact, but the bends are only judged on average (see the open question).
 
 **Travel comes only from bones pushing on the ground.** The ground feels each bone as a few round knobs.
 - Proved: the creature starts with no speed toward home. In each tick, that speed changes by exactly the impulse of its contacts over its mass, and its center moves at that speed. Each contact is a knob of one of its bones that has reached the turf or a gravestone. The ground never pulls, and its grip is limited by how hard the bone presses.
 - Proved: the friction only ever resists. No bone ends a tick sliding, at over 0.1 mm a second, the way that the ground's grip pushed it. That holds because each tick looks for such a grip and loosens it.
 - Those proofs would also hold of a ground that missed a bone or never gripped, and they're about the simulation's own figures.
-- Only tested: that every touch is found, the size of each impulse, and that the drawn bones are where the simulation has them and balance about that center. A creature that thrashes in the air falls straight down, none goes through a gravestone, and a bare skull goes nowhere.
+- Only tested: that every touch is found, the creature's mass, the size of each impulse, and that the drawn bones are where the simulation has them and balance about that center. A creature that thrashes in the air falls straight down, none goes through a gravestone, and a bare skull goes nowhere.
 
 **The plate names the creature from its structure and the way it moved.** The genus comes from the bone that carries the most others, and the number of limbs. A tie goes to the bone on the neck, and then to the one on the crown. A lone skull is *Calvaria*, and four or more bones that are all in their proper places are *Homo*. The species is the first of these that fits:
 
@@ -52,8 +56,8 @@ The brief says that a thigh kicks wherever it ends up. Here muscles have limited
 | *incedens* | had its skull on the ground for under 3% |
 | *repens* | had its skull on the ground for 3% to 19%, however high it was in between |
 
-- Proved: the genus follows that rule, with the limbs and loads rightly counted, and doesn't depend on the order in which the bones were caught. The species follows the table, from that night's own measurements. The distance is the center's, and the shares of time come from counting the contacts of every tick.
-- Only tested: counting somersaults and head spins, finding the bone that pushed the most, the Latin and English words, and the plate's sentences. Tests read the words beside the picture, and not those drawn in it.
+- Proved: the genus follows that rule, with the limbs and loads rightly counted, and doesn't depend on the order in which the bones were caught. The species follows the table, from that night's own measurements. The distance is the center's, and the shares of time come from counting the contacts of every tick. The somersaults follow from how far each bone turned.
+- Only tested: that a skipped night is played to its end, measuring how far the skull and each bone turned, finding the bone that pushed the most, the Latin and English words, and the plate's sentences. Tests read the words beside the picture, and not those drawn in it.
 
 It's also proved that the night never runs past dawn, and that a creature's fate is final. The proofs don't rule out a panic, and say nothing of a call that ends in one. The controls, gauges, links and cabinet are only tested. Tests read just some pixels of the drawings, and nothing checks how the sounds sound.
 
@@ -63,9 +67,11 @@ It's also proved that the night never runs past dawn, and that a creature's fate
 - The rule about travel is for the graveyard. On the stairs everything is falling, at a set pace.
 - Bones grip better when they shove away from home than when they slide toward it, like a snake's scales. That's why most creatures head the right way. The friction only ever resists.
 - Muscles have limited strength, so a bone that's pinned or heavily loaded can miss its beats. They all quicken as dawn nears. Bones pass through each other.
-- The crawl is chaotic. The same bones on the same joints, caught in another order, have the same genus but can fare differently and earn another species. A link keeps the order, so a friend sees the same night.
+- A link keeps the order of catching, so a friend sees the same night.
+- Turns are counted from the start of the night to its end, so a turn backward cancels one forward.
 - A creature is home when its center of mass reaches the door.
-- The game waits while its tab is hidden, and takes no presses while a scene fades in.
+- The game waits while its tab is hidden, and takes no presses while the stairs, the graveyard or the plate fades in.
+- A skeleton that's still on the stairs isn't saved, so a reload there starts over.
 - A friend's creature goes in your cabinet too, once you've seen its plate. A card keeps the name and result that it was given until its plate is seen again, so one from an earlier version may change then.
 
 ## The code
