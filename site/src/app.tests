@@ -3,7 +3,9 @@ import ./bones { Bone }
 import ./night { Night }
 import ./skeleton { Skeleton }
 import ./specimens { assembled, homecomer, tripod }
-import ./visits { color_at, cut, gauges, on_the_stairs, open, plate_words, watching }
+import ./visits {
+  color_at, cut, gauges, on_the_stairs, open, plate_of, plate_words, save_plate, watching,
+}
 
 with test_tabs
 
@@ -152,10 +154,7 @@ test "the plate is saved as a picture, under the creature's name" {
   set_time_limit(120s)
   tab = watching(tripod())
   cut(tab, "Skip to the plate")
-  tab.click("Save plate")
-
-  // The browser encodes the picture in real time, which the test's own clock would skip past.
-  while tab.downloads().is_empty() { wait(10ms) }
+  save_plate(tab)
   expect tab.downloads().size == 1
   expect tab.downloads()[0].name == "Rachiotripus saltans.png"
   expect tab.downloads()[0].body[1..4] == "PNG".bytes
@@ -401,4 +400,31 @@ test "the plate's map has room for a path that goes back behind the crypt" {
   for y in 1070..1104 {
     expect tab.color_at(css("#plate"), 50.0 * 368.0 / 900.0, F64(y) * 368.0 / 900.0).g > 0x90
   }
+}
+
+// The same bones on the same joints, caught in two orders.
+const twins = [
+  "left_shin.crown-spine.mouth-left_foot.neck", "spine.mouth-left_shin.crown-left_foot.neck",
+]
+
+test "two orders of catching give one plate, one link and one card" {
+  set_time_limit(120s)
+  (first, second) = (plate_of(twins[0]), plate_of(twins[1]))
+  expect plate_words(first)[0].starts_with("Podotripus ")
+  expect plate_words(first) == plate_words(second)
+  expect first.name_of(css("#plate")) == second.name_of(css("#plate"))
+  expect second.is_visible("Cabinet (1)")
+
+  var links = List<Text>()
+  for tab in [first, second] {
+    tab.click("Copy link")
+    links.push(tab.copied() else panic("no link was copied"))
+    save_plate(tab)
+  }
+
+  expect links[0] == links[1]
+  expect first.downloads()[0].body == second.downloads()[0].body
+
+  // Neither address is taken for another creature's.
+  expect [first, second].map(it => it.address()) == twins.map(it => "/?skeleton={it}")
 }

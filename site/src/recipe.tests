@@ -21,6 +21,7 @@ test "nonsense, a bone used twice, a shared joint and a loose piece are refused"
     "jaw.neck-jaw.crown",
     "jaw.neck-ribs.neck",
     "jaw.chin",
+    "left_hand.left_elbow-left_arm.neck",
   )
   expect parse(text) is none
 }

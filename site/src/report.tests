@@ -1,3 +1,4 @@
+import ./recipe
 import ./specimens { acrobat, assembled, homecomer, tripod }
 
 fn report_on(skeleton: Skeleton) -> Report {
@@ -64,4 +65,17 @@ test "a creature that never turns over isn't said to somersault" {
   report = report_on(assembled([(:right_arm, :neck), (:left_arm, :right_elbow)]))
   expect report.habit.starts_with("Spun its head round 41 times.")
   expect report.name.binomial() == "Brachiocercus vertens"
+}
+
+fn report_on_link(link: Str) -> Report {
+  report_on(recipe.parse(link) else panic("the link is refused"))
+}
+
+test "a creature's fate doesn't hang on which bone was caught first" {
+  expect report_on_link(
+    "ribs.neck-left_arm.right_shoulder-jaw.mouth-left_hand.left_elbow-right_hand.left_shoulder"
+  ).outcome
+    == report_on_link(
+      "jaw.mouth-ribs.neck-left_arm.right_shoulder-right_hand.left_shoulder-left_hand.left_elbow"
+    ).outcome
 }

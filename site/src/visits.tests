@@ -39,3 +39,17 @@ pub fn color_at(tab: BrowserTab, canvas: Str, x: F64, y: F64) -> Int {
 pub fn plate_words(tab: BrowserTab) -> List<Text> {
   tab.texts(css(".plate-screen h1, .plate-screen p"))
 }
+
+pub fn plate_of(link: Str) -> BrowserTab {
+  tab = open("/?skeleton={link}")
+  cut(tab, "Watch it go")
+  cut(tab, "Skip to the plate")
+  tab
+}
+
+pub fn save_plate(tab: BrowserTab) {
+  tab.click("Save plate")
+
+  // The browser encodes the picture in real time, which the test's own clock would skip past.
+  while tab.downloads().is_empty() { wait(10ms) }
+}
