@@ -1,5 +1,5 @@
 import ./bones { Bone }
-import ./specimens { acrobat, assembled, center_of, homecomer, jumble, tripod }
+import ./specimens { acrobat, assembled, center_of, homecomer, jumble, recaught, tripod }
 import ./vector { Vector }
 
 fn finished(skeleton: Skeleton) -> Night {
@@ -29,6 +29,14 @@ test "the night goes the same at any frame rate" {
   frame = each(1.0 / 144.0, 0.05, 7.0)
   while night.fate() == :crawling { night.advance(frame) }
   expect night.movement() == finished(tripod()).movement()
+}
+
+test "the night goes the same in any order of catching" (seed: u16, order: u8) {
+  skeleton = jumble(seed, seed % 17)
+  var night = Night(skeleton), twin = Night(assembled(recaught(skeleton, order)))
+  night.advance(2.0)
+  twin.advance(2.0)
+  expect night.movement() == twin.movement() and night.creature.pose() == twin.creature.pose()
 }
 
 test "the notes agree with a count that's made from the poses" {

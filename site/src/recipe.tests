@@ -1,4 +1,4 @@
-import ./specimens { jumble, tripod }
+import ./specimens { jumble, recaught, tripod }
 
 test "a recipe lists each bone with its joint" {
   expect write(tripod())
@@ -8,6 +8,12 @@ test "a recipe lists each bone with its joint" {
 test "every skeleton reads back" (seed: u16) {
   skeleton = jumble(seed, seed % 17)
   expect parse(write(skeleton)) == skeleton
+}
+
+test "a link in any order of catching opens, and is written one way" (seed: u16, order: u8) {
+  skeleton = jumble(seed, 1 + seed % 16)
+  link = recaught(skeleton, order).map(((bone, joint)) => "{bone.name}.{joint.name}").join("-")
+  expect parse(link).map(it => write(it)) == write(skeleton)
 }
 
 test "nonsense, a bone used twice, a shared joint and a loose piece are refused" {

@@ -33,6 +33,19 @@ pub fn jumble(seed: Int, count: Int) -> Skeleton {
   skeleton
 }
 
+// The same bones on the same joints, in any order that a player could have caught them in.
+pub fn recaught(skeleton: Skeleton, seed: Int) -> List<(Bone, Joint)> {
+  var rng = random.new(seed), twin = Skeleton(), pairs = List<(Bone, Joint)>()
+  for _ in skeleton.attachments {
+    ready = skeleton.attachments.filter(it => twin.is_free(it.joint))
+    next = ready[rng.below(ready.size)]
+    _ = twin.attach(next.bone, next.joint)
+    pairs.push((next.bone, next.joint))
+  }
+
+  pairs
+}
+
 // All sixteen bones end to end, which strains the joints the most.
 pub fn chain(seed: Int) -> Skeleton {
   var rng = random.new(seed), skeleton = Skeleton(), last = Bone.skull

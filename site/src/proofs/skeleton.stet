@@ -26,6 +26,13 @@ proof fn hangs_by_its_joint(skeleton: Skeleton, at: Int, carrier: Bone) {
   unchanged_by_later(all, at + 1, all[at].bone, carrier)
 }
 
+// The same bones on the same joints are one creature, so no night, plate or link can tell in what
+// order they were caught.
+pub proof fn catching_order_leaves_no_trace(a: Skeleton, b: Skeleton) {
+  require every it: Attachment { a.attachments.has(it) == b.attachments.has(it) }
+  claim identical(a, b)
+}
+
 // Where the bones hang decides their loads, and the order of the list has no say.
 pub proof fn loads_ignore_order(a: Skeleton, b: Skeleton, carrier: Bone) {
   require is_permutation(a.attachments, b.attachments)
