@@ -17,16 +17,19 @@ A jaw chatters, a spine writhes, a ribcage heaves and a pelvis shimmies. Thighs 
 ## Open questions
 
 1. **Should a loaded bone always keep its beat?** The brief says that a thigh kicks wherever it ends up. Here muscles have limited strength, and the weight of other bones can overpower one. On average a bone at the end of a limb makes over nine tenths of its swing, and one that carries others about six tenths. One random skeleton in eight has a bone that keeps under a tenth of its own beat, such as the thigh in `?skeleton=right_thigh.neck-left_forearm.crown-ribs.right_knee-right_hand.left_wrist-pelvis.right_shoulder`. Much stronger muscles pull the joints apart, so mending that means retuning the game.
-2. **Should the order of catching matter?** The crawl is chaotic. The same bones on the same joints, caught in another order, earn another species about one time in five, and meet another fate one time in seven. Simulating them in a fixed order would end that, but would change the night behind most links and cards that people already have.
-3. **Which bone "pushed off chiefly"?** The plate adds up each bone's pushes toward home, and ignores its braking and its knocks against the stones. On one plate in five, the bone that's named held the creature back more than it pushed. Going by the balance would name another bone.
-4. **Should the stairs be drawn smaller, so that everything fits?** On a phone, the middle of the offered bone is off the screen for about 2% of the time, and so is the glow if the skeleton is one long chain. The words at the bottom still name both.
-5. **Is the ground firm enough?** A bone can sink into it for a moment, by over 10 cm in about one night in a thousand. The most that's been seen is 11 cm. A firmer ground would change every night.
+2. **Which bone "pushed off chiefly"?** The plate adds up each bone's pushes toward home, and ignores its braking and its knocks against the stones. On one plate in five, the bone that's named held the creature back more than it pushed. Going by the balance would name another bone.
+3. **Should the stairs be drawn smaller, so that everything fits?** On a phone, the middle of the offered bone is off the screen for about 2% of the time, and so is the glow if the skeleton is one long chain. The words at the bottom still name both.
+4. **Is the ground firm enough?** A bone can sink into it for a moment, by over 10 cm in about one night in a thousand. The most that's been seen is 11 cm. A firmer ground would change every night.
 
 ## The rules, and how each is checked
 
 **Each bone is attached at most once, and the skeleton is always one branching piece.**
-- Proved, for every skeleton, including one from a link: no bone appears twice, no joint holds two bones, and each bone hangs from the skull or from a bone that was attached before it. The creature in the graveyard has just those bones, on those joints, all night.
+- Proved, for every skeleton, including one from a link: no bone appears twice, no joint holds two bones, and each bone hangs from the skull, directly or through others. The creature in the graveyard has just those bones, on those joints, all night.
 - Only tested: the simulated bones stay together as they crawl, to within 5 cm.
+
+**The same bones on the same joints are one creature, with one night, one plate, one link and one card.** Left and right bones are different bones.
+- Proved: two skeletons with the same bones on the same joints are the same in every respect, so nothing that's worked out from one can tell the order of catching. A new card replaces all that are found to be its creature's, and no other card is lost.
+- Only tested: finding those cards, reading and writing links, and that the page's night, words, picture and link come from the skeleton alone.
 
 **A press attaches the nearest bone to the glowing joint.**
 - Proved: there's always a free joint, and the glow is on one and skips none as it moves. Every bone that isn't attached is on the stairs, once. A press adds the loose bone whose middle is nearest to that joint, if one is within 2.6 m, and otherwise changes nothing. Time passing attaches nothing.
@@ -56,7 +59,7 @@ A jaw chatters, a spine writhes, a ribcage heaves and a pelvis shimmies. Thighs 
 | *incedens* | had its skull on the ground for under 3% |
 | *repens* | had its skull on the ground for 3% to 19%, however high it was in between |
 
-- Proved: the genus follows that rule, with the limbs and loads rightly counted, and doesn't depend on the order in which the bones were caught. The species follows the table, from that night's own measurements. The distance is the center's, and the shares of time come from counting the contacts of every tick. The somersaults follow from how far each bone turned.
+- Proved: the genus follows that rule, with the limbs and loads rightly counted. The species follows the table, from that night's own measurements. The distance is the center's, and the shares of time come from counting the contacts of every tick. The somersaults follow from how far each bone turned.
 - Only tested: that a skipped night is played to its end, measuring how far the skull and each bone turned, finding the bone that pushed the most, the Latin and English words, and the plate's sentences. Tests read the words beside the picture, and not those drawn in it.
 
 It's also proved that the night never runs past dawn, and that a creature's fate is final. The proofs don't rule out a panic, and say nothing of a call that ends in one. The controls, gauges, links and cabinet are only tested. Tests read just some pixels of the drawings, and nothing checks how the sounds sound.
@@ -67,12 +70,12 @@ It's also proved that the night never runs past dawn, and that a creature's fate
 - The rule about travel is for the graveyard. On the stairs everything is falling, at a set pace.
 - Bones grip better when they shove away from home than when they slide toward it, like a snake's scales. That's why most creatures head the right way. The friction only ever resists.
 - Muscles have limited strength, so a bone that's pinned or heavily loaded can miss its beats. They all quicken as dawn nears. Bones pass through each other.
-- A link keeps the order of catching, so a friend sees the same night.
+- A link opens with its bones in any order that they could have been caught in. A copied link, and the plate's description for a screen reader, list them in one fixed order.
 - Turns are counted from the start of the night to its end, so a turn backward cancels one forward.
 - A creature is home when its center of mass reaches the door.
 - The game waits while its tab is hidden, and takes no presses while the stairs, the graveyard or the plate fades in.
 - A skeleton that's still on the stairs isn't saved, so a reload there starts over.
-- A friend's creature goes in your cabinet too, once you've seen its plate. A card keeps the name and result that it was given until its plate is seen again, so one from an earlier version may change then.
+- A friend's creature goes in your cabinet too, once you've seen its plate. A card keeps the name and result that it was given until its plate is seen again, so one from an earlier version may change then. That's also when the cards for its other orders of catching become one with it.
 
 ## The code
 

@@ -1,10 +1,11 @@
 import test_tabs { css, open_tab, role, wait }
-import ./bones { Bone }
+import ./bones { Bone, Joint }
 import ./night { Night }
 import ./skeleton { Skeleton }
 import ./specimens { assembled, homecomer, tripod }
 import ./visits {
-  color_at, cut, gauges, on_the_stairs, open, plate_of, plate_words, save_plate, watching,
+  color_at, cut, description_of, gauges, on_the_stairs, open, plate_of, plate_words, save_plate,
+  watching,
 }
 
 with test_tabs
@@ -171,7 +172,7 @@ test "the cabinet ranks the creatures of every tab, keeps each once, and outlast
   tab.click("Cabinet (3)")
   expect tab.texts(css(".cabinet i"))
     == ["Brachiodipus vertens", "Brachiocercus vertens", "Calvaria iacens"]
-  expect tab.texts(css(".cabinet small")) == ["Home in 23.5 s", "11.2 m short", "30.0 m short"]
+  expect tab.texts(css(".cabinet small")) == ["Home in 23.8 s", "11.2 m short", "30.0 m short"]
 }
 
 test "a creature from the cabinet replaces the plate's words and its picture" {
@@ -291,12 +292,13 @@ test "however the stairs end and the night is cut short, the cabinet has that cr
   set_time_limit(120s)
   (catches, waits_for_bottom, watched) = each((0, false, 0s), (2, false, 5s), (3, true, 0s))
   tab = on_the_stairs()
-  var joined = ""
+  var joined = List<(Bone, Joint)>()
   for _ in 0..catches {
     wait(3s)
     offer = tab.texts(css(".offer em"))
     bone = Bone.all.first_where(it => it.label == offer[0]) else panic("a bone is offered")
-    joined.add(" The {bone.label} {bone.kind.verb} on the {offer[1]}.")
+    joint = Joint.all.first_where(it => it.label == offer[1]) else panic("a joint is offered")
+    joined.push((bone, joint))
     tab.press("space")
   }
 
@@ -309,7 +311,7 @@ test "however the stairs end and the night is cut short, the cabinet has that cr
   later.click("Cabinet (1)")
   card = later.texts(css(".cabinet i, .cabinet small"))
   cut(later, css(".cabinet li button"))
-  expect later.name_of(css("#plate")) == "An anatomical plate.{joined}"
+  expect later.name_of(css("#plate")) == description_of(joined)
 
   // The card already told of the whole night, so seeing the plate doesn't change it.
   later.click("Cabinet (1)")
@@ -427,4 +429,23 @@ test "two orders of catching give one plate, one link and one card" {
 
   // Neither address is taken for another creature's.
   expect [first, second].map(it => it.address()) == twins.map(it => "/?skeleton={it}")
+}
+
+test "twin cards from an earlier version become one when either is opened" {
+  set_time_limit(120s)
+  cards = [
+    `{"recipe":"left_shin.crown-spine.mouth-left_foot.neck","binomial":"Podotripus saltans","meters_short":11.6,"seconds":45.0}`,
+    `{"recipe":"spine.mouth-left_shin.crown-left_foot.neck","binomial":"Podotripus incedens","meters_short":20.5,"seconds":45.0}`,
+    `{"recipe":"left_arm.neck","binomial":"Brachiocercus vertens","meters_short":11.2,"seconds":45.0}`,
+  ]
+  tab = open("/")
+  tab.store(:local, "cabinet", `{"specimens":[` + cards.join(",") + "]}")
+  tab.click("Cabinet (3)")
+  cut(tab, css(".cabinet li:nth-child({each(2, 3)}) button"))
+  words = plate_words(tab)
+  expect words[0] == "Podotripus saltans"
+    and words[2].starts_with("Found at sunrise 6.3 m from home")
+  tab.click("Cabinet (2)")
+  expect tab.texts(css(".cabinet i, .cabinet small"))
+    == ["Podotripus saltans", "6.3 m short", "Brachiocercus vertens", "11.2 m short"]
 }

@@ -17,6 +17,10 @@ pub fn Specimen.new(night: Night) -> Specimen {
   }
 }
 
+fn Specimen.is_twin_of(self, other: Specimen) -> Bool {
+  recipe.parse(@recipe) == recipe.parse(other.recipe)
+}
+
 pub fn Specimen.is_home(self) -> Bool { @meters_short == 0.0 }
 
 pub fn Specimen.result(self) -> Text {
@@ -30,12 +34,17 @@ pub fn Specimen.result(self) -> Text {
 pub data Collection { specimens: List<Specimen> = [] }
 pub Collection is Json
 
-// A card that's there already is replaced, since an earlier version may have written it.
+// It replaces every card that the creature has already. An earlier version may have written those,
+// and it kept one for each order of catching.
 pub fn Collection.add(edit self, specimen: Specimen) {
-  match @specimens.find_where(it => it.recipe == specimen.recipe) {
-    some(at) => @specimens[at] = specimen
-    none => @specimens.push(specimen)
+  claim identical(@specimens.filter(it => it.is_twin_of(specimen)), [specimen])
+  claim every it in old @specimens {
+    it.is_twin_of(specimen) or any kept in @specimens { identical(kept, it) }
   }
+
+  at = @specimens.find_where(it => it.is_twin_of(specimen)) else @specimens.size
+  @specimens.retain(it => not it.is_twin_of(specimen))
+  @specimens.insert(at, specimen)
 }
 
 // The quickest home comes first, and those that fell short follow by how near they got.

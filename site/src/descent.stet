@@ -10,13 +10,14 @@ pub const glow_seconds = 0.7
 // How many centimeters away from the glowing joint a bone can be caught.
 const reach = 260.0
 
-// `glow_age` is how long this joint has glowed, and `last_catch` is when a bone was last attached.
+// `glow_age` is how long this joint has glowed, and `last_catch` is when `newest` was attached.
 // The skull has turned by `roll`, and is `height` above the stairs.
 pub type Descent {
   pub readonly skeleton: Skeleton,
   pub readonly glow: Joint,
   pub readonly glow_age: F64 = 0.0,
   pub readonly seconds: F64 = 0.0,
+  pub readonly newest: Attachment? = none,
   pub readonly last_catch: F64 = 0.0,
   tumblers: List<Tumbler>,
   roll: F64 = 0.0,
@@ -95,8 +96,8 @@ spec fn Descent.gap_to(self, tumbler: Tumbler) -> F64 {
 pub fn Descent.press(edit self) -> Tumbler? {
   claim identical(result, (old self).nearest())
   claim if result is some(caught) {
-    @skeleton.attachments
-      == old @skeleton.attachments + [Attachment { bone: caught.bone, joint: old @glow }]
+    added = Attachment { bone: caught.bone, joint: old @glow }
+    @newest == added and is_permutation(@skeleton.attachments, old @skeleton.attachments + [added])
   } else {
     identical(self, old self)
   }
@@ -106,6 +107,7 @@ pub fn Descent.press(edit self) -> Tumbler? {
 
   caught = try @nearest()
   _ = @skeleton.attach(caught.bone, @glow)
+  @newest = Attachment { bone: caught.bone, joint: @glow }
   @glow = @skeleton.free_joint_after(@glow)
   @glow_age = 0.0
   @last_catch = @seconds
@@ -115,7 +117,7 @@ pub fn Descent.press(edit self) -> Tumbler? {
 // `seconds` is one frame's worth, and the glow moves by one joint at most.
 pub fn Descent.advance(edit self, seconds: F64) {
   // Only a press attaches a bone.
-  claim @skeleton == old @skeleton
+  claim @skeleton == old @skeleton and @newest == old @newest
   claim identical(@seconds, old @seconds + seconds)
   claim @glow
     == if old @glow_age + seconds >= glow_seconds {

@@ -16,7 +16,7 @@ pub view StairsGauges(descent: Descent) {
       <div><dt>"Steps left"</dt><dd>"{descent.steps_left()}"</dd></div>
     </dl>
     <p class="song" role="status">
-      if descent.skeleton.attachments.last() is some(newest) {
+      if descent.newest is some(newest) {
         "The {newest.bone.kind.label}’s connected to the {newest.joint.label}"
       } else {
         "Catch enough bones to crawl home with"

@@ -37,7 +37,7 @@ pub fn knobs_of(kind: Kind) -> List<Knob> {
 
 fn knob(x: F64, y: F64, radius: F64) -> Knob { Knob { center: Vector(x, y), radius } }
 
-// The skull comes first, and then the bones in the order that they were attached.
+// The skull comes first, and then the bones in the skeleton's order.
 pub data Pose { placements: List<Placement> }
 
 // The pose that the bones take at `seconds` if nothing is in their way.

@@ -1,8 +1,8 @@
-import ./specimens { jumble, recaught, tripod }
+import ./specimens { jumble, link_for, recaught, tripod }
 
 test "a recipe lists each bone with its joint" {
   expect write(tripod())
-    == "spine.neck-left_thigh.tailbone-jaw.crown-left_hand.left_knee-right_arm.back"
+    == "spine.neck-jaw.crown-right_arm.back-left_thigh.tailbone-left_hand.left_knee"
 }
 
 test "every skeleton reads back" (seed: u16) {
@@ -12,8 +12,7 @@ test "every skeleton reads back" (seed: u16) {
 
 test "a link in any order of catching opens, and is written one way" (seed: u16, order: u8) {
   skeleton = jumble(seed, 1 + seed % 16)
-  link = recaught(skeleton, order).map(((bone, joint)) => "{bone.name}.{joint.name}").join("-")
-  expect parse(link).map(it => write(it)) == write(skeleton)
+  expect parse(link_for(recaught(skeleton, order))).map(it => write(it)) == write(skeleton)
 }
 
 test "nonsense, a bone used twice, a shared joint and a loose piece are refused" {

@@ -57,7 +57,7 @@ test "a creature whose body goes round with its skull somersaults" {
 }
 
 test "a creature that gets home is timed" {
-  expect report_on(homecomer()).outcome == "Got home in 23.5 seconds, over all 5 gravestones."
+  expect report_on(homecomer()).outcome == "Got home in 23.8 seconds, over all 5 gravestones."
 }
 
 // Its skull turns 41 times one way and its far arm 41 times the other, about an arm that stays put.

@@ -6,7 +6,8 @@ part proofs/skeleton
 
 pub data Attachment { key bone: Bone, joint: Joint }
 
-// The skull is always there, and the other bones are listed in the order that they were caught.
+// The skull is always there. The crawl is chaotic, and even the order in which the other bones are
+// listed changes it, so that order follows from the joints alone and not from the catching.
 pub type Skeleton { pub readonly attachments: List<Attachment> }
   // No bone is attached twice, and no joint holds two bones.
   claim every attachment in @attachments { attachment.bone != :skull }
@@ -20,6 +21,15 @@ pub type Skeleton { pub readonly attachments: List<Attachment> }
   claim every later in 0..@attachments.size {
     @attachments[later].joint.owner == :skull or any earlier in 0..later {
       @attachments[earlier].bone == @attachments[later].joint.owner
+    }
+  }
+  // The bones go in the order of their joints, except that each waits for the one it hangs from.
+  claim every later in 0..@attachments.size {
+    every earlier in 0..later {
+      Int(@attachments[earlier].joint) < Int(@attachments[later].joint)
+        or any owner in earlier..later {
+          @attachments[owner].bone == @attachments[later].joint.owner
+        }
     }
   }
 
@@ -47,25 +57,27 @@ pub fn Skeleton.free_joint_after(self, joint: Joint) -> Joint {
   @free_joints().min_by(it => (Int(it) <= Int(joint), Int(it))) else panic("some joint is free")
 }
 
-// Nothing hangs from the newest bone yet, so the glow always has somewhere to go.
+// Nothing hangs from the last bone, so the glow always has somewhere to go.
 pub proof fn some_joint_is_free(skeleton: Skeleton) {
   claim not skeleton.free_joints().is_empty()
 
-  newest = skeleton.attachments.last()?.bone else Bone.skull
-  prove skeleton.is_free(newest.first_joint())
+  last = skeleton.attachments.last()?.bone else Bone.skull
+  prove skeleton.is_free(last.first_joint())
 }
 
 // Returns false if the bone is attached already, or the joint isn't free.
 pub fn Skeleton.attach(edit self, bone: Bone, joint: Joint) -> Bool {
   claim result == (not (old self).has(bone) and (old self).is_free(joint))
   claim if result {
-    @attachments == old @attachments + [Attachment { bone, joint }]
+    is_permutation(@attachments, old @attachments + [Attachment { bone, joint }])
   }
 
   claim if not result { identical(self, old self) }
 
   if @has(bone) or not @is_free(joint) { return false }
-  @attachments.push(Attachment { bone, joint })
+  var at = @attachments.find_where(it => it.bone == joint.owner).map(it => it + 1) else 0
+  while at < @attachments.size and Int(@attachments[at].joint) < Int(joint) { at += 1 }
+  @attachments.insert(at, Attachment { bone, joint })
   true
 }
 

@@ -21,7 +21,7 @@ test "a used bone, a used joint and a missing bone's joint are all refused" {
 }
 
 test "limbs, loads and proper places are read from the structure" {
-  expect tripod().extremities() == [:jaw, :left_hand, :right_arm]
+  expect tripod().extremities() == [:jaw, :right_arm, :left_hand]
   expect [Bone.skull, :spine, :left_thigh, :jaw].map(it => tripod().load_on(it)) == [5, 3, 1, 0]
   expect tripod().attachments.filter(it => it.is_proper()).map(it => it.bone) == [:spine]
 }

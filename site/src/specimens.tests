@@ -46,6 +46,11 @@ pub fn recaught(skeleton: Skeleton, seed: Int) -> List<(Bone, Joint)> {
   pairs
 }
 
+// A link that keeps the order of catching, as earlier versions wrote it.
+pub fn link_for(pairs: [(Bone, Joint)]) -> Text {
+  pairs.map(((bone, joint)) => "{bone.name}.{joint.name}").join("-")
+}
+
 // All sixteen bones end to end, which strains the joints the most.
 pub fn chain(seed: Int) -> Skeleton {
   var rng = random.new(seed), skeleton = Skeleton(), last = Bone.skull

@@ -2,12 +2,12 @@
 // same frames beside it. That says where each bone and joint is, and the pixels say which are lit.
 import test_tabs { BrowserTab, TestColor, css, wait }
 import ./art/stairs_scene { stairs_camera }
-import ./bones { Joint }
+import ./bones { Bone, Joint }
 import ./camera { Camera }
 import ./descent { Descent }
 import ./luck { Luck }
 import ./staircase { Tumbler }
-import ./visits { cut, open }
+import ./visits { cut, description_of, open }
 
 with test_tabs, Luck = FixedLuck {}
 
@@ -86,7 +86,7 @@ fn Onlooker.has_dotted_line(self, from: Vector, to: Vector) -> Bool {
 
 test "the lit bone and the glowing joint are the ones that a press joins" {
   set_time_limit(120s)
-  var onlooker = Onlooker(), joined = "", rivals = 0
+  var onlooker = Onlooker(), joined = List<(Bone, Joint)>(), rivals = 0
   for _ in 0..6 {
     onlooker.watch(33)
     (joints, lit, dim) =
@@ -102,14 +102,16 @@ test "the lit bone and the glowing joint are the ones that a press joins" {
 
     expect onlooker.tab.texts(css(".offer em")) == [bone.label, joint.label]
     onlooker.press()
-    joined.add(" The {bone.label} {bone.kind.verb} on the {joint.label}.")
+    expect onlooker.tab.texts(css(".song"))
+      == ["The {bone.kind.label}’s connected to the {joint.label}"]
+    joined.push((bone, joint))
   }
 
   // Other bones were in reach too, so there was a choice to get wrong.
   expect rivals >= 6
   cut(onlooker.tab, "That’ll do")
   onlooker.tab.click("Skip to the plate")
-  expect onlooker.tab.name_of(css("#plate")) == "An anatomical plate.{joined}"
+  expect onlooker.tab.name_of(css("#plate")) == description_of(joined)
 }
 
 test "a bone that's out of reach isn't lit" {

@@ -1,11 +1,7 @@
 // Names a creature. The genus comes from how it's built, and the species from how it moved.
 import ./bones { Bone, Joint, Kind }
 import ./field_notes { Movement }
-import ./skeleton {
-  Attachment, Skeleton, limbs_in, load_in, one_to_six_limbs, limbs_ignore_order, loads_ignore_order,
-}
-
-part proofs/taxonomy
+import ./skeleton { Attachment, Skeleton, limbs_in, load_in, one_to_six_limbs }
 
 pub table Gait  | latin: Str | english: Str {
   lying         | "iacens"   | "Stay-at-Crypt"

@@ -1,7 +1,9 @@
 // Steps and questions that the page tests share.
 import test_tabs { BrowserTab, css, open_tab, wait }
+import ./bones { Bone, Joint }
 import ./recipe
 import ./skeleton { Skeleton }
+import ./specimens { assembled }
 
 // A small window and few frames keep a whole game quick to play.
 pub fn open(address: Str) -> BrowserTab {
@@ -38,6 +40,16 @@ pub fn color_at(tab: BrowserTab, canvas: Str, x: F64, y: F64) -> Int {
 
 pub fn plate_words(tab: BrowserTab) -> List<Text> {
   tab.texts(css(".plate-screen h1, .plate-screen p"))
+}
+
+// What a screen reader should be told of the plate, once these have been caught.
+pub fn description_of(pairs: [(Bone, Joint)]) -> Text {
+  var description = "An anatomical plate."
+  for it in assembled(pairs).attachments {
+    description.add(" The {it.bone.label} {it.bone.kind.verb} on the {it.joint.label}.")
+  }
+
+  description
 }
 
 pub fn plate_of(link: Str) -> BrowserTab {

@@ -88,7 +88,7 @@ const snap_seconds = 0.45
 
 // Sparks fly from the joint that has just taken a bone.
 fn draw_snap(pen: Pen, descent: Descent) {
-  newest = descent.skeleton.attachments.last() else return
+  newest = descent.newest else return
   progress = (descent.seconds - descent.last_catch) / snap_seconds
   if progress >= 1.0 { return }
 

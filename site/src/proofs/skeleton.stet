@@ -1,4 +1,4 @@
-// Lemmas about the counts of load and limbs.
+// Lemmas about the order of the bones, and the counts of load and limbs.
 part of skeleton
 
 // What a bone hangs from is settled when it's attached.
@@ -31,41 +31,6 @@ proof fn hangs_by_its_joint(skeleton: Skeleton, at: Int, carrier: Bone) {
 pub proof fn catching_order_leaves_no_trace(a: Skeleton, b: Skeleton) {
   require every it: Attachment { a.attachments.has(it) == b.attachments.has(it) }
   claim identical(a, b)
-}
-
-// Where the bones hang decides their loads, and the order of the list has no say.
-pub proof fn loads_ignore_order(a: Skeleton, b: Skeleton, carrier: Bone) {
-  require is_permutation(a.attachments, b.attachments)
-  claim load_in(a.attachments, carrier) == load_in(b.attachments, carrier)
-
-  prove every at in 0..a.attachments.size {
-    hangs_from(a.attachments, a.attachments[at].bone, carrier)
-      == hangs_from(b.attachments, a.attachments[at].bone, carrier)
-  } by {
-    hangs_alike(a, b, at, carrier)
-  }
-}
-
-proof fn hangs_alike(a: Skeleton, b: Skeleton, at: Int, carrier: Bone) {
-  require is_permutation(a.attachments, b.attachments), 0 <= at < a.attachments.size
-  decreases at
-
-  spec attachment = a.attachments[at]
-  claim hangs_from(a.attachments, attachment.bone, carrier)
-    == hangs_from(b.attachments, attachment.bone, carrier)
-
-  hangs_by_its_joint(a, at, carrier)
-  if b.attachments.find(attachment) is some(there) { hangs_by_its_joint(b, there, carrier) }
-  unchanged_by_later(a.attachments, 0, :skull, carrier)
-  unchanged_by_later(b.attachments, 0, :skull, carrier)
-  if a.attachments[..at].find_where(it => it.bone == attachment.joint.owner) is some(parent) {
-    hangs_alike(a, b, parent, carrier)
-  }
-}
-
-pub proof fn limbs_ignore_order(a: Skeleton, b: Skeleton) {
-  require is_permutation(a.attachments, b.attachments)
-  claim limbs_in(a.attachments) == limbs_in(b.attachments)
 }
 
 pub proof fn one_to_six_limbs(skeleton: Skeleton) {
