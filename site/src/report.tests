@@ -79,3 +79,16 @@ test "a creature's fate doesn't hang on which bone was caught first" {
       "jaw.mouth-ribs.neck-left_arm.right_shoulder-right_hand.left_shoulder-left_hand.left_elbow"
     ).outcome
 }
+
+test "a jaw that brakes more than it pushes isn't credited, and the skull is" {
+  report = report_on_link("jaw.mouth")
+  expect report.name.binomial() == "Gnathocercus arans"
+  expect report.outcome.starts_with("Found at sunrise 25.8 m from home")
+  expect report.habit == "Spent 91% of the journey on its face. Pushed off chiefly with the skull."
+}
+
+test "a hand that does the pushing is credited, and a bare skull isn't" {
+  expect report_on_link("left_hand.neck").habit
+    == "Spent 87% of the journey on its face. Pushed off chiefly with the left hand."
+  expect report_on_link("skull").habit == "Ended within a meter of where it began."
+}
