@@ -1,7 +1,9 @@
 // What a naturalist would jot down while watching a creature move.
 import math { tau }
 import ./bones { Bone }
+import ./contact { Contact }
 import ./creature { Creature, ticks_a_second }
+import ./part { Part }
 import ./pose { Pose }
 
 const ticks_between_sketches = ticks_a_second / 6
@@ -24,6 +26,8 @@ pub fn FieldNotes.new(creature: Creature) -> FieldNotes {
   FieldNotes { sketches: [creature.pose()] }
 }
 
+fn FieldNotes.balance_of(self, bone: Bone) -> F64 { @shoves.get(bone) else 0.0 }
+
 // Call this after each of the creature's ticks.
 pub fn FieldNotes.observe(edit self, creature: Creature) {
   spec has_skull_down = any it in creature.contacts {
@@ -33,6 +37,12 @@ pub fn FieldNotes.observe(edit self, creature: Creature) {
   claim @ticks == old @ticks + 1
   claim @airborne_ticks == old @airborne_ticks + Int(creature.contacts.size == 0)
   claim @face_down_ticks == old @face_down_ticks + Int(has_skull_down)
+  claim every bone: Bone {
+    identical(
+      @balance_of(bone),
+      balance_after(creature.contacts, creature.parts, bone, (old self).balance_of(bone)),
+    )
+  }
 
   var is_face_down = false
   for contact in creature.contacts {
@@ -80,6 +90,19 @@ pub fn FieldNotes.movement(self, creature: Creature) -> Movement {
   claim is_percent(result.percent_airborne, @airborne_ticks, @ticks)
   claim is_percent(result.percent_face_down, @face_down_ticks, @ticks)
   claim identical(result.meters, creature.center.x / 100.0)
+
+  // Credit never goes to a bone that braked more than it pushed, or that another outdid.
+  claim if result.driver is some(driver) {
+    @balance_of(driver) > 0.0 and every other: Bone { not @balance_of(other) > @balance_of(driver) }
+  }
+
+  // A tie goes by the alphabet, and only a bare skull is denied credit that it has earned.
+  claim if result.driver is some(driver) {
+    every other: Bone { @balance_of(other) != @balance_of(driver) or driver.label <= other.label }
+  }
+
+  claim (result.driver is not none)
+    == (creature.parts.size > 1 and any bone: Bone { @balance_of(bone) > 0.0 })
 
   start = @sketches[0]
   turns = creature.parts.map(it => ((it.angle - start.of(it.bone).angle) / tau).to_int_clamped())
@@ -132,6 +155,14 @@ spec fn has_somersaulted(turns: [Int], times: Int) -> Bool {
   skull = turns.first() else return false
   (skull >= times and 2 * turns.count(it => it >= times) > turns.size)
     or (skull <= -times and 2 * turns.count(it => it <= -times) > turns.size)
+}
+
+// Every contact of the bone counts, on the turf or a stone, and toward home or away from it.
+spec fn balance_after(contacts: [Contact], parts: [Part], bone: Bone, before: F64) -> F64 {
+  last = contacts.last() else return before
+  balance = balance_after(contacts[..contacts.size - 1], parts, bone, before)
+  if parts.get(last.part)?.bone != bone { return balance }
+  balance + (last.touch.normal.x * last.press + -last.touch.normal.y * last.grip)
 }
 
 // It's rounded down, so that it never flatters.

@@ -56,7 +56,7 @@ test "the notes agree with a count that's made from the poses" {
 test "the distance, the turns and the driver agree with an onlooker's" {
   skeleton = each(assembled([(:left_arm, :neck)]), acrobat(), homecomer(), tripod(), jumble(2, 12))
   var creature = Creature(skeleton), pose = creature.pose()
-  var turned = pose.placements.map(_ => 0.0), shoves = Bone.all.map(_ => 0.0)
+  var turned = pose.placements.map(_ => 0.0), balances = Bone.all.map(_ => 0.0)
   while creature.ticks < 8100 and creature.center.x < 3000.0 {
     creature.tick()
     next = creature.pose()
@@ -66,7 +66,7 @@ test "the distance, the turns and the driver agree with an onlooker's" {
     }
 
     for it in creature.contacts {
-      shoves[Int(next.placements[it.part].bone)] += max(it.impulse().x, 0.0)
+      balances[Int(next.placements[it.part].bone)] += it.impulse().x
     }
 
     pose = next
@@ -85,7 +85,7 @@ test "the distance, the turns and the driver agree with an onlooker's" {
   }
 
   expect movement.somersaults == somersaults
-  expect movement.driver == Bone.all[1..].max_by(it => shoves[Int(it)])
+  expect movement.driver == Bone.all.max_by(it => balances[Int(it)])
 }
 
 test "a windmilling arm rolls its skull along, and a kicking thigh drags it" {

@@ -1,5 +1,7 @@
+import ./bones { Bone }
+import ./creature { Creature }
 import ./recipe
-import ./specimens { acrobat, assembled, homecomer, tripod }
+import ./specimens { acrobat, assembled, homecomer, jumble, tripod }
 
 fn report_on(skeleton: Skeleton) -> Report {
   var night = Night(skeleton)
@@ -91,4 +93,22 @@ test "a hand that does the pushing is credited, and a bare skull isn't" {
   expect report_on_link("left_hand.neck").habit
     == "Spent 87% of the journey on its face. Pushed off chiefly with the left hand."
   expect report_on_link("skull").habit == "Ended within a meter of where it began."
+}
+
+test "the plate credits the bone that gained the most, net of its braking" (seed: u16) {
+  skeleton = jumble(seed, 1 + seed % 16)
+  var night = Night(skeleton), creature = Creature(skeleton)
+  night.advance(4.0)
+  var pushed = Bone.all.map(_ => 0.0), braked = Bone.all.map(_ => 0.0)
+  while creature.ticks < night.creature.ticks {
+    creature.tick()
+    for it in creature.contacts {
+      edit totals = if it.impulse().x > 0.0 { pushed } else { braked }
+      totals[Int(creature.parts[it.part].bone)] += it.impulse().x.abs()
+    }
+  }
+
+  best = Bone.all.max_by(it => pushed[Int(it)] - braked[Int(it)]) else panic("there are bones")
+  (_, credit) = Report(night).habit.cut_text(" Pushed off chiefly with the ")
+  expect credit == if pushed[Int(best)] > braked[Int(best)] { some("{best.label}.") } else { none }
 }
