@@ -17,9 +17,8 @@ A jaw chatters, a spine writhes, a ribcage heaves and a pelvis shimmies. Thighs 
 ## Open questions
 
 1. **Should a loaded bone always keep its beat?** The brief says that a thigh kicks wherever it ends up. Here muscles have limited strength, and the weight of other bones can overpower one. On average a bone at the end of a limb makes over nine tenths of its swing, and one that carries others about six tenths. One random skeleton in eight has a bone that keeps under a tenth of its own beat, such as the thigh in `?skeleton=right_thigh.neck-left_forearm.crown-ribs.right_knee-right_hand.left_wrist-pelvis.right_shoulder`. Much stronger muscles pull the joints apart, so mending that means retuning the game.
-2. **Which bone "pushed off chiefly"?** The plate adds up each bone's pushes toward home, and ignores its braking and its knocks against the stones. On one plate in five, the bone that's named held the creature back more than it pushed. Going by the balance would name another bone.
-3. **Should the stairs be drawn smaller, so that everything fits?** On a phone, the middle of the offered bone is off the screen for about 2% of the time, and so is the glow if the skeleton is one long chain. The words at the bottom still name both.
-4. **Is the ground firm enough?** A bone can sink into it for a moment, by over 10 cm in about one night in a thousand. The most that's been seen is 11 cm. A firmer ground would change every night.
+2. **Should the stairs be drawn smaller, so that everything fits?** On a phone, the middle of the offered bone is off the screen for about 2% of the time, and so is the glow if the skeleton is one long chain. The words at the bottom still name both.
+3. **Is the ground firm enough?** A bone can sink into it for a moment, by over 10 cm in about one night in a thousand. The most that's been seen is 11 cm. A firmer ground would change every night.
 
 ## The rules, and how each is checked
 
@@ -60,7 +59,11 @@ A jaw chatters, a spine writhes, a ribcage heaves and a pelvis shimmies. Thighs 
 | *repens* | had its skull on the ground for 3% to 19%, however high it was in between |
 
 - Proved: the genus follows that rule, with the limbs and loads rightly counted. The species follows the table, from that night's own measurements. The distance is the center's, and the shares of time come from counting the contacts of every tick. The somersaults follow from how far each bone turned.
-- Only tested: that a skipped night is played to its end, measuring how far the skull and each bone turned, finding the bone that pushed the most, the Latin and English words, and the plate's sentences. Tests read the words beside the picture, and not those drawn in it.
+- Only tested: that a skipped night is played to its end, measuring how far the skull and each bone turned, the Latin and English words, and the plate's sentences. Tests read the words beside the picture, and not those drawn in it.
+
+**The plate credits the bone that pushed.** A bone's balance is what the turf and the gravestones gave it toward home over the night, less what they gave it away from home. "Pushed off chiefly with" names the bone with the greatest balance, which may be the skull. A tie goes to the name on the plate that's first in the alphabet. The sentence is left out if no balance is above zero, and for a bare skull.
+- Proved: noting a tick changes each bone's balance by just the impulses of its own contacts, and the bone is chosen from those balances by that rule. So it's never one that braked more than it pushed, or one with a smaller balance than another's.
+- Only tested: that the balances start at zero, and that the sentence names the bone that was chosen.
 
 It's also proved that the night never runs past dawn, and that a creature's fate is final. The proofs don't rule out a panic, and say nothing of a call that ends in one. The controls, gauges, links and cabinet are only tested. Tests read just some pixels of the drawings, and nothing checks how the sounds sound.
 

@@ -116,7 +116,7 @@ test "the plate says the same whether the night is watched, hurried or skipped" 
     "The Head-Spinning Arm-Necked Tadpole",
     "Found at sunrise 11.2 m from home, past 3 of the 5 gravestones.",
     "A skull and 1 bone in 1 limb, built on the left upper arm. Correctly placed: 0."
-      + " Spun its head round 29 times. Pushed off chiefly with the left upper arm.",
+      + " Spun its head round 29 times. Pushed off chiefly with the skull.",
   ]
   expect tab.name_of(css("#plate"))
     == "An anatomical plate. The left upper arm windmills on the neck."

@@ -8,14 +8,14 @@ import ./pose { Pose }
 
 const ticks_between_sketches = ticks_a_second / 6
 
-// `shoves` adds up the impulse toward home that each bone has got from the ground. `sketches` has
-// six poses for each second, from the very first.
+// A bone's balance is the impulse that the ground has given it toward home, less what it has given
+// it away from home. `sketches` has six poses for each second, from the very first.
 pub type FieldNotes {
   pub readonly sketches: List<Pose>,
   pub readonly ticks: Int = 0,
   airborne_ticks: Int = 0,
   face_down_ticks: Int = 0,
-  shoves: Map<Bone, F64> = Map(),
+  balances: Map<Bone, F64> = Map(),
 }
   // No tick is counted twice, or as both in the air and on its face.
   claim @airborne_ticks >= 0
@@ -26,7 +26,7 @@ pub fn FieldNotes.new(creature: Creature) -> FieldNotes {
   FieldNotes { sketches: [creature.pose()] }
 }
 
-fn FieldNotes.balance_of(self, bone: Bone) -> F64 { @shoves.get(bone) else 0.0 }
+fn FieldNotes.balance_of(self, bone: Bone) -> F64 { @balances.get(bone) else 0.0 }
 
 // Call this after each of the creature's ticks.
 pub fn FieldNotes.observe(edit self, creature: Creature) {
@@ -45,13 +45,17 @@ pub fn FieldNotes.observe(edit self, creature: Creature) {
   }
 
   var is_face_down = false
-  for contact in creature.contacts {
-    bone = creature.parts[contact.part].bone
-    if bone == :skull {
-      is_face_down = true
-    } else if contact.impulse().x > 0.0 {
-      @shoves.get_or_insert(bone, 0.0) += contact.impulse().x
+  for at, contact in creature.contacts {
+    invariant every it: Bone {
+      identical(
+        @balance_of(it),
+        balance_after(creature.contacts[..at], creature.parts, it, (old self).balance_of(it)),
+      )
     }
+
+    bone = creature.parts[contact.part].bone
+    if bone == :skull { is_face_down = true }
+    @balances.get_or_insert(bone, 0.0) += contact.impulse().x
   }
 
   @ticks += 1
@@ -75,7 +79,7 @@ fn merit(poses: [Pose]) -> F64 {
 }
 
 // `somersaults` and `head_spins` are whole turns in either direction, of the body and of the skull.
-// `driver` is the bone that pushed the most, leaving out the skull.
+// `driver` is the bone with the greatest balance, which may be the skull.
 pub data Movement {
   meters: F64,
   seconds: F64,
@@ -98,7 +102,9 @@ pub fn FieldNotes.movement(self, creature: Creature) -> Movement {
 
   // A tie goes by the alphabet, and only a bare skull is denied credit that it has earned.
   claim if result.driver is some(driver) {
-    every other: Bone { @balance_of(other) != @balance_of(driver) or driver.label <= other.label }
+    every other: Bone {
+      @balance_of(other) != @balance_of(driver) or driver.label <= other.label
+    }
   }
 
   claim (result.driver is not none)
@@ -113,8 +119,13 @@ pub fn FieldNotes.movement(self, creature: Creature) -> Movement {
     percent_face_down: 100 * @face_down_ticks / max(@ticks, 1),
     somersaults: somersaults_in(turns),
     head_spins: turns[0].abs(),
-    driver: @shoves.keys().max_by(bone => @shoves[bone]),
+    driver: if creature.parts.size > 1 { @best_pusher() } else { none },
   }
+}
+
+fn FieldNotes.best_pusher(self) -> Bone? {
+  pushers = Bone.all.filter(it => @balance_of(it) > 0.0)
+  pushers.min_by(it => (-@balance_of(it), it.label))
 }
 
 // `turns` has each bone's whole turns, clockwise, and the skull's come first.

@@ -90,7 +90,7 @@ test "the distance, the turns and the driver agree with an onlooker's" {
 
 test "a windmilling arm rolls its skull along, and a kicking thigh drags it" {
   rolled = finished(assembled([(:left_arm, :neck)])).movement()
-  expect rolled.head_spins > 20 and rolled.somersaults == 0 and rolled.driver == Bone.left_arm
+  expect rolled.head_spins > 20 and rolled.somersaults == 0 and rolled.driver == Bone.skull
   dragged = finished(assembled([(:left_thigh, :neck), (:jaw, :crown)])).movement()
   expect dragged.head_spins == 0 and dragged.driver == Bone.left_thigh
 }

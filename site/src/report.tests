@@ -48,7 +48,7 @@ test "the habit quotes the figure that earned the species" {
 test "a skull on a windmilling arm spins its way as far as the fourth stone" {
   report = report_on(assembled([(:left_arm, :neck)]))
   expect report.name.binomial() == "Brachiocercus vertens"
-  expect report.habit == "Spun its head round 29 times. Pushed off chiefly with the left upper arm."
+  expect report.habit == "Spun its head round 29 times. Pushed off chiefly with the skull."
   expect report.outcome == "Found at sunrise 11.2 m from home, past 3 of the 5 gravestones."
 }
 
