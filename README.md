@@ -59,7 +59,7 @@ A jaw chatters, a spine writhes, a ribcage heaves and a pelvis shimmies. Thighs 
 | *repens* | had its skull on the ground for 3% to 19%, however high it was in between |
 
 - Proved: the genus follows that rule, with the limbs and loads rightly counted. The species follows the table, from that night's own measurements. The distance is the center's, and the shares of time come from counting the contacts of every tick. The somersaults follow from how far each bone turned.
-- Only tested: that a skipped night is played to its end, measuring how far the skull and each bone turned, the Latin and English words, and the plate's sentences. Tests read the words beside the picture, and not those drawn in it.
+- Only tested: that a skipped night is played to its end, measuring how far the skull and each bone turned, the Latin and English words, and the plate's sentences. Tests read the words beside the picture, and each label and caption that's drawn in it, with its place.
 
 **The plate credits the bone that pushed.** A bone's balance is what the turf and the gravestones gave it toward home over the night, less what they gave it away from home. "Pushed off chiefly with" names the bone with the greatest balance, which may be the skull. A tie goes to the name on the plate that's first in the alphabet. The sentence is left out if no balance is above zero, and for a bare skull.
 - Proved: noting a tick changes each bone's balance by just the impulses of its own contacts, and the bone is chosen from those balances by that rule. So it's never one that braked more than it pushed, or one with a smaller balance than another's.

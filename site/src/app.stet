@@ -1,6 +1,7 @@
 import icons { Icon }
 import widgets/shortcuts { Command }
 import widgets/toasts
+import ./art/lettering { CanvasLettering, Lettering }
 import ./game
 import ./gauges { NightGauges, StairsGauges }
 import ./luck { Luck, RandomLuck }
@@ -10,7 +11,7 @@ import ./sound
 import ./stage { Stage }
 import ./title { Title }
 
-with Luck = RandomLuck {}
+with Luck = RandomLuck {}, Lettering = CanvasLettering {}
 
 type Shortcut = catch_bone | mute
 

@@ -9,6 +9,7 @@ import ../skeleton { Skeleton }
 import ../vector { Vector }
 import ./churchyard { outline_of }
 import ./figure { draw_skeleton }
+import ./lettering { Lettering }
 import ./pen { Pen, disc, draw_at, fill, halo, line, noise, set_font, stroke }
 
 const width = 900.0
@@ -48,7 +49,7 @@ pub fn draw_thumbnail(pen: Pen, skeleton: Skeleton) {
 fn caption(pen: Pen, words: Str, style: Str, y: F64, color: Str = ink) {
   set_font(pen, style)
   pen.fill_style = color
-  pen.fill_text(words, middle, y, text_width)
+  Lettering.write(pen, words, Vector(middle, y), text_width)
 }
 
 fn draw_paper(pen: Pen) {
@@ -109,9 +110,9 @@ fn draw_callout(pen: Pen, callout: Callout, skeleton: Skeleton) {
   align: CanvasTextAlign = if side < 0.0 { :right } else { :left }
   pen.fill_style = ink
   set_font(pen, "italic 22px", align: align)
-  pen.fill_text("{kind.latin}, {kind.verb}", side * 247.0, y - 2.0, 152)
+  Lettering.write(pen, "{kind.latin}, {kind.verb}", Vector(side * 247.0, y - 2.0), 152.0)
   set_font(pen, "18px", align: align)
-  pen.fill_text(place, side * 247.0, y + 20.0, 152)
+  Lettering.write(pen, place, Vector(side * 247.0, y + 20.0), 152.0)
 }
 
 // The poses stand in a row on one line, as in a study of a galloping horse.

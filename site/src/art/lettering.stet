@@ -1,0 +1,17 @@
+// The plate's words reach the canvas through a port, since a test can't read words from pixels.
+import browser
+import ../vector { Vector }
+import ./pen { Pen }
+
+pub port Lettering {
+  // Writes in the pen's own font and color, and squeezes the words if they're wider than `room`.
+  write(pen: Pen, words: Str, place: Vector, room: F64)
+}
+
+pub data CanvasLettering {}
+
+pub CanvasLettering is Lettering {
+  fn write(self, pen: Pen, words: Str, place: Vector, room: F64) {
+    pen.fill_text(words, place.x, place.y, room)
+  }
+}

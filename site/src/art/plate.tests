@@ -1,0 +1,86 @@
+// Reads back the words that the page draws in the plate's picture.
+import test_tabs { BrowserTab, css }
+import ../recipe
+import ../specimens { homecomer, jumble }
+import ../visits { color_at, plate_of, plate_words }
+
+with test_tabs
+
+const thigh_and_jaw = "left_thigh.neck-jaw.crown"
+
+// It draws nothing, and the test reads the calls that it got.
+type Proofreader {}
+
+Proofreader is Lettering {
+  fn write(self, _pen: Pen, _words: Str, _place: Vector, _room: F64) {}
+}
+
+// The words that were written in some part of the plate, from the top down.
+fn words_where(is_there: fn(Vector) -> Bool) -> List<Text> {
+  calls = Lettering.write.calls.filter(it => is_there(it.args.place))
+  calls.sorted_by(it => it.args.place.y.sort_key()).map(it => it.args.words)
+}
+
+fn captions() -> List<Text> { words_where(it => it.x == middle) }
+
+// The lines of a label are beside the end of the red line that leads to its bone.
+fn label_at(callout: Callout) -> List<Text> {
+  words_where(it => it.distance_to(Vector(callout.side * 240.0, callout.y)) < 30.0)
+}
+
+test "a thigh and a jaw are each labeled with their own joint" with Lettering = Proofreader {} {
+  _ = plate_of(thigh_and_jaw)
+  expect words_where(it => it.x < 0.0) == ["Femur, kicks", "on the neck"]
+  expect words_where(it => 0.0 < it.x < middle)
+    == ["Mandibula, chatters", "on the crown", "Cranium, worries", "in charge"]
+  expect captions()[1].starts_with("Merodipus ")
+}
+
+test "every word in the picture is true of its creature" with Lettering = Proofreader {} {
+  set_time_limit(120s)
+  skeleton = each(
+    recipe.parse(thigh_and_jaw) else panic("the link is refused"),
+    Skeleton(),
+    homecomer(),
+    jumble(2, 16),
+  )
+  [name, common, outcome, evidence] = plate_words(plate_of(recipe.write(skeleton)))
+    else panic("the words beside the picture are missing")
+
+  // The build is the evidence for the genus, and the habit follows it.
+  var night = Night(skeleton)
+  night.finish()
+  report = Report(night)
+  expect evidence == "{report.build} {report.habit}"
+  expect captions() == [
+    "OSTEOGRAPHIA ERRONEA",
+    name,
+    common.upper_ascii(),
+    "Fig. 1.  {report.build}",
+    "Fig. 2.  {report.habit}",
+    "Fig. 3.  {outcome}",
+  ]
+
+  labels = Map.of(Portrait(skeleton, figure_room).callouts, it => (it.bone, label_at(it)))
+  expect labels[:skull] == ["Cranium, worries", "in charge"]
+  for it in skeleton.attachments {
+    expect labels[it.bone]
+      == ["{it.bone.kind.latin}, {it.bone.kind.verb}", "on the {it.joint.label}"]
+  }
+
+  expect Lettering.write.calls.size == 6 + 2 * (skeleton.attachments.size + 1)
+}
+
+// Whether there's ink at each of a row of points through the middle of the name.
+fn ink_across_name(tab: BrowserTab) -> List<Bool> {
+  scale = tab.bounding_box(css("#plate")).width / width
+  List.filled_by(
+    60,
+    at => color_at(tab, "#plate", (300.0 + 5.0 * F64(at)) * scale, 750.0 * scale) == 0x33261a,
+  )
+}
+
+test "the real lettering puts each creature's own name on the canvas" {
+  (one, other) = (ink_across_name(plate_of(thigh_and_jaw)), ink_across_name(plate_of("skull")))
+  expect one.has(true) and other.has(true) and one != other
+}
