@@ -33,7 +33,7 @@ A jaw chatters, a spine writhes, a ribcage heaves and a pelvis shimmies. Thighs 
 **A press attaches the nearest bone to the glowing joint.**
 - Proved: there's always a free joint, and the glow is on one and skips none as it moves. Every bone that isn't attached is on the stairs, once. A press adds the loose bone whose middle is nearest to that joint, if one is within 2.6 m, and otherwise changes nothing. Time passing attaches nothing.
 - The proof takes the places of the bones and the joint from the code that works them out for drawing.
-- Only tested: how soon the glow moves on, and that the joint which glows on the canvas, the bone that's lit and the dotted line between them are what a press joins. The small ring that shows where the glow goes next isn't checked.
+- Only tested: how soon the glow moves on, and that the joint which glows on the canvas, the bone that's lit and the dotted line between them are what a press joins. So is the small ring, which has to be on the joint that glows next.
 
 **Each bone brings its own motion, wherever it ends up.**
 - Proved: on the stairs, every attached bone starts at its joint and makes its own motion there. In the graveyard, every muscle tries in each tick to turn its bone by that bone's own motion.

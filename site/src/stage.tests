@@ -14,11 +14,12 @@ with test_tabs, Luck = FixedLuck {}
 const known_seed = 1
 const screen = Vector(900.0, 600.0)
 
-type Paint = glow_green | lit_white | dim_gray
+type Paint = glow_green | ring_green | lit_white | dim_gray
 
 // The glow's halo tints what's near it. That takes away some red, and leaves a full green full.
 fn paint_of(color: TestColor) -> Paint? {
   if (color.r, color.g, color.b) == (0xa9, 0xa1, 0xb4) { return :dim_gray }
+  if color.r < 0x60 and 0xa0 <= color.g < 0xd0 { return :ring_green }
   if color.g < 0xff { return none }
   if color.r <= 0x8d { :glow_green } else if color.r >= 0xc0 { :lit_white } else { none }
 }
@@ -62,6 +63,16 @@ fn Onlooker.paint_at(self, place: Vector) -> Paint? {
 fn Onlooker.glowing_joints(self) -> List<Joint> {
   pose = @descent.pose()
   @descent.skeleton.free_joints().filter(it => @paint_at(pose.place_of(it)) == Paint.glow_green)
+}
+
+// The small ring fills clockwise from the top, so this looks down its right side. The glowing joint
+// is left out, since its own edge is much the same green.
+fn Onlooker.ringed_joints(self) -> List<Joint> {
+  (pose, glowing) = (@descent.pose(), @glowing_joints())
+  @descent.skeleton.free_joints().filter(joint => {
+    rim = [-1.0, -0.5, 0.0, 0.5, 1.0].map(it => pose.place_of(joint) + Vector.toward(it) * 6.5)
+    not glowing.has(joint) and rim.all(it => @paint_at(it) == Paint.ring_green)
+  })
 }
 
 // The loose bones that show some of `paint`, along their length or just to one side.
@@ -122,4 +133,28 @@ test "a bone that's out of reach isn't lit" {
   onlooker.watch(1)
   expect onlooker.tab.is_visible("no bone in reach")
   expect onlooker.bones_in(:lit_white).is_empty() and not onlooker.bones_in(:dim_gray).is_empty()
+}
+
+test "the small ring is on the crown while the neck glows, and then on the mouth" {
+  var onlooker = Onlooker()
+  onlooker.watch(6)
+  expect onlooker.glowing_joints() == [:neck] and onlooker.ringed_joints() == [:crown]
+  onlooker.watch(7)
+  expect onlooker.glowing_joints() == [:crown] and onlooker.ringed_joints() == [:mouth]
+}
+
+test "once bones are caught, the glow still goes wherever the small ring was" {
+  set_time_limit(120s)
+  var onlooker = Onlooker()
+  for _ in 0..3 {
+    onlooker.watch(33)
+    onlooker.press()
+  }
+
+  onlooker.watch(6)
+  for _ in onlooker.descent.skeleton.free_joints() {
+    ringed = onlooker.ringed_joints()
+    onlooker.watch(7)
+    expect ringed.size == 1 and onlooker.glowing_joints() == ringed
+  }
 }
