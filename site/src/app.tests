@@ -449,3 +449,24 @@ test "twin cards from an earlier version become one when either is opened" {
   expect tab.texts(css(".cabinet i, .cabinet small"))
     == ["Podotripus saltans", "6.3 m short", "Brachiocercus vertens", "11.2 m short"]
 }
+
+test "the stairs say when every bone is caught, and not before" {
+  set_time_limit(120s)
+  tab = on_the_stairs()
+  var was_empty_handed = false
+  while gauges(tab)[0] != "16 of 16" {
+    offer = tab.texts(css(".offer"))[0]
+    expect offer == "no bone in reach" or offer.contains(" onto the ")
+    if offer == "no bone in reach" {
+      was_empty_handed = gauges(tab)[0] == "15 of 16"
+      wait(500ms)
+    } else {
+      tab.press("space")
+    }
+  }
+
+  expect was_empty_handed and tab.texts(css(".offer")) == ["that’s every bone"]
+  before = tab.screen()
+  tab.press("space")
+  expect tab.screen() == before
+}
