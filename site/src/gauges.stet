@@ -27,6 +27,8 @@ pub view StairsGauges(descent: Descent) {
     <p class="offer">
       if descent.nearest() is some(tumbler) {
         <em>{tumbler.bone.label}</em> " onto the " <em>{descent.glow.label}</em>
+      } else if descent.loose().is_empty() {
+        "that’s every bone"
       } else {
         "no bone in reach"
       }
