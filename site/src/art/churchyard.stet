@@ -30,13 +30,19 @@ fn draw_gravestone(pen: Pen, stone: Gravestone, dawn: F64) {
   stroke(pen, outline_of(stone), outline, 1.5)
   pen.scale(0.82, 0.82)
   stroke(pen, outline_of(stone), "#57527c", 1.5)
+
+  // A short stone has its words cut higher and closer, between the turf and its own border.
+  name_y = min(2.0, stone.shaft - 10.0)
   pen.fill_style = "#332e52"
   set_font(pen, "9px")
-  pen.fill_text("R.I.P.", 0, -11)
+  pen.fill_text("R.I.P.", 0, max(name_y - 13.0, -16.5))
   set_font(pen, "bold 14px")
-  pen.fill_text(stone.name.upper_ascii(), 0, 2, stone.radius * 1.7)
+  pen.fill_text(stone.name.upper_ascii(), 0, name_y, stone.radius * 1.7)
   stroke(pen, "M-14 18 h28 M-10 25 h20", "#57527c", 1.5)
 }
+
+// No tuft grows within this many centimeters of a stone's head, where it could hide the name.
+const bare_around_names = 21.0
 
 fn draw_turf(pen: Pen, visible: Bounds, dawn: F64) {
   grass = at_dawn(dawn, 0x2f5a58, 0x62794e)
@@ -45,8 +51,12 @@ fn draw_turf(pen: Pen, visible: Bounds, dawn: F64) {
   pen.fill_style = grass
   pen.fill_rect(visible.left, 0, visible.size().x, 6)
   for index in repeats(visible.left, visible.right, 30.0) {
-    draw_at(pen, Vector(30.0 * (F64(index) + noise(index, 4)), 0.0), () => {
-      fill(pen, "M-5 1 l-2 -7 l5 5 l2 -8 l2 8 l5 -4 l-2 6 l6 4 q-11 9 -22 0 Z", grass)
+    root = Vector(30.0 * (F64(index) + noise(index, 4)), 0.0)
+    draw_at(pen, root, () => {
+      if gravestones.all(it => it.head().distance_to(root) > bare_around_names) {
+        fill(pen, "M-5 1 l-2 -7 l5 5 l2 -8 l2 8 l5 -4 l-2 6 l6 4 q-11 9 -22 0 Z", grass)
+      }
+
       pebble = Vector(0.0, 20.0 + 110.0 * noise(index, 5))
       disc(pen, pebble, 1.0 + 2.5 * noise(index, 6), "rgb(160 140 200 / 0.09)")
     })

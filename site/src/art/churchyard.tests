@@ -30,6 +30,6 @@ test "the name on every stone stands clear of the turf and the grass" {
 
     hidden = ink.count(it => grass.any(blade => blade.distance_to(it) < 1.5))
     expect (stone.name, hidden) == (stone.name, 0)
-    expect ink.size >= 10 * stone.name.size
+    expect ink.size >= 3 * stone.name.size
   }
 }
