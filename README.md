@@ -14,11 +14,11 @@ M turns the sound off and on.
 
 A jaw chatters, a spine writhes, a ribcage heaves and a pelvis shimmies. Thighs kick, shins stamp and feet tap. Upper arms windmill, forearms row and hands claw. If you keep getting stuck, try an upper arm on the skull, with something long on the end of it.
 
-## Open questions
+## Limits
 
-1. **Should a loaded bone always keep its beat?** The brief says that a thigh kicks wherever it ends up. Here muscles have limited strength, and the weight of other bones can overpower one. On average a bone at the end of a limb makes over nine tenths of its swing, and one that carries others about six tenths. One random skeleton in eight has a bone that keeps under a tenth of its own beat, such as the thigh in `?skeleton=right_thigh.neck-left_forearm.crown-ribs.right_knee-right_hand.left_wrist-pelvis.right_shoulder`. Much stronger muscles pull the joints apart, so mending that means retuning the game.
-2. **Should the stairs be drawn smaller, so that everything fits?** On a phone, the middle of the offered bone is off the screen for about 2% of the time, and so is the glow if the skeleton is one long chain. The words at the bottom still name both.
-3. **Is the ground firm enough?** A bone can sink into it for a moment, by over 10 cm in about one night in a thousand. The most that's been seen is 11 cm. A firmer ground would change every night.
+- **A bone always tries its own motion, and the weight of others may hold it back.** On average a bone at the end of a limb makes over nine tenths of its swing, and one that carries others about six tenths. About one random skeleton in eight has a bone that keeps under a tenth of its own beat. Much stronger muscles would pull the joints apart.
+- **The stairs don't shrink to fit a phone.** There the middle of the offered bone is off the screen for about 2% of the time, and so is the glow if the skeleton is one long chain. The words at the bottom still name both.
+- **A bone may sink into the ground for a moment,** by over 10 cm in about one night in a thousand.
 
 ## The rules, and how each is checked
 
@@ -37,7 +37,7 @@ A jaw chatters, a spine writhes, a ribcage heaves and a pelvis shimmies. Thighs 
 
 **Each bone brings its own motion, wherever it ends up.**
 - Proved: on the stairs, every attached bone starts at its joint and makes its own motion there. In the graveyard, every muscle tries in each tick to turn its bone by that bone's own motion.
-- Only tested: what each motion is, how it quickens through the night, the stretching in the graveyard, and how much a muscle achieves. Every bone is measured at every joint, in the air and with nothing hanging from it. On whole crawling skeletons the stretches are exact, but the bends are only judged on average (see the open question).
+- Only tested: what each motion is, how it quickens through the night, the stretching in the graveyard, and how much a muscle achieves. Every bone is measured at every joint, in the air and with nothing hanging from it. On whole crawling skeletons the stretches are exact, but the bends are only judged on average (see Limits).
 
 **Travel comes only from bones pushing on the ground.** The ground feels each bone as a few round knobs.
 - Proved: the creature starts with no speed toward home. In each tick, that speed changes by exactly the impulse of its contacts over its mass, and its center moves at that speed. Each contact is a knob of one of its bones that has reached the turf or a gravestone. The ground never pulls, and its grip is limited by how hard the bone presses.
@@ -65,14 +65,14 @@ A jaw chatters, a spine writhes, a ribcage heaves and a pelvis shimmies. Thighs 
 - Proved: noting a tick changes each bone's balance by just the impulses of its own contacts, and the bone is chosen from those balances by that rule. So it's never one that braked more than it pushed, or one with a smaller balance than another's.
 - Only tested: that the balances start at zero, and that the sentence names the bone that was chosen.
 
-It's also proved that the night never runs past dawn, and that a creature's fate is final. The proofs don't rule out a panic, and say nothing of a call that ends in one. The controls, gauges, links and cabinet are only tested. Tests read just some pixels of the drawings, and nothing checks how the sounds sound.
+It's also proved that the night never runs past dawn, and that a creature's fate is final. The proofs don't rule out a panic, and say nothing of a call that ends in one. The controls, gauges, links and cabinet are only tested. Tests read just some pixels of the drawings, such as those of the names on the stones, and nothing checks how the sounds sound.
 
 ## What the brief left open
 
 - A bone can be caught from 2.6 m away. One that's left behind is lost, and a skull with no bones still gets its night and its plate.
 - The rule about travel is for the graveyard. On the stairs everything is falling, at a set pace.
 - Bones grip better when they shove away from home than when they slide toward it, like a snake's scales. That's why most creatures head the right way. The friction only ever resists.
-- Muscles have limited strength, so a bone that's pinned or heavily loaded can miss its beats. They all quicken as dawn nears. Bones pass through each other.
+- The muscles all quicken as dawn nears. Bones pass through each other.
 - A link opens with its bones in any order that they could have been caught in. A copied link, and the plate's description for a screen reader, list them in one fixed order.
 - Turns are counted from the start of the night to its end, so a turn backward cancels one forward.
 - A creature is home when its center of mass reaches the door.
