@@ -65,7 +65,6 @@ proof fn limbs_follow_forks(skeleton: Skeleton, size: Int) {
     (before, after) = (skeleton.attachments[..size - 1], skeleton.attachments[..size])
     last = skeleton.attachments[size - 1]
     owner = last.joint.owner
-    prove after == before + [last]
     prove is_bare(after, last.bone)
     prove limbs_in(after) == before.count(it => is_bare(after, it.bone)) + 1
     if before.find_where(it => it.bone == owner) is some(parent) {
@@ -84,9 +83,6 @@ proof fn limbs_follow_forks(skeleton: Skeleton, size: Int) {
       is_used(after, joint) == (is_used(before, joint) or joint == last.joint)
     }
 
-    prove forks_in(after)
-        == forks_in(before) + Int(owner == :skull or not is_bare(before, owner)) by {
-      cases last.joint
-    }
+    prove forks_in(after) == forks_in(before) + Int(owner == :skull or not is_bare(before, owner))
   }
 }
