@@ -393,7 +393,7 @@ test "a link stays in the address for just as long as its creature is the one in
   expect tab.address() == "/"
 }
 
-// It backs nearly five meters past the crypt before it turns for home.
+// It backs over three meters past the crypt before it turns for home.
 test "the plate's map has room for a path that goes back behind the crypt" {
   tab = watching(assembled([(:right_hand, :mouth), (:left_hand, :neck), (:left_forearm, :crown)]))
   cut(tab, "Skip to the plate")
