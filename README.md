@@ -33,7 +33,7 @@ A jaw chatters, a spine writhes, a ribcage heaves and a pelvis shimmies. Thighs 
 **A press attaches the nearest bone to the glowing joint.**
 - Proved: there's always a free joint, and the glow is on one and skips none as it moves. Every bone that isn't attached is on the stairs, once. A press adds the loose bone whose middle is nearest to that joint, if one is within 2.6 m, and otherwise changes nothing. Time passing attaches nothing.
 - The proof takes the places of the bones and the joint from the code that works them out for drawing.
-- Only tested: how soon the glow moves on, and that the joint which glows on the canvas, the bone that's lit and the dotted line between them are what a press joins. So is the small ring, which has to be on the joint that glows next.
+- Only tested: how soon the glow moves on, that the small ring is on the joint that glows next, and that the joint which glows on the canvas, the bone that's lit and the dotted line between them are what a press joins.
 
 **Each bone brings its own motion, wherever it ends up.**
 - Proved: on the stairs, every attached bone starts at its joint and makes its own motion there. In the graveyard, every muscle tries in each tick to turn its bone by that bone's own motion.
@@ -65,7 +65,7 @@ A jaw chatters, a spine writhes, a ribcage heaves and a pelvis shimmies. Thighs 
 - Proved: noting a tick changes each bone's balance by just the impulses of its own contacts, and the bone is chosen from those balances by that rule. So it's never one that braked more than it pushed, or one with a smaller balance than another's.
 - Only tested: that the balances start at zero, and that the sentence names the bone that was chosen.
 
-It's also proved that the night never runs past dawn, and that a creature's fate is final. The proofs don't rule out a panic, and say nothing of a call that ends in one. The controls, gauges, links and cabinet are only tested. Tests read just some pixels of the drawings, such as those of the names on the stones, and nothing checks how the sounds sound.
+It's also proved that the night never runs past dawn, and that a creature's fate is final. The proofs don't rule out a panic, and say nothing of a call that ends in one. The controls, the gauges and the rest of the cabinet are only tested. Tests read just some pixels of the drawings, such as those of the names on the stones, and nothing checks how the sounds sound.
 
 ## What the brief left open
 

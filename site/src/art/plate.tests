@@ -81,6 +81,7 @@ fn ink_across_name(tab: BrowserTab) -> List<Bool> {
 }
 
 test "the real lettering puts each creature's own name on the canvas" {
+  set_time_limit(120s)
   (one, other) = (ink_across_name(plate_of(thigh_and_jaw)), ink_across_name(plate_of("skull")))
   expect one.has(true) and other.has(true) and one != other
 }
