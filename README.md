@@ -9,6 +9,7 @@ It's a web page written in Stet. Stet's pages are experimental, and this one has
 1. **The stairs.** Press Space, click or tap to attach the nearest bone to the glowing joint. A dotted line shows which bone that is, and a small ring shows where the glow goes next. "That’ll do" leaves the stairs early.
 2. **The graveyard.** The creature has 45 seconds to cross 30 meters and five gravestones, with no help from you. You can hurry the night or skip it, and it ends the same way.
 3. **The plate.** The creature is drawn, labeled and named. Save the picture, or copy a link that lets a friend watch it. The cabinet keeps each creature in your browser, from the moment that it leaves the stairs.
+4. **The bonesetter's table.** "Re-set its bones" gives you three changes. Pick a bone, on the table or by its name, and then pick a glowing joint to move it to, or take it off. All that it carries goes with it. Escape lets go, and "Undo" refunds a change. "Send it out" races the new creature against the old one's ghost, and its plate says which did better.
 
 M turns the sound off and on.
 
@@ -64,6 +65,10 @@ A jaw chatters, a spine writhes, a ribcage heaves and a pelvis shimmies. Thighs 
 **The plate credits the bone that pushed.** A bone's balance is what the turf and the gravestones gave it toward home over the night, less what they gave it away from home. "Pushed off chiefly with" names the bone with the greatest balance, which may be the skull. A tie goes to the name on the plate that's first in the alphabet. The sentence is left out if no balance is above zero, and for a bare skull.
 - Proved: noting a tick changes each bone's balance by just the impulses of its own contacts, and the bone is chosen from those balances by that rule. So it's never one that braked more than it pushed, or one with a smaller balance than another's.
 - Only tested: that the balances start at zero, and that the sentence names the bone that was chosen.
+
+**Re-setting never adds a bone. Each change moves or removes just the picked bone and what it carries, and leaves one branching piece.** A visit to the table allows three changes.
+
+**The ghost changes nothing.** A re-set creature has the same night, picture, link and card as if it had been caught on the stairs. The ghost is where the old creature was at the same moment of its own night, and the sentence that compares the two works from the rounded figures on their cards.
 
 It's also proved that the night never runs past dawn, and that a creature's fate is final. The proofs don't rule out a panic, and say nothing of a call that ends in one. The controls, the gauges and the rest of the cabinet are only tested. Tests read just some pixels of the drawings, such as those of the names on the stones, and nothing checks how the sounds sound.
 
