@@ -92,6 +92,14 @@ pub fn Skeleton.extremities(self) -> List<Bone> {
 pub fn Skeleton.load_on(self, bone: Bone) -> Int {
   claim result == load_in(@attachments, bone)
 
+  @branch(bone).size - 1
+}
+
+// A bone, and all that it carries.
+pub fn Skeleton.branch(self, bone: Bone) -> List<Bone> {
+  claim result.size == 1 + load_in(@attachments, bone)
+  claim every other: Bone { result.has(other) == goes_with(@attachments, other, bone) }
+
   var branch: List<Bone> = [bone]
   for at, attachment in @attachments {
     invariant branch.size
@@ -104,7 +112,50 @@ pub fn Skeleton.load_on(self, bone: Bone) -> Int {
     if branch.has(attachment.joint.owner) { branch.push(attachment.bone) }
   }
 
-  branch.size - 1
+  branch
+}
+
+// What's left when a bone is taken off, with all that it carries.
+pub fn Skeleton.without(self, bone: Bone) -> Skeleton {
+  claim every it: Attachment {
+    result.attachments.has(it)
+      == (@attachments.has(it) and not goes_with(@attachments, it.bone, bone))
+  }
+
+  branch = @branch(bone)
+  var rest = Skeleton()
+  for it in @attachments {
+    if not branch.has(it.bone) { _ = rest.attach(it.bone, it.joint) }
+  }
+
+  rest
+}
+
+// A bone can't hang from itself, or from one that it carries.
+pub fn Skeleton.joints_open_to(self, bone: Bone) -> List<Joint> {
+  claim every joint: Joint {
+    result.has(joint) == (@is_free(joint) and not goes_with(@attachments, joint.owner, bone))
+  }
+
+  branch = @branch(bone)
+  @free_joints().filter(joint => not branch.has(joint.owner))
+}
+
+// The bone goes to `joint`, and every other stays on the joint that it had.
+pub fn Skeleton.with_moved(self, bone: Bone, joint: Joint) -> Skeleton {
+  require @has(bone) and @joints_open_to(bone).has(joint)
+  claim every it: Attachment {
+    result.attachments.has(it)
+      == if it.bone == bone { it.joint == joint } else { @attachments.has(it) }
+  }
+
+  var moved = @without(bone)
+  _ = moved.attach(bone, joint)
+  for it in @attachments {
+    if not moved.has(it.bone) { _ = moved.attach(it.bone, it.joint) }
+  }
+
+  moved
 }
 
 // Left and right may be swapped, since nobody could tell in the dark.
@@ -132,6 +183,10 @@ pub spec fn is_bare(attachments: [Attachment], bone: Bone) -> Bool {
 
 pub spec fn load_in(attachments: [Attachment], carrier: Bone) -> Int {
   attachments.count(it => hangs_from(attachments, it.bone, carrier))
+}
+
+pub spec fn goes_with(attachments: [Attachment], bone: Bone, picked: Bone) -> Bool {
+  bone == picked or hangs_from(attachments, bone, picked)
 }
 
 // Whether `carrier` is on the way from `bone` to the skull.

@@ -1,4 +1,4 @@
-import ./specimens { jumble, tripod }
+import ./specimens { assembled, jumble, near_miss, tripod }
 
 test "a bare skull has three free joints" {
   expect Skeleton().free_joints() == [:neck, :crown, :mouth]
@@ -50,4 +50,18 @@ test "the counts agree with following each bone up to the skull" (seed: u16) {
 
   expect skeleton.extremities()
     == skeleton.attachments.map(it => it.bone).filter(it => not carriers.has(it))
+}
+
+test "a bone is moved or taken off with all that it carries" {
+  expect near_miss().branch(:left_arm) == [:left_arm, :left_thigh]
+  expect near_miss().joints_open_to(:left_arm) == [:mouth, :chin]
+  expect near_miss().without(:left_arm) == assembled([(:jaw, :crown)])
+  expect near_miss().with_moved(:left_arm, :chin)
+    == assembled([(:jaw, :crown), (:left_arm, :chin), (:left_thigh, :left_elbow)])
+}
+
+test "a bone can move onto one that was listed after it, and back" {
+  moved = tripod().with_moved(:jaw, :left_fingertip)
+  expect moved.branch(:left_thigh) == [:left_thigh, :left_hand, :jaw]
+  expect moved.with_moved(:jaw, :crown) == tripod()
 }

@@ -66,6 +66,11 @@ pub fn chain(seed: Int) -> Skeleton {
 // Its skull and its jaw roll over and over together, pushed by the arm.
 pub fn acrobat() -> Skeleton { assembled([(:left_arm, :neck), (:jaw, :mouth)]) }
 
+// It ends 5.5 m from home, and gets there if its arm is moved to its chin.
+pub fn near_miss() -> Skeleton {
+  assembled([(:left_arm, :neck), (:jaw, :crown), (:left_thigh, :left_elbow)])
+}
+
 // A creature that's known to get home.
 pub fn homecomer() -> Skeleton { jumble(1, 7) }
 
