@@ -63,6 +63,17 @@ pub fn chain(seed: Int) -> Skeleton {
   skeleton
 }
 
+// All sixteen bones, in as many limbs as there can be.
+pub fn hexapod() -> Skeleton {
+  assembled([
+    (:spine, :neck), (:ribs, :back), (:pelvis, :tailbone), (:left_arm, :left_shoulder),
+    (:right_arm, :right_shoulder), (:left_forearm, :left_elbow), (:right_forearm, :right_elbow),
+    (:left_hand, :left_wrist), (:left_thigh, :left_hip), (:right_thigh, :right_hip),
+    (:left_shin, :left_knee), (:right_shin, :right_knee), (:left_foot, :left_ankle),
+    (:right_foot, :right_ankle), (:jaw, :mouth), (:right_hand, :crown),
+  ])
+}
+
 // Its skull and its jaw roll over and over together, pushed by the arm.
 pub fn acrobat() -> Skeleton { assembled([(:left_arm, :neck), (:jaw, :mouth)]) }
 

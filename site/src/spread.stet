@@ -1,0 +1,120 @@
+// Lays a moving skeleton out on the table, and finds what's under a finger there.
+import ./bones { Bone, Joint }
+import ./motions { motion_of }
+import ./pose { Bounds, Placement, Pose, knobs_of }
+import ./skeleton { Skeleton }
+import ./vector { Vector }
+
+// The bones move at this share of their pace on the stairs, so that they can be picked.
+const pace = 0.4
+
+// By then every bone has made a whole number of beats, and the poses repeat.
+const loop_seconds = 4.0 / pace
+const moments_tried = 97
+
+// Bones are drawn up to this many centimeters past their knobs.
+const overhang = 16.0
+
+const largest_scale = 5.0
+
+// The skull lies still and upright if that gives this scale, or this share of the best one.
+const ample_scale = 1.2
+const ample_share = 0.88
+
+// A press may miss by this many pixels. Within `glow_radius`, a joint comes before any bone.
+const reach = 24.0
+pub const glow_radius = 12.0
+
+// The creature is held down at the start of the bone `pin`, which is drawn at `origin` and tilted
+// by `tilt`. `scale` is in pixels to a centimeter.
+pub data Spread { skeleton: Skeleton, pin: Bone, tilt: F64, scale: F64, origin: Vector }
+
+// It's fitted to the whole of its motion, so that the picture never has to zoom. A long creature
+// sweeps less room when it's held by its middle.
+pub fn Spread.new(skeleton: Skeleton, room: Bounds) -> Spread {
+  poses = List.filled_by(moments_tried, at => free_pose(skeleton, moment(at)))
+  pins = poses[0].placements.map(it => it.bone).filter(it => it.kind != :arm)
+  spreads = pins.flat_map(pin => {
+    [0.0, -0.8, 0.8, 1.6].map(tilt => {
+      swept = sweep(List.filled_by(moments_tried, at => pinned(poses[at], pin, tilt, moment(at))))
+      (space, size) = (room.size() - 2.0 * glow_radius, swept.size() + 2.0 * overhang)
+      scale = min(space.x / size.x, space.y / size.y).clamp(0.01, largest_scale)
+      Spread { skeleton, pin, tilt, scale, origin: room.middle() - swept.middle() * scale }
+    })
+  })
+
+  best = spreads.map(it => it.scale).max() else panic("the skull can be pinned")
+  spreads.first_where(it => it.scale >= min(ample_scale, ample_share * best))
+    else panic("the best is ample")
+}
+
+fn moment(at: Int) -> F64 { loop_seconds * F64(at) / F64(moments_tried) }
+
+fn free_pose(skeleton: Skeleton, seconds: F64) -> Pose {
+  Pose(skeleton, Vector {}, 0.0, seconds * pace)
+}
+
+// The pinned bone shares its bend with the one that it hangs from, so both are seen to move.
+fn pinned(pose: Pose, pin: Bone, tilt: F64, seconds: F64) -> Pose {
+  held = pose.of(pin)
+  turn = tilt - held.angle + motion_of(pin, seconds * pace).bend / 2.0
+  axis = Vector.toward(turn)
+  placements = pose.placements.map(it => Placement {
+    ..it,
+    origin: (it.origin - held.origin).along(axis),
+    angle: it.angle + turn,
+  })
+
+  Pose { placements }
+}
+
+fn sweep(poses: [Pose]) -> Bounds {
+  Pose { placements: poses.flat_map(it => it.placements) }.bounds()
+}
+
+pub fn Spread.pose(self, seconds: F64) -> Pose {
+  pinned(free_pose(@skeleton, seconds), @pin, @tilt, seconds)
+}
+
+pub fn Spread.on_screen(self, place: Vector) -> Vector { @origin + place * @scale }
+
+pub type Target = bone(Bone) | joint(Joint)
+
+// Where bones overlap, a press goes to the one whose middle line is nearest. The skull can't be
+// picked, so it gives way to any bone behind it.
+pub fn Spread.target_at(self, pixel: Vector, glowing: [Joint], seconds: F64) -> Target? {
+  (pose, place) = (@pose(seconds), (pixel - @origin) / @scale)
+  bone = pose.placements.min_by(
+    it => (gap_to(it, place).sort_key(), it.bone == :skull, off_line(it, place).sort_key())
+  ) else panic("there's a skull")
+  bone_gap = gap_to(bone, place) * @scale
+
+  if glowing.min_by(it => pose.place_of(it).distance_to(place).sort_key()) is some(joint) {
+    gap = pose.place_of(joint).distance_to(place) * @scale
+    if gap <= glow_radius
+        or (gap <= reach and (bone.bone == :skull or gap - glow_radius <= bone_gap)) {
+      return Target.joint(joint)
+    }
+  }
+
+  if bone.bone == :skull or bone_gap > reach { none } else { Target.bone(bone.bone) }
+}
+
+fn off_line(placement: Placement, place: Vector) -> F64 {
+  axis = Vector.toward(placement.angle)
+  along =
+    (place - placement.origin).dot(axis).clamp(0.0, placement.bone.kind.length * placement.stretch)
+  place.distance_to(placement.origin + axis * along)
+}
+
+const shaft_radius = 4.0
+
+// It's zero anywhere on the bone.
+fn gap_to(placement: Placement, place: Vector) -> F64 {
+  var gap = off_line(placement, place) - shaft_radius
+  for knob in knobs_of(placement.bone.kind) {
+    gap = min(gap, placement.point(knob.center).distance_to(place) - knob.radius)
+  }
+
+  max(gap, 0.0)
+}
