@@ -88,6 +88,36 @@ button.mute { position: fixed; top: 0.7rem; right: 0.7rem; width: 2.6rem; paddin
 .evidence { margin: 0; color: var(--faded); }
 .actions { display: grid; grid-template-columns: 1fr 1fr; gap: 0.6rem; }
 .actions button { padding-inline: 0.5rem; }
+.actions .across { grid-column: 1 / -1; }
+
+/* The canvas draws the table round wherever .cloth ends up, and the creature inside it. */
+.table-screen { display: grid; grid-template: auto minmax(9rem, 1fr) auto / minmax(0, 1fr); gap: 0; padding: 0.7rem 0.5rem; overflow-y: auto; outline: none; pointer-events: auto; }
+.table-screen > header { gap: 0.2rem; }
+.table-screen > footer { gap: 0.45rem; justify-items: stretch; }
+.table-screen .gauges div { width: auto; }
+.table-screen .song { display: grid; align-content: center; min-height: 2.6em; color: var(--bone); font-size: 1rem; line-height: 1.2; }
+.cloth { margin: 0.9rem 0.3rem 2.1rem; cursor: pointer; touch-action: manipulation; }
+.names { display: flex; flex-wrap: wrap; justify-content: center; gap: 0.25rem; outline: none; }
+.names button { flex: 0 1 calc(25% - 0.2rem); min-width: 0; min-height: 2.15rem; padding: 0 0.2rem; border-radius: 0.4rem; font-size: 0.78rem; line-height: 1; white-space: normal; }
+.names button.lit, .names button.lit:hover { border-color: var(--glow); color: var(--glow); }
+.names button.lit[aria-pressed="true"] { background: #1d5c48; color: #f4fff6; }
+.names.joints { flex-wrap: nowrap; height: 2.15rem; }
+.names.joints button { border-radius: 2rem; box-shadow: 0 0 0.6rem #8dffc866; font-style: italic; }
+.table-screen .controls { gap: 0.25rem; }
+.table-screen .controls button { flex: auto; padding-inline: 0.4rem; font-size: 0.9rem; }
+@media (orientation: landscape) {
+  .table-screen { grid-template: auto 1fr / minmax(0, 1fr) 21.5rem; column-gap: 3vw; padding: 3vh 3vw; }
+  .table-screen > header { grid-area: 1 / 2; }
+  .table-screen > footer { grid-area: 2 / 2; align-content: end; }
+  .cloth { grid-area: 1 / 1 / 3; margin: 7vh 1rem; }
+}
+@media (orientation: landscape) and (min-height: 36rem) {
+  .table-screen { grid-template-rows: 1fr 2fr; }
+  .table-screen > header { align-content: end; gap: 0.9rem; padding-bottom: 0.9rem; }
+  .table-screen > footer { align-content: start; gap: 0.9rem; }
+  .table-screen .controls { display: grid; grid-template-columns: 1fr 1fr; gap: 0.6rem; }
+  .table-screen .controls button { font-size: 1rem; }
+}
 
 dialog.cabinet { width: min(50rem, 100vw - 1.5rem); max-width: none; background: #1a152c; color: var(--bone); pointer-events: auto; }
 .cabinet header { display: flex; align-items: center; justify-content: space-between; gap: 1rem; }

@@ -9,22 +9,24 @@ import ./plate_screen { PlateScreen }
 import ./recipe
 import ./sound
 import ./stage { Stage }
+import ./table_screen { TableScreen }
 import ./title { Title }
 
 with Luck = RandomLuck {}, Lettering = CanvasLettering {}
 
-type Shortcut = catch_bone | mute
+type Shortcut = catch_bone | let_go | mute
 
 const catch_bone = Command { id: Shortcut.catch_bone, label: "Catch", keys: "space" }
+const let_go = Command { id: Shortcut.let_go, label: "Let go", keys: "escape" }
 const mute = Command { id: Shortcut.mute, label: "Mute", keys: "m" }
 
 var listener = shortcuts.Listener()
 
 // On the stairs Space always catches, whichever button has the focus.
-live commands: List<Command<Shortcut>> = if game.scene is :stairs(_) {
-  [catch_bone, mute]
-} else {
-  [mute]
+live commands: List<Command<Shortcut>> = match game.scene {
+  :stairs(_) => [catch_bone, mute]
+  :table(_, _) => [let_go, mute]
+  else => [mute]
 }
 
 fn press_key(event: KeyEvent) {
@@ -34,6 +36,7 @@ fn press_key(event: KeyEvent) {
   if event.repeat { return }
   match shortcut {
     :catch_bone => game.press()
+    :let_go => game.let_go()
     :mute => sound.toggle()
   }
 }
@@ -46,6 +49,7 @@ view Page() {
       :stairs(descent) => <div class="overlay"><StairsGauges descent={descent}/></div>
       :graveyard(night) => <div class="overlay"><NightGauges night={night}/></div>
       :plate(night) => <PlateScreen key={recipe.write(night.skeleton)} night={night}/>
+      :table(resetting, _) => <TableScreen resetting={resetting}/>
     }
     if game.scene is not :plate(_) { <MuteButton/> }
     <toasts.ToastList/>

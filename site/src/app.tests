@@ -354,7 +354,9 @@ test "however a plate comes, its buttons all wait until it has faded in" {
   wait(300ms)
   expect tab.count(css("#plate")) == 1 and tab.count(css("button:not([disabled])")) == 0
   wait(200ms)
-  expect tab.count(css("button:not([disabled])")) == 5
+
+  // A bare skull has no bones to re-set.
+  expect tab.count(css("button:not([disabled])")) == if way == "another card" { 5 } else { 6 }
 
   // The keyboard hasn't lost its place meanwhile.
   tab.press("tab")

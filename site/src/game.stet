@@ -3,12 +3,14 @@ import router
 import storage
 import ./art/night_scene { night_camera }
 import ./art/stairs_scene { stairs_camera }
+import ./bones { Bone, Joint }
 import ./camera { Camera }
 import ./collection { Collection, Specimen }
 import ./descent { Descent }
 import ./luck { Luck }
 import ./night { Night }
 import ./recipe
+import ./resetting { Resetting }
 import ./skeleton { Skeleton }
 import ./sound
 
@@ -25,7 +27,13 @@ const verdict_seconds = 2.5
 // A landing that sheds this many centimeters a second makes the loudest clatter.
 const hardest_landing = 300.0
 
-pub type Scene = title(Night) | stairs(Descent) | graveyard(Night) | plate(Night)
+// The table keeps the night of the plate that it was opened from.
+pub type Scene =
+  | title(Night)
+  | stairs(Descent)
+  | graveyard(Night)
+  | plate(Night)
+  | table(Resetting, Night)
 
 pub var scene = title_scene()
 pub var camera = wanted_camera(@scene)
@@ -33,7 +41,7 @@ pub var is_hurrying = false
 live speed = if @is_hurrying { hurried_speed } else { 1.0 }
 
 // The seconds since the last cut.
-var scene_age = 0.0
+pub var scene_age = 0.0
 
 // Each scene fades in from the dark. It takes no presses meanwhile, since they were meant for the
 // scene before, as the second half of a double click is.
@@ -66,7 +74,7 @@ fn title_scene() -> Scene {
 fn wanted_camera(shown: Scene) -> Camera {
   match shown {
     :stairs(descent) => stairs_camera(descent)
-    :title(night) | :graveyard(night) | :plate(night) => night_camera(night)
+    :title(night) | :graveyard(night) | :plate(night) | :table(_, night) => night_camera(night)
   }
 }
 
@@ -75,7 +83,7 @@ fn keeps_link(shown: Scene) -> Bool {
   match shown {
     :title(_) => true
     :stairs(_) => false
-    :graveyard(night) | :plate(night) => @visitor == night.skeleton
+    :graveyard(night) | :plate(night) | :table(_, night) => @visitor == night.skeleton
   }
 }
 
@@ -136,6 +144,41 @@ fn put_in_cabinet(night: Night) {
   @cabinet.change(it => it.add(specimen))
 }
 
+pub fn open_table() {
+  sound.wake()
+  if @scene is :plate(night) { cut_to(:table(Resetting(night.skeleton), night)) }
+}
+
+pub fn pick(bone: Bone) {
+  if edit @scene is :table(resetting, _) { resetting.pick(bone) }
+}
+
+pub fn let_go() {
+  if edit @scene is :table(resetting, _) { resetting.let_go() }
+}
+
+pub fn move_to(joint: Joint) {
+  if edit @scene is :table(resetting, _) {
+    resetting.move_to(joint)
+    sound.caught(resetting.changes_left())
+  }
+}
+
+pub fn take_off() {
+  if edit @scene is :table(resetting, _) {
+    resetting.take_off()
+    sound.clatter(1.0)
+  }
+}
+
+pub fn undo() {
+  if edit @scene is :table(resetting, _) { resetting.undo() }
+}
+
+pub fn leave_table() {
+  if @scene is :table(_, night) { cut_to(:plate(night)) }
+}
+
 pub fn advance(seconds: F64) {
   @scene_age += seconds
   match @scene {
@@ -146,7 +189,7 @@ pub fn advance(seconds: F64) {
     } else {
       linger(seconds)
     }
-    :plate(_) => return
+    :plate(_) | :table(_, _) => return
   }
 
   @camera.follow(wanted_camera(@scene), seconds * @speed)

@@ -33,6 +33,11 @@ pub view PlateScreen(night: Night) {
         "Fall down the stairs again"
       </button>
       <div class="actions">
+        if not night.skeleton.attachments.is_empty() {
+          <button class="across" disabled={game.is_fading_in} on.click={game.open_table()}>
+            <Icon name={icons.bone}/>"Re-set its bones"
+          </button>
+        }
         <button disabled={game.is_fading_in} on.click={game.let_loose(night.skeleton)}>
           <Icon name={icons.rotate_ccw}/>"Watch again"
         </button>

@@ -21,13 +21,20 @@ const largest_scale = 5.0
 const ample_scale = 1.2
 const ample_share = 0.88
 
-// A press may miss by this many pixels. Within `glow_radius`, a joint comes before any bone.
+// Both are in pixels. A press may miss by `reach`.
+const largest_glow = 12.0
 const reach = 24.0
-pub const glow_radius = 12.0
 
 // The creature is held down at the start of the bone `pin`, which is drawn at `origin` and tilted
 // by `tilt`. `scale` is in pixels to a centimeter.
-pub data Spread { skeleton: Skeleton, pin: Bone, tilt: F64, scale: F64, origin: Vector }
+pub data Spread {
+  skeleton: Skeleton,
+  room: Bounds,
+  pin: Bone,
+  tilt: F64,
+  scale: F64,
+  origin: Vector,
+}
 
 // It's fitted to the whole of its motion, so that the picture never has to zoom. A long creature
 // sweeps less room when it's held by its middle.
@@ -37,9 +44,9 @@ pub fn Spread.new(skeleton: Skeleton, room: Bounds) -> Spread {
   spreads = pins.flat_map(pin => {
     [0.0, -0.8, 0.8, 1.6].map(tilt => {
       swept = sweep(List.filled_by(moments_tried, at => pinned(poses[at], pin, tilt, moment(at))))
-      (space, size) = (room.size() - 2.0 * glow_radius, swept.size() + 2.0 * overhang)
+      (space, size) = (room.size() - 2.0 * largest_glow, swept.size() + 2.0 * overhang)
       scale = min(space.x / size.x, space.y / size.y).clamp(0.01, largest_scale)
-      Spread { skeleton, pin, tilt, scale, origin: room.middle() - swept.middle() * scale }
+      Spread { skeleton, room, pin, tilt, scale, origin: room.middle() - swept.middle() * scale }
     })
   })
 
@@ -78,10 +85,13 @@ pub fn Spread.pose(self, seconds: F64) -> Pose {
 
 pub fn Spread.on_screen(self, place: Vector) -> Vector { @origin + place * @scale }
 
+// A glow is smaller on a creature that's drawn small, or it would hide the bones.
+pub fn Spread.glow_radius(self) -> F64 { largest_glow * @scale.clamp(0.6, 1.0) }
+
 pub type Target = bone(Bone) | joint(Joint)
 
-// Where bones overlap, a press goes to the one whose middle line is nearest. The skull can't be
-// picked, so it gives way to any bone behind it.
+// A glow comes before any bone. Where bones overlap, a press goes to the one whose middle line is
+// nearest. The skull can't be picked, so it gives way to any bone behind it.
 pub fn Spread.target_at(self, pixel: Vector, glowing: [Joint], seconds: F64) -> Target? {
   (pose, place) = (@pose(seconds), (pixel - @origin) / @scale)
   bone = pose.placements.min_by(
@@ -91,8 +101,7 @@ pub fn Spread.target_at(self, pixel: Vector, glowing: [Joint], seconds: F64) -> 
 
   if glowing.min_by(it => pose.place_of(it).distance_to(place).sort_key()) is some(joint) {
     gap = pose.place_of(joint).distance_to(place) * @scale
-    if gap <= glow_radius
-        or (gap <= reach and (bone.bone == :skull or gap - glow_radius <= bone_gap)) {
+    if gap <= reach and (bone.bone == :skull or gap - @glow_radius() <= bone_gap) {
       return Target.joint(joint)
     }
   }

@@ -3,7 +3,9 @@ import browser
 import ./art/night_scene { draw_night }
 import ./art/pen { Pen }
 import ./art/stairs_scene { draw_stairs }
+import ./art/table_scene { draw_table }
 import ./game
+import ./table_screen
 import ./vector { Vector }
 
 // A hidden tab gets no frames, so a long gap counts as a short one and the game waits.
@@ -12,10 +14,10 @@ const longest_frame_ms = 100.0
 // A denser canvas than this costs more frames than it's worth.
 const top_pixel_ratio = 2.0
 
-live description = if game.scene is :stairs(_) {
-  "A skull rolls down the crypt stairs after its bones"
-} else {
-  "A wrongly assembled skeleton crosses a graveyard"
+live description = match game.scene {
+  :stairs(_) => "A skull rolls down the crypt stairs after its bones"
+  :table(_, _) => "A wrongly assembled skeleton lies on the bonesetter’s table"
+  else => "A wrongly assembled skeleton crosses a graveyard"
 }
 
 pub view Stage() {
@@ -58,6 +60,9 @@ fn draw(pen: Pen, screen: Vector) {
   match game.scene {
     :stairs(descent) => draw_stairs(pen, screen, game.camera, descent)
     :title(night) | :graveyard(night) => draw_night(pen, screen, game.camera, night)
+    :table(resetting, _) => if table_screen.lay_out(resetting.skeleton) is some(spread) {
+      draw_table(pen, screen, spread, resetting, game.scene_age)
+    }
     :plate(_) => return
   }
 

@@ -65,3 +65,20 @@ pub fn save_plate(tab: BrowserTab) {
   // The browser encodes the picture in real time, which the test's own clock would skip past.
   while tab.downloads().is_empty() { wait(10ms) }
 }
+
+pub const near_miss_link = "left_arm.neck-jaw.crown-left_thigh.left_elbow"
+
+pub fn at_the_table(link: Str) -> BrowserTab {
+  tab = plate_of(link)
+  cut(tab, "Re-set its bones")
+  tab
+}
+
+// Picks a bone and then a joint, by their names.
+pub fn move(tab: BrowserTab, bone: Str, joint: Str) {
+  tab.click(bone)
+  tab.click(joint)
+}
+
+pub fn bones_named(tab: BrowserTab) -> List<Text> { tab.texts(css("#bones button")) }
+pub fn joints_named(tab: BrowserTab) -> List<Text> { tab.texts(css(".joints button")) }

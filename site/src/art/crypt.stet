@@ -37,7 +37,7 @@ pub fn draw_crypt(pen: Pen, visible: Bounds, seconds: F64) {
   draw_steps(pen, visible)
 }
 
-fn draw_wall(pen: Pen, visible: Bounds) {
+pub fn draw_wall(pen: Pen, visible: Bounds) {
   pen.fill_style = "#1a152c"
   pen.fill_rect(visible.left, visible.top, visible.size().x, visible.size().y)
   for row in repeats(visible.top, visible.bottom, block.y) {
@@ -50,11 +50,15 @@ fn draw_wall(pen: Pen, visible: Bounds) {
 }
 
 fn draw_niche(pen: Pen, seconds: F64) {
-  flicker = (seconds * 11.0).sin() * (seconds * 4.3).sin()
   arch = "M-30 0 V-56 Q-30 -84 0 -98 Q30 -84 30 -56 V0 Z"
   stroke(pen, arch, "#3d3458", 12.0)
   fill(pen, arch, "#150f20")
   fill(pen, "M-42 0 h84 v8 h-84 Z", "#51456e")
+  draw_candle(pen, seconds)
+}
+
+pub fn draw_candle(pen: Pen, seconds: F64) {
+  flicker = (seconds * 11.0).sin() * (seconds * 4.3).sin()
   halo(pen, Vector(0.0, -38.0), 190.0, "255 160 70", 0.34 + 0.03 * flicker)
   fill(pen, "M-10 0 q5 -2 5 -7 V-28 q5 2 10 -1 V-7 q0 5 7 7 Z", "#c9a878")
   fill(pen, "M0 -30 C-7 -33 -3 -40 {flicker * 2.0} -48 C3 -40 7 -33 0 -30 Z", "#ffd98a")

@@ -51,7 +51,10 @@ pub fn draw_skeleton(pen: Pen, pose: Pose, finish: Finish) {
 // A living skeleton has a light in each socket, and both look at `target`.
 pub fn draw_alive(pen: Pen, pose: Pose, target: Vector) {
   draw_skeleton(pen, pose, :lit)
-  skull = pose.of(:skull)
+  draw_eyes(pen, pose.of(:skull), target)
+}
+
+pub fn draw_eyes(pen: Pen, skull: Placement, target: Vector) {
   gaze = target - skull.origin
   glance = gaze * (2.4 / max(gaze.length(), 1.0))
   disc(pen, skull.point(Vector(2.0, -1.0)) + glance, 2.5, glow_color)

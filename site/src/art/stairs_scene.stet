@@ -55,7 +55,7 @@ fn draw_tether(pen: Pen, joint: Vector, bone: Vector, seconds: F64) {
   pen.restore()
 }
 
-fn draw_tag(pen: Pen, words: Str, center: Vector) {
+pub fn draw_tag(pen: Pen, words: Str, center: Vector) {
   set_font(pen, "italic 17px")
   pen.line_join = :round
   pen.line_width = 4

@@ -1,0 +1,111 @@
+// The words and buttons at the bonesetter's table. Bones move and overlap, so each can also be
+// picked by its name, and so can each glowing joint.
+import page
+import ./bones { Bone }
+import ./game
+import ./pose { Bounds }
+import ./resetting { Resetting }
+import ./skeleton { Skeleton }
+import ./spread { Spread }
+import ./vector { Vector }
+
+var drawn: Spread? = none
+
+// Fits the creature to the room that the words and buttons leave. That's too slow to do again in
+// each frame.
+pub fn lay_out(skeleton: Skeleton) -> Spread? {
+  box = try page.rect(".cloth")
+  room = Bounds { left: box.x, top: box.y, right: box.x + box.width, bottom: box.y + box.height }
+  if @drawn?.skeleton != skeleton or @drawn?.room != room { @drawn = Spread(skeleton, room) }
+  @drawn
+}
+
+fn press(event: PointerEvent, resetting: Resetting) {
+  if event.button != 0 or game.is_fading_in { return }
+  spread = lay_out(resetting.skeleton) else return
+  pixel = Vector(event.client_x, event.client_y)
+  match spread.target_at(pixel, resetting.glowing_joints(), game.scene_age) else return {
+    :bone(bone) => game.pick(bone)
+    :joint(joint) => game.move_to(joint)
+  }
+}
+
+// The button that made a change has gone or is disabled, so the keyboard starts again at the bones.
+fn return_to_bones() { Window.focus("bones") }
+
+pub view TableScreen(resetting: Resetting) {
+  live lit = resetting.lit_bones()
+
+  <div class="overlay table-screen">
+    <header>
+      <dl class="gauges" aria-live="polite" aria-atomic="true">
+        <div><dt>"Changes left"</dt><dd>"{resetting.changes_left()}"</dd></div>
+      </dl>
+      <p class="song" role="status"><Advice resetting={resetting}/></p>
+    </header>
+    <div class="cloth" on.pointerdown={press(event, resetting)}></div>
+    <footer>
+      <div id="bones" class="names" role="group" aria-label="Bones" tabindex="-1" autofocus>
+        for bone in Bone.all[1..].filter(it => resetting.skeleton.has(it)) {
+          <button
+            class.lit={@lit.has(bone)}
+            aria-pressed={resetting.picked?.bone == bone}
+            disabled={game.is_fading_in or resetting.changes_left() == 0}
+            on.click={game.pick(bone)}
+          >
+            {bone.label}
+          </button>
+        }
+      </div>
+      <div class="names joints" role="group" aria-label="Glowing joints">
+        for joint in resetting.glowing_joints() {
+          <button
+            class="lit"
+            on.click={
+              game.move_to(joint)
+              return_to_bones()
+            }
+          >
+            {joint.label}
+          </button>
+        }
+      </div>
+      <div class="controls">
+        <button
+          disabled={resetting.picked is none}
+          on.click={
+            game.take_off()
+            return_to_bones()
+          }
+        >
+          "Take it off"
+        </button>
+        <button
+          disabled={not resetting.can_undo()}
+          on.click={
+            game.undo()
+            if game.scene is :table(now, _) and not now.can_undo() { return_to_bones() }
+          }
+        >
+          "Undo"
+        </button>
+        <button disabled={game.is_fading_in} on.click={game.leave_table()}>"Leave it be"</button>
+      </div>
+    </footer>
+  </div>
+}
+
+view Advice(resetting: Resetting) {
+  if resetting.picked is some(picked) {
+    <span>
+      "The " <em>{picked.bone.label}</em> " is on the " <em>{picked.joint.label}</em> ". "
+    </span>
+    <span>"Pick a glowing joint, or take it off."</span>
+  } else if resetting.changes_left() == 0 {
+    "That’s all three changes."
+  } else if resetting.skeleton.attachments.is_empty() {
+    "Only the skull is left."
+  } else {
+    "Pick a bone to move or take off."
+  }
+}

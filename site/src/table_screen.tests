@@ -1,0 +1,170 @@
+// Plays at the table. To read the canvas back, a test lays the creature out beside the page.
+import test_tabs { BrowserTab, TestColor, css, role, wait }
+import ./bones { Joint }
+import ./recipe
+import ./specimens { chain, hexapod, near_miss }
+import ./visits {
+  at_the_table, bones_named, cut, gauges, joints_named, near_miss_link, plate_of, plate_words,
+}
+
+with test_tabs
+
+fn words(tab: BrowserTab) -> Text { tab.texts(role(:status)).join("") }
+
+// `seconds` is the table's own clock.
+type Surgeon { tab: BrowserTab, spread: Spread, seconds: F64 }
+
+fn Surgeon.new(skeleton: Skeleton, width: Int, height: Int) -> Surgeon {
+  tab = plate_of(recipe.write(skeleton))
+  tab.resize(width, height)
+  cut(tab, "Re-set its bones")
+  box = tab.bounding_box(css(".cloth"))
+  room = Bounds { left: box.x, top: box.y, right: box.x + box.width, bottom: box.y + box.height }
+  Surgeon { tab, spread: Spread(skeleton, room), seconds: 0.7 }
+}
+
+fn Surgeon.watch(edit self, frames: Int) {
+  wait(100ms * frames)
+  @seconds += 0.1 * F64(frames)
+}
+
+fn Surgeon.bone_at(self, bone: Bone) -> Vector {
+  @spread.on_screen(@spread.pose(@seconds).of(bone).middle())
+}
+
+fn Surgeon.joint_at(self, joint: Joint) -> Vector {
+  @spread.on_screen(@spread.pose(@seconds).place_of(joint))
+}
+
+fn Surgeon.press(self, pixel: Vector, by_touch: Bool) {
+  (x, y) = (pixel.x - @spread.room.left, pixel.y - @spread.room.top)
+  if by_touch {
+    @tab.finger_down(css(".cloth"), x, y)
+    @tab.finger_up()
+  } else {
+    @tab.point_at(css(".cloth"), x, y)
+    @tab.pointer_down()
+    @tab.pointer_up()
+  }
+}
+
+fn Surgeon.color_at(self, pixel: Vector) -> TestColor {
+  @tab.color_at(css("#stage"), pixel.x, pixel.y)
+}
+
+// Some bones have a gap or a dark hollow in the middle, so this looks all along. The cloth is never
+// pale.
+fn Surgeon.is_drawn(self, bone: Bone) -> Bool {
+  placement = @spread.pose(@seconds).of(bone)
+  points =
+    List.filled_by(9, at => Vector(F64(1 + at / 3) * bone.kind.length / 4.0, F64(at % 3 - 1) * 4.0))
+  points.any(it => @color_at(@spread.on_screen(placement.point(it))).g > 0x90)
+}
+
+// Only a lit bone has both a full green and much red, and only a glow has a full green and little.
+fn Surgeon.lit_bones(self) -> List<Bone> {
+  @spread.pose(@seconds).placements.map(it => it.bone).filter(bone => {
+    color = @color_at(@bone_at(bone))
+    color.g == 0xff and color.r >= 0xc0
+  })
+}
+
+fn Surgeon.glowing_joints(self) -> List<Joint> {
+  Joint.all.filter(it => @spread.skeleton.has(it.owner)).filter(joint => {
+    color = @color_at(@joint_at(joint))
+    color.g == 0xff and color.r <= 0x8d
+  })
+}
+
+test "a press on the arm lights it and the thigh, and a press on the glowing chin moves them" {
+  by_touch = each(false, true)
+  var surgeon = Surgeon(near_miss(), 900, 600)
+  tab = copy surgeon.tab
+  surgeon.watch(20)
+  expect surgeon.lit_bones().is_empty() and surgeon.glowing_joints().is_empty()
+
+  surgeon.press(surgeon.bone_at(:left_arm), by_touch)
+  surgeon.watch(1)
+  expect surgeon.lit_bones() == [:left_arm, :left_thigh]
+    and surgeon.glowing_joints() == [:mouth, :chin]
+  expect tab.texts(css("#bones .lit")) == ["left thigh", "left upper arm"]
+  expect joints_named(tab) == ["mouth", "chin"]
+  expect words(tab) == "The left upper arm is on the neck. Pick a glowing joint, or take it off."
+
+  surgeon.press(surgeon.joint_at(:chin), by_touch)
+  expect gauges(tab) == ["2"] and joints_named(tab).is_empty()
+  tab.click("left upper arm")
+  expect tab.texts(css(".song em")) == ["left upper arm", "chin"]
+  tab.click("left thigh")
+  expect tab.texts(css(".song em")) == ["left thigh", "left elbow"]
+}
+
+test "a second pick or Escape lets go, and spends no change" {
+  tab = at_the_table(near_miss_link)
+  tab.click("jaw")
+  expect tab.attribute("jaw", "aria-pressed") == "true" and tab.is_enabled("Take it off")
+  expect joints_named(tab) == ["mouth", "left knee"]
+  if each(true, false) { tab.click("jaw") } else { tab.press("escape") }
+  expect tab.attribute("jaw", "aria-pressed") == "false" and tab.is_disabled("Take it off")
+  expect joints_named(tab).is_empty() and gauges(tab) == ["3"]
+  expect words(tab) == "Pick a bone to move or take off."
+}
+
+test "Undo brings back what was taken off, and Leave it be keeps nothing" {
+  tab = plate_of(near_miss_link)
+  (plate, cabinet) = (tab.screen(), tab.stored(:local, "cabinet"))
+  cut(tab, "Re-set its bones")
+  tab.click("left upper arm")
+  tab.click("Take it off")
+  expect bones_named(tab) == ["jaw"] and gauges(tab) == ["2"]
+  tab.click("Undo")
+  expect bones_named(tab) == ["jaw", "left thigh", "left upper arm"] and gauges(tab) == ["3"]
+  expect tab.is_disabled("Undo")
+
+  tab.click("jaw")
+  tab.click("Take it off")
+  cut(tab, "Leave it be")
+  expect plate_words(tab)[0] == "Brachiodipus vertens" and tab.is_visible("Cabinet (1)")
+  expect tab.screen() == plate and tab.stored(:local, "cabinet") == cabinet
+
+  cut(tab, "Re-set its bones")
+  expect bones_named(tab).size == 3 and gauges(tab) == ["3"]
+}
+
+test "the table takes no presses while it fades in" {
+  tab = plate_of(near_miss_link)
+  tab.click("Re-set its bones")
+  wait(200ms)
+  tab.click(css(".cloth"))
+  expect tab.count(css(".table-screen button:not([disabled])")) == 0
+    and joints_named(tab).is_empty()
+  wait(500ms)
+  expect tab.count(css(".table-screen button:not([disabled])")) == 4
+}
+
+test "on a phone, sixteen bones stay clear of the buttons, and a finger can pick each" {
+  set_time_limit(120s)
+  skeleton = each(chain(9), hexapod())
+  expect [1, 6].has(skeleton.extremities().size)
+  var surgeon = Surgeon(skeleton, 390, 800)
+  (tab, cloth) = (copy surgeon.tab, surgeon.tab.bounding_box(css(".cloth")))
+  for it in skeleton.attachments {
+    surgeon.watch(7)
+    expect surgeon.is_drawn(it.bone)
+    surgeon.press(surgeon.bone_at(it.bone), true)
+    expect tab.texts(css(".song em")) == [it.bone.label, it.joint.label]
+    expect tab.bounding_box(css(".cloth")) == cloth
+    for box in tab.bounding_boxes(css("button, .cloth, .song, .gauges")) {
+      expect box.x >= 0.0
+        and box.x + box.width <= 390.0
+        and box.y >= 0.0
+        and box.y + box.height <= 800.0
+      expect box == cloth or not box.overlaps(cloth)
+    }
+
+    tab.tap(it.bone.label)
+    expect tab.count(css(".song em")) == 0
+  }
+
+  expect cloth.width > 350.0 and cloth.height > 380.0
+}
