@@ -65,6 +65,7 @@ button.mute { position: fixed; top: 0.7rem; right: 0.7rem; width: 2.6rem; paddin
 .route span { position: absolute; bottom: 0; display: flex; translate: -50%; font-size: 1.4rem; }
 .route .stone { width: 0.6rem; height: 0.8rem; border-radius: 0.3rem 0.3rem 0 0; background: #7f7ba3; }
 .route .house { left: 100%; color: #ffd98a; }
+.route .haunt { color: #b4cdff; opacity: 0.8; }
 .route .traveler svg { fill: var(--night); }
 
 .plate-screen {

@@ -7,6 +7,7 @@ import ./bones { Bone, Joint }
 import ./camera { Camera }
 import ./collection { Collection, Specimen }
 import ./descent { Descent }
+import ./ghost { Ghost }
 import ./luck { Luck }
 import ./night { Night }
 import ./recipe
@@ -36,6 +37,10 @@ pub type Scene =
   | table(Resetting, Night)
 
 pub var scene = title_scene()
+
+// A re-set creature has a ghost from when it's sent out until another creature is in play.
+pub var ghost: Ghost? = none
+
 pub var camera = wanted_camera(@scene)
 pub var is_hurrying = false
 live speed = if @is_hurrying { hurried_speed } else { 1.0 }
@@ -87,10 +92,11 @@ fn keeps_link(shown: Scene) -> Bool {
   }
 }
 
-fn cut_to(take next: Scene) {
+fn cut_to(take next: Scene, take haunted_by: Ghost? = none) {
   if @linked_recipe is not none and not keeps_link(next) { router.replace("/") }
   @camera = wanted_camera(next)
   @scene = next
+  @ghost = haunted_by
   @scene_age = 0.0
   @verdict_age = 0.0
   @is_hurrying = false
@@ -109,34 +115,41 @@ pub fn press() {
   }
 }
 
-pub fn let_loose(skeleton: Skeleton) {
+pub fn let_loose(skeleton: Skeleton, take haunted_by: Ghost? = none) {
   sound.wake()
-  cut_to(:graveyard(Night(skeleton)))
+  cut_to(:graveyard(Night(skeleton)), haunted_by: haunted_by)
 }
 
 // The creature gets its card at once, so that it isn't lost if the page is closed in the night.
+fn let_loose_with_card(take skeleton: Skeleton, take haunted_by: Ghost? = none) {
+  var night = Night(skeleton)
+  night.finish()
+  put_in_cabinet(night)
+  let_loose(skeleton, haunted_by: haunted_by)
+}
+
 pub fn leave_stairs() {
-  if @scene is :stairs(descent) {
-    var night = Night(descent.skeleton)
-    night.finish()
-    put_in_cabinet(night)
-    let_loose(night.skeleton)
-  }
+  if @scene is :stairs(descent) { let_loose_with_card(descent.skeleton) }
+}
+
+pub fn watch_again() {
+  if edit @ghost is some(ghost) { ghost.rewind() }
+  if @scene is :plate(night) { let_loose(night.skeleton, haunted_by: @ghost) }
 }
 
 pub fn toggle_hurry() { @is_hurrying = not @is_hurrying }
 
 pub fn show_plate() {
-  if @scene is :graveyard(night) { conclude(night) }
+  if @scene is :graveyard(night) { conclude(night, haunted_by: @ghost) }
 }
 
 pub fn show_plate_of(skeleton: Skeleton) { conclude(Night(skeleton)) }
 
 // The rest of the night is still played out, so skipping it doesn't change the plate.
-fn conclude(take night: Night) {
+fn conclude(take night: Night, take haunted_by: Ghost? = none) {
   night.finish()
   put_in_cabinet(night)
-  cut_to(:plate(night))
+  cut_to(:plate(night), haunted_by: haunted_by)
 }
 
 fn put_in_cabinet(night: Night) {
@@ -146,7 +159,9 @@ fn put_in_cabinet(night: Night) {
 
 pub fn open_table() {
   sound.wake()
-  if @scene is :plate(night) { cut_to(:table(Resetting(night.skeleton), night)) }
+  if @scene is :plate(night) {
+    cut_to(:table(Resetting(night.skeleton), night), haunted_by: @ghost)
+  }
 }
 
 pub fn pick(bone: Bone) {
@@ -176,7 +191,13 @@ pub fn undo() {
 }
 
 pub fn leave_table() {
-  if @scene is :table(_, night) { cut_to(:plate(night)) }
+  if @scene is :table(_, night) { cut_to(:plate(night), haunted_by: @ghost) }
+}
+
+pub fn send_out() {
+  if @scene is :table(resetting, night) {
+    let_loose_with_card(resetting.skeleton, haunted_by: Ghost(night))
+  }
 }
 
 pub fn advance(seconds: F64) {
@@ -215,6 +236,7 @@ fn crawl(seconds: F64) {
   if edit @scene is :graveyard(night) {
     falling = night.creature.velocity.y
     night.advance(seconds)
+    if edit @ghost is some(ghost) { ghost.keep_up_with(night) }
     jolt = (falling - night.creature.velocity.y) / hardest_landing
     match night.fate() {
       :crawling => if jolt > 0.1 { sound.clatter(min(jolt, 1.0)) }

@@ -57,7 +57,7 @@ pub view NightGauges(night: Night) {
     </p>
   </header>
   <footer>
-    <Route x={night.creature.center.x}/>
+    <Route x={night.creature.center.x} ghost_x={game.ghost?.night.creature.center.x}/>
     <div class="controls">
       <button
         disabled={game.is_fading_in}
@@ -72,12 +72,15 @@ pub view NightGauges(night: Night) {
 }
 
 // A map of the way home, with the creature at `x`.
-view Route(x: F64) {
+view Route(x: F64, ghost_x: F64?) {
   <div class="route" aria-hidden="true">
     for stone in graveyard.gravestones key stone.name {
       <span class="stone" style.left="{percent_of_way(stone.head().x)}%"></span>
     }
     <span class="house"><Icon name={icons.house}/></span>
+    if ghost_x is some(it) {
+      <span class="haunt" style.left="{percent_of_way(it)}%"><Icon name={icons.ghost}/></span>
+    }
     <span class="traveler" style.left="{percent_of_way(x)}%"><Icon name={icons.skull}/></span>
   </div>
 }

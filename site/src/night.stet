@@ -41,10 +41,19 @@ pub fn Night.advance(edit self, seconds: F64) {
 
   if @fate() != :crawling { return }
   @watched += seconds
-  while @fate() == :crawling and @creature.seconds() < @watched {
-    @creature.tick()
-    @notes.observe(@creature)
-  }
+  while @fate() == :crawling and @creature.seconds() < @watched { @tick() }
+}
+
+// Goes on until it has had this many ticks, or has met its fate.
+pub fn Night.advance_to(edit self, ticks: Int) {
+  while @fate() == :crawling and @creature.ticks < ticks { @tick() }
+}
+
+fn Night.tick(edit self) {
+  proved require @fate() == :crawling
+
+  @creature.tick()
+  @notes.observe(@creature)
 }
 
 pub fn Night.finish(edit self) { @advance(F64(night_seconds)) }

@@ -38,7 +38,7 @@ pub view PlateScreen(night: Night) {
             <Icon name={icons.bone}/>"Re-set its bones"
           </button>
         }
-        <button disabled={game.is_fading_in} on.click={game.let_loose(night.skeleton)}>
+        <button disabled={game.is_fading_in} on.click={game.watch_again()}>
           <Icon name={icons.rotate_ccw}/>"Watch again"
         </button>
         <button disabled={game.is_fading_in} on.click={await save_plate(@report.name.binomial())}>

@@ -17,7 +17,11 @@ const top_pixel_ratio = 2.0
 live description = match game.scene {
   :stairs(_) => "A skull rolls down the crypt stairs after its bones"
   :table(_, _) => "A wrongly assembled skeleton lies on the bonesetter’s table"
-  else => "A wrongly assembled skeleton crosses a graveyard"
+  else => if game.ghost is none {
+    "A wrongly assembled skeleton crosses a graveyard"
+  } else {
+    "A wrongly assembled skeleton races its own ghost across a graveyard"
+  }
 }
 
 pub view Stage() {
@@ -59,7 +63,7 @@ fn fit_to_window(canvas: HTMLCanvasElement, pen: Pen) -> Vector {
 fn draw(pen: Pen, screen: Vector) {
   match game.scene {
     :stairs(descent) => draw_stairs(pen, screen, game.camera, descent)
-    :title(night) | :graveyard(night) => draw_night(pen, screen, game.camera, night)
+    :title(night) | :graveyard(night) => draw_night(pen, screen, game.camera, night, game.ghost)
     :table(resetting, _) => if table_screen.lay_out(resetting.skeleton) is some(spread) {
       draw_table(pen, screen, spread, resetting, game.scene_age)
     }

@@ -90,6 +90,9 @@ pub view TableScreen(resetting: Resetting) {
           "Undo"
         </button>
         <button disabled={game.is_fading_in} on.click={game.leave_table()}>"Leave it be"</button>
+        <button class="primary" disabled={not resetting.is_changed()} on.click={game.send_out()}>
+          "Send it out"
+        </button>
       </div>
     </footer>
   </div>

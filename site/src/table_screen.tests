@@ -119,7 +119,7 @@ test "Undo brings back what was taken off, and Leave it be keeps nothing" {
   expect bones_named(tab) == ["jaw"] and gauges(tab) == ["2"]
   tab.click("Undo")
   expect bones_named(tab) == ["jaw", "left thigh", "left upper arm"] and gauges(tab) == ["3"]
-  expect tab.is_disabled("Undo")
+  expect tab.is_disabled("Undo") and tab.is_disabled("Send it out")
 
   tab.click("jaw")
   tab.click("Take it off")

@@ -9,6 +9,7 @@ pub table Finish | light: Str | shade: Str | ink: Str  | outline: F64 {
   lit            | "#f7efd9"  | "#cdbd9c"  | "#171226" | 2.6
   dim            | "#a9a1b4"  | "#847c98"  | "#171226" | 2.6
   chosen         | "#f4fff6"  | "#a5e8c6"  | "#1d9c6c" | 3.4
+  ghostly        | "#e2eeff"  | "#9db8ee"  | "#1f2350" | 2.0
   engraved       | "#faf3df"  | "#d9c8a2"  | "#33261a" | 1.5
   sketched       | "#faf3df"  | "#d9c8a2"  | "#33261a" | 4.0
 }
@@ -46,6 +47,13 @@ fn fill_shaded(pen: Pen, shape: Shape, finish: Finish) {
 // The skull goes on top, so that its face is never hidden.
 pub fn draw_skeleton(pen: Pen, pose: Pose, finish: Finish) {
   for placement in reverse pose.placements { draw_bone(pen, placement, finish) }
+}
+
+pub fn draw_ghost(pen: Pen, pose: Pose) {
+  pen.save()
+  pen.global_alpha = 0.36
+  draw_skeleton(pen, pose, :ghostly)
+  pen.restore()
 }
 
 // A living skeleton has a light in each socket, and both look at `target`.

@@ -1,11 +1,12 @@
 // The crawl across the graveyard.
 import browser
 import ../camera { Camera }
+import ../ghost { Ghost }
 import ../graveyard
 import ../night { Night, night_seconds }
 import ../vector { Vector }
 import ./churchyard { draw_churchyard }
-import ./figure { draw_alive }
+import ./figure { draw_alive, draw_ghost }
 import ./pen { Pen, draw_world, halo }
 import ./sky { draw_sky }
 
@@ -17,7 +18,7 @@ pub fn night_camera(night: Night) -> Camera {
   }
 }
 
-pub fn draw_night(pen: Pen, screen: Vector, camera: Camera, night: Night) {
+pub fn draw_night(pen: Pen, screen: Vector, camera: Camera, night: Night, ghost: Ghost?) {
   // The turf stays three quarters of the way down, whatever the shape of the screen.
   lift = Vector(0.0, camera.visible(screen).size().y / 4.0)
   visible = Camera { ..camera, focus: camera.focus - lift }.visible(screen)
@@ -25,6 +26,11 @@ pub fn draw_night(pen: Pen, screen: Vector, camera: Camera, night: Night) {
   draw_world(pen, screen, visible, () => {
     draw_sky(pen, visible, dawn)
     draw_churchyard(pen, visible, dawn)
+    if ghost is some(it) {
+      halo(pen, it.night.creature.center, 130.0, "170 205 255", 0.16)
+      draw_ghost(pen, it.night.creature.pose())
+    }
+
     halo(pen, night.creature.center, 170.0, "150 255 205", 0.13 * (1.0 - dawn))
     draw_alive(pen, night.creature.pose(), Vector(graveyard.home + 200.0, -60.0))
   })

@@ -1,0 +1,40 @@
+import ./skeleton { Skeleton }
+import ./specimens { homecomer, near_miss, tripod }
+
+fn ghost_of(skeleton: Skeleton) -> Ghost {
+  var night = Night(skeleton)
+  night.finish()
+  Ghost(night)
+}
+
+test "the ghost is where its creature was, however uneven the frames" (frames: List<u8>) {
+  var ghost = ghost_of(near_miss()), night = Night(tripod()), alone = Night(near_miss())
+  for frame in frames {
+    night.advance(F64(frame) / 640.0)
+    ghost.keep_up_with(night)
+    alone.advance(F64(frame) / 640.0)
+    expect ghost.night.creature.pose() == alone.creature.pose()
+  }
+}
+
+test "a ghost that gets home first waits at the door, and can be run again" {
+  var ghost = ghost_of(homecomer()), night = Night(tripod())
+  night.advance(24.0)
+  ghost.keep_up_with(night)
+  at_the_door = copy ghost.night.creature
+  expect ghost.night.fate() == :home and at_the_door.seconds().to_fixed(1) == "23.8"
+  night.finish()
+  ghost.keep_up_with(night)
+  expect ghost.night.creature == at_the_door
+
+  ghost.rewind()
+  expect ghost == ghost_of(homecomer())
+}
+
+test "the ghost stops in the tick that the new creature gets home" {
+  var ghost = ghost_of(near_miss()), night = Night(homecomer())
+  night.finish()
+  ghost.keep_up_with(night)
+  expect ghost.night.creature.ticks == night.creature.ticks and ghost.night.fate() == :crawling
+  expect ghost.card.result() == "5.5 m short"
+}
