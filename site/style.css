@@ -86,6 +86,7 @@ button.mute { position: fixed; top: 0.7rem; right: 0.7rem; width: 2.6rem; paddin
 .plate-screen h1 { font-size: 2rem; font-style: italic; font-weight: normal; line-height: 1.1; }
 .plate-screen hgroup p { color: var(--glow); font-size: 1.05rem; }
 .outcome { margin: 0; font-size: 1.2rem; }
+.comparison { margin: 0; color: #b4cdff; font-size: 1.2rem; font-style: italic; }
 .evidence { margin: 0; color: var(--faded); }
 .actions { display: grid; grid-template-columns: 1fr 1fr; gap: 0.6rem; }
 .actions button { padding-inline: 0.5rem; }

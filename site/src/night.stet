@@ -24,7 +24,7 @@ pub type Night {
   // The notes cover the whole journey so far.
   claim @notes.ticks == @creature.ticks
 
-pub fn Night.new(skeleton: Skeleton) -> Night {
+pub fn Night.new(take skeleton: Skeleton) -> Night {
   creature = Creature(skeleton)
   Night { skeleton, notes: FieldNotes(creature), creature }
 }

@@ -4,6 +4,8 @@ import icons { Icon }
 import widgets/toasts
 import ./art/plate { draw_plate }
 import ./cabinet { Cabinet }
+import ./collection { Specimen }
+import ./comparison { compare }
 import ./game
 import ./night { Night }
 import ./recipe
@@ -28,6 +30,9 @@ pub view PlateScreen(night: Night) {
         <p>{@report.name.common}</p>
       </hgroup>
       <p class="outcome">{@report.outcome}</p>
+      if game.ghost is some(ghost) {
+        <p class="comparison">{compare(Specimen(night), ghost.card)}</p>
+      }
       <p class="evidence">"{@report.build} {@report.habit}"</p>
       <button class="primary" disabled={game.is_fading_in} on.click={game.fall_downstairs()}>
         "Fall down the stairs again"
@@ -36,6 +41,15 @@ pub view PlateScreen(night: Night) {
         if not night.skeleton.attachments.is_empty() {
           <button class="across" disabled={game.is_fading_in} on.click={game.open_table()}>
             <Icon name={icons.bone}/>"Re-set its bones"
+          </button>
+        }
+        if game.ghost is some(ghost) {
+          <button
+            class="across"
+            disabled={game.is_fading_in}
+            on.click={game.show_plate_of(ghost.night.skeleton)}
+          >
+            <Icon name={icons.ghost}/>"Back to the old one"
           </button>
         }
         <button disabled={game.is_fading_in} on.click={game.watch_again()}>

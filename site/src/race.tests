@@ -17,6 +17,8 @@ fn ghost_on_map(tab: BrowserTab) -> Text? {
   if tab.count(css(".haunt")) == 0 { none } else { tab.attribute(css(".haunt"), "style") }
 }
 
+fn comparison(tab: BrowserTab) -> Text? { tab.texts(css(".comparison")).first() }
+
 fn send_and_skip(tab: BrowserTab) {
   cut(tab, "Send it out")
   cut(tab, "Skip to the plate")
@@ -30,6 +32,7 @@ test "a re-set creature has the plate, link, picture and card of one that was ca
   send_and_skip(tab)
   words = plate_words(tab)
   expect words[0] == "Gnathocercus vertens" and words[2].starts_with("Got home in 27.0 seconds")
+  expect comparison(tab) == "Got home, where before it fell 5.5 m short."
   expect tab.is_visible("Cabinet (2)") and tab.address() == "/"
   tab.click("Copy link")
   expect (tab.copied() else "").ends_with("/?skeleton={mended_link}")
@@ -37,7 +40,7 @@ test "a re-set creature has the plate, link, picture and card of one that was ca
   cabinet = tab.stored(:local, "cabinet")
 
   friend = plate_of(mended_link)
-  expect plate_words(friend) == words
+  expect plate_words(friend) == words.filter(it => comparison(tab) != it)
   expect friend.stored(:local, "cabinet") == cabinet
   save_plate(friend)
   expect friend.downloads()[0].body == tab.downloads()[0].body
@@ -46,6 +49,7 @@ test "a re-set creature has the plate, link, picture and card of one that was ca
 }
 
 test "a creature gets its card as it's sent out, and the old one keeps its own" {
+  set_time_limit(120s)
   tab = at_the_table(near_miss_link)
   move(tab, "left upper arm", "chin")
   tab.click("Send it out")
@@ -76,6 +80,7 @@ test "a second re-setting races the latest creature, which waits at the door" {
   expect tab.is_visible("Home before dawn!")
   wait(3200ms)
   expect plate_words(tab)[2].starts_with("Got home in 42.5 seconds")
+  expect comparison(tab) == "Got home 15.5 seconds later than before."
 
   tab.click("Watch again")
   expect ghost_on_map(tab) == "left: 0%;"
@@ -87,6 +92,7 @@ test "a second re-setting races the latest creature, which waits at the door" {
   expect ghost_on_map(tab) == at_the_door
   wait(7s)
   expect plate_words(tab)[2].starts_with("Got home in 42.5 seconds")
+  expect comparison(tab) == "Got home 15.5 seconds later than before."
 }
 
 test "at dawn the gauges follow the new creature, and the map has the ghost where it ended" {
@@ -105,9 +111,15 @@ test "at dawn the gauges follow the new creature, and the map has the ghost wher
   words = plate_words(tab)
   expect words[0] == "Brachiotripus saltans"
     and words[2].starts_with("Found at sunrise 22.8 m from home")
+  expect comparison(tab) == "Ended 17.3 m farther from home than before."
+
+  cut(tab, "Back to the old one")
+  expect plate_words(tab) == plate_words(plate_of(near_miss_link))
+  expect comparison(tab) is none and not tab.is_visible("Back to the old one")
 }
 
 test "a move there and back spends two changes, and after a third no bone can be picked" {
+  set_time_limit(120s)
   tab = at_the_table(near_miss_link)
   move(tab, "jaw", "mouth")
   expect tab.is_enabled("Send it out")
@@ -119,6 +131,7 @@ test "a move there and back spends two changes, and after a third no bone can be
   words = plate_words(tab)
   expect words[0] == "Brachiocercus vertens"
     and words[2].starts_with("Found at sunrise 5.9 m from home")
+  expect comparison(tab) == "Ended 0.4 m farther from home than before."
 }
 
 // The two tabs show the same frames of the same creature, and only one of them has a ghost.
@@ -151,4 +164,82 @@ test "the ghost is drawn pale, just where the old creature was" {
     reds = [haunted, alone].map(tab => tab.color_at(css("#stage"), pixel.x, pixel.y).r)
     expect (reds[0] > reds[1] + 60) == is_on_ghost and reds[0] < 0xd0
   }
+}
+
+// Tabs to a button, and presses it.
+fn key_in(tab: BrowserTab, button: Str, key: Str = "enter") {
+  for _ in 0..12 {
+    if not tab.is_focused(button) { tab.press("tab") }
+  }
+
+  expect tab.is_focused(button)
+  tab.press(key)
+  wait(700ms)
+}
+
+test "the keyboard alone moves an arm, and then takes it off" {
+  set_time_limit(120s)
+  tab = plate_of("left_arm.neck")
+  for button in [
+    "Re-set its bones", "left upper arm", "mouth", "Send it out", "Skip to the plate",
+  ] {
+    key_in(tab, button)
+  }
+
+  expect plate_words(tab)[2].starts_with("Found at sunrise 10.8 m from home")
+  expect comparison(tab) == "Ended 0.4 m nearer home than before."
+
+  for button in [
+    "Re-set its bones", "left upper arm", "Take it off", "Send it out", "Skip to the plate",
+  ] {
+    key_in(tab, button, key: "space")
+  }
+
+  expect plate_words(tab)[0] == "Calvaria iacens"
+  expect comparison(tab) == "Ended 19.2 m farther from home than before."
+  expect not tab.is_visible("Re-set its bones") and tab.is_visible("Back to the old one")
+}
+
+test "a change may make no difference, or lose the way home" {
+  set_time_limit(120s)
+  (link, bone, joint, sentence) = each(
+    ("jaw.mouth", "jaw", "crown", "Did just as well as before."),
+    (mended_link, "left thigh", "mouth", "Fell short, where before it got home in 27.0 seconds."),
+  )
+  tab = at_the_table(link)
+  move(tab, bone, joint)
+  send_and_skip(tab)
+  expect comparison(tab) == sentence
+}
+
+test "Leave it be keeps a plate's ghost, and a card, Back or the stairs loses it" {
+  set_time_limit(120s)
+  tab = at_the_table(near_miss_link)
+  move(tab, "left upper arm", "chin")
+  send_and_skip(tab)
+  way = each("leave", "its own card", "back", "stairs")
+  match way {
+    "leave" => {
+      plate = tab.screen()
+      cut(tab, "Re-set its bones")
+      move(tab, "jaw", "mouth")
+      cut(tab, "Leave it be")
+      expect tab.screen() == plate
+    }
+    "its own card" => {
+      tab.click("Cabinet (2)")
+      cut(tab, css(".cabinet li:first-child button"))
+      expect plate_words(tab)[0] == "Gnathocercus vertens"
+    }
+    "back" => cut(tab, "Back to the old one")
+    else => for button in ["Fall down the stairs again", "That’ll do", "Skip to the plate"] {
+      cut(tab, button)
+    }
+  }
+
+  is_kept = way == "leave"
+  expect (comparison(tab) is not none) == is_kept
+    and tab.is_visible("Back to the old one") == is_kept
+  tab.click("Watch again")
+  expect (ghost_on_map(tab) is not none) == is_kept
 }

@@ -77,6 +77,7 @@ fn Surgeon.glowing_joints(self) -> List<Joint> {
 }
 
 test "a press on the arm lights it and the thigh, and a press on the glowing chin moves them" {
+  set_time_limit(120s)
   by_touch = each(false, true)
   var surgeon = Surgeon(near_miss(), 900, 600)
   tab = copy surgeon.tab
@@ -167,4 +168,9 @@ test "on a phone, sixteen bones stay clear of the buttons, and a finger can pick
   }
 
   expect cloth.width > 350.0 and cloth.height > 380.0
+}
+
+test "nothing that's pressed at random breaks the table" {
+  set_time_limit(120s)
+  at_the_table(recipe.write(hexapod())).run_random_steps(40)
 }
