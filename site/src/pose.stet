@@ -117,15 +117,16 @@ pub data Bounds { left: F64, top: F64, right: F64, bottom: F64 }
 pub fn Bounds.middle(self) -> Vector { Vector(@left + @right, @top + @bottom) / 2.0 }
 pub fn Bounds.size(self) -> Vector { Vector(@right - @left, @bottom - @top) }
 
+pub fn Bounds.take_in(edit self, center: Vector, radius: F64) {
+  @left = min(@left, center.x - radius)
+  @top = min(@top, center.y - radius)
+  @right = max(@right, center.x + radius)
+  @bottom = max(@bottom, center.y + radius)
+}
+
 pub fn Pose.bounds(self) -> Bounds {
   skull = @of(:skull).origin
   var bounds = Bounds { left: skull.x, top: skull.y, right: skull.x, bottom: skull.y }
-  for it in @knobs() {
-    bounds.left = min(bounds.left, it.center.x - it.radius)
-    bounds.top = min(bounds.top, it.center.y - it.radius)
-    bounds.right = max(bounds.right, it.center.x + it.radius)
-    bounds.bottom = max(bounds.bottom, it.center.y + it.radius)
-  }
-
+  for it in @knobs() { bounds.take_in(it.center, it.radius) }
   bounds
 }

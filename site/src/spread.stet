@@ -1,7 +1,7 @@
 // Lays a moving skeleton out on the table, and finds what's under a finger there.
 import ./bones { Bone, Joint }
 import ./motions { motion_of }
-import ./pose { Bounds, Placement, Pose, knobs_of }
+import ./pose { Bounds, Knob, Placement, Pose, knobs_of }
 import ./skeleton { Skeleton }
 import ./vector { Vector }
 
@@ -40,10 +40,11 @@ pub data Spread {
 // sweeps less room when it's held by its middle.
 pub fn Spread.new(skeleton: Skeleton, room: Bounds) -> Spread {
   poses = List.filled_by(moments_tried, at => free_pose(skeleton, moment(at)))
+  knobs = poses.map(it => it.knobs())
   pins = poses[0].placements.map(it => it.bone).filter(it => it.kind != :arm)
   spreads = pins.flat_map(pin => {
     [0.0, -0.8, 0.8, 1.6].map(tilt => {
-      swept = sweep(List.filled_by(moments_tried, at => pinned(poses[at], pin, tilt, moment(at))))
+      swept = sweep(poses, knobs, pin, tilt)
       (space, size) = (room.size() - 2.0 * largest_glow, swept.size() + 2.0 * overhang)
       scale = min(space.x / size.x, space.y / size.y).clamp(0.01, largest_scale)
       Spread { skeleton, room, pin, tilt, scale, origin: room.middle() - swept.middle() * scale }
@@ -61,26 +62,37 @@ fn free_pose(skeleton: Skeleton, seconds: F64) -> Pose {
   Pose(skeleton, Vector {}, 0.0, seconds * pace)
 }
 
-// The pinned bone shares its bend with the one that it hangs from, so both are seen to move.
-fn pinned(pose: Pose, pin: Bone, tilt: F64, seconds: F64) -> Pose {
-  held = pose.of(pin)
-  turn = tilt - held.angle + motion_of(pin, seconds * pace).bend / 2.0
-  axis = Vector.toward(turn)
-  placements = pose.placements.map(it => Placement {
+// How far a free pose is turned about its pin. The pinned bone shares its bend with the one that it
+// hangs from, so both are seen to move.
+fn turn_about(pinned: Placement, tilt: F64, seconds: F64) -> F64 {
+  tilt - pinned.angle + motion_of(pinned.bone, seconds * pace).bend / 2.0
+}
+
+// The room that's covered, from the pin. `knobs` has those of each pose.
+fn sweep(poses: [Pose], knobs: [List<Knob>], pin: Bone, tilt: F64) -> Bounds {
+  var swept = Bounds { left: 0.0, top: 0.0, right: 0.0, bottom: 0.0 }
+  for at, pose in poses {
+    pinned = pose.of(pin)
+    axis = Vector.toward(turn_about(pinned, tilt, moment(at)))
+    for it in knobs[at] {
+      swept.take_in((it.center - pinned.origin).along(axis), it.radius)
+    }
+  }
+
+  swept
+}
+
+pub fn Spread.pose(self, seconds: F64) -> Pose {
+  free = free_pose(@skeleton, seconds)
+  pinned = free.of(@pin)
+  turn = turn_about(pinned, @tilt, seconds)
+  placements = free.placements.map(it => Placement {
     ..it,
-    origin: (it.origin - held.origin).along(axis),
+    origin: (it.origin - pinned.origin).along(Vector.toward(turn)),
     angle: it.angle + turn,
   })
 
   Pose { placements }
-}
-
-fn sweep(poses: [Pose]) -> Bounds {
-  Pose { placements: poses.flat_map(it => it.placements) }.bounds()
-}
-
-pub fn Spread.pose(self, seconds: F64) -> Pose {
-  pinned(free_pose(@skeleton, seconds), @pin, @tilt, seconds)
 }
 
 pub fn Spread.on_screen(self, place: Vector) -> Vector { @origin + place * @scale }

@@ -10,7 +10,7 @@ test "a creature stays in its room all through its motion, and fills most of it"
   skeleton = if seed % 2 == 0 { chain(seed) } else { jumble(seed, 3 + seed % 14) }
   room = if seed % 3 == 0 { desk } else { phone }
   spread = Spread(skeleton, room)
-  swept = sweep(moments().map(it => spread.pose(it)))
+  swept = Pose { placements: moments().flat_map(it => spread.pose(it).placements) }.bounds()
 
   // A thumb is drawn 15 cm past the knobs of its hand.
   top_left = spread.on_screen(Vector(swept.left, swept.top) - 15.0)
