@@ -123,8 +123,14 @@ pub fn Skeleton.without(self, bone: Bone) -> Skeleton {
   }
 
   branch = @branch(bone)
+  proof branch_follows_joints(self, bone)
   var rest = Skeleton()
-  for it in @attachments {
+  for at, it in @attachments {
+    invariant every other: Attachment {
+      rest.attachments.has(other) == (@attachments[..at].has(other) and not branch.has(other.bone))
+    }
+
+    prove branch.has(it.bone) or (not rest.has(it.bone) and rest.is_free(it.joint))
     if not branch.has(it.bone) { _ = rest.attach(it.bone, it.joint) }
   }
 
@@ -138,23 +144,44 @@ pub fn Skeleton.joints_open_to(self, bone: Bone) -> List<Joint> {
   }
 
   branch = @branch(bone)
-  @free_joints().filter(joint => not branch.has(joint.owner))
+  Joint.all.filter(joint => @is_free(joint) and not branch.has(joint.owner))
 }
 
 // The bone goes to `joint`, and every other stays on the joint that it had.
 pub fn Skeleton.with_moved(self, bone: Bone, joint: Joint) -> Skeleton {
-  require @has(bone) and @joints_open_to(bone).has(joint)
+  require bone != :skull and @has(bone) and @joints_open_to(bone).has(joint)
   claim every it: Attachment {
     result.attachments.has(it)
       == if it.bone == bone { it.joint == joint } else { @attachments.has(it) }
   }
 
+  claim every it in result.attachments { @has(it.bone) }
+
   var moved = @without(bone)
+  prove every it in moved.attachments {
+    @attachments.has(it) and it.bone != bone and it.joint != joint
+  }
+
+  prove every it in @attachments { it.bone != joint.owner or moved.attachments.has(it) }
+  prove moved.has(joint.owner)
+  prove not moved.has(bone) and moved.is_free(joint)
   _ = moved.attach(bone, joint)
-  for it in @attachments {
+  for at, it in @attachments {
+    invariant every other: Attachment {
+      moved.attachments.has(other)
+        == if other.bone == bone {
+          other.joint == joint
+        } else {
+          @attachments.has(other)
+            and (@attachments[..at].has(other) or not goes_with(@attachments, other.bone, bone))
+        }
+    }
+
+    proof can_follow(self, moved, at, Attachment { bone, joint })
     if not moved.has(it.bone) { _ = moved.attach(it.bone, it.joint) }
   }
 
+  prove every it in moved.attachments { it.bone == bone or @attachments.has(it) }
   moved
 }
 

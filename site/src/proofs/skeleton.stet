@@ -26,6 +26,48 @@ proof fn hangs_by_its_joint(skeleton: Skeleton, at: Int, carrier: Bone) {
   unchanged_by_later(all, at + 1, all[at].bone, carrier)
 }
 
+// A bone goes with the picked one just when the bone that it hangs from does.
+proof fn branch_follows_joints(skeleton: Skeleton, picked: Bone) {
+  spec all = skeleton.attachments
+  claim every it in all {
+    goes_with(all, it.bone, picked) == (it.bone == picked or goes_with(all, it.joint.owner, picked))
+  }
+
+  claim not hangs_from(all, :skull, picked)
+
+  prove every at in 0..all.size {
+    goes_with(all, all[at].bone, picked)
+      == (all[at].bone == picked or goes_with(all, all[at].joint.owner, picked))
+  } by {
+    hangs_by_its_joint(skeleton, at, picked)
+  }
+
+  unchanged_by_later(all, 0, :skull, picked)
+}
+
+// Once a bone has been moved, each of the others in turn is in place already or can go back on.
+proof fn can_follow(before: Skeleton, after: Skeleton, at: Int, moved: Attachment) {
+  require 0 <= at < before.attachments.size and before.is_free(moved.joint)
+  require after.has(moved.bone)
+  require every it in after.attachments { it == moved or before.attachments.has(it) }
+  require every i in 0..at {
+    before.attachments[i].bone == moved.bone or after.attachments.has(before.attachments[i])
+  }
+
+  spec next = before.attachments[at]
+  claim if after.has(next.bone) {
+    next.bone == moved.bone or after.attachments.has(next)
+  } else {
+    after.is_free(next.joint)
+  }
+
+  prove every it in after.attachments {
+    it == moved or it == next or (it.bone != next.bone and it.joint != next.joint)
+  }
+
+  prove after.has(next.joint.owner)
+}
+
 // The same bones on the same joints are one creature, so no night, plate or link can tell in what
 // order they were caught.
 pub proof fn catching_order_leaves_no_trace(a: Skeleton, b: Skeleton) {
