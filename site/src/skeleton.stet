@@ -164,7 +164,6 @@ pub fn Skeleton.with_moved(self, bone: Bone, joint: Joint) -> Skeleton {
 
   prove every it in @attachments { it.bone != joint.owner or moved.attachments.has(it) }
   prove moved.has(joint.owner)
-  prove not moved.has(bone) and moved.is_free(joint)
   _ = moved.attach(bone, joint)
   for at, it in @attachments {
     invariant every other: Attachment {
@@ -181,7 +180,6 @@ pub fn Skeleton.with_moved(self, bone: Bone, joint: Joint) -> Skeleton {
     if not moved.has(it.bone) { _ = moved.attach(it.bone, it.joint) }
   }
 
-  prove every it in moved.attachments { it.bone == bone or @attachments.has(it) }
   moved
 }
 

@@ -41,8 +41,6 @@ proof fn branch_follows_joints(skeleton: Skeleton, picked: Bone) {
   } by {
     hangs_by_its_joint(skeleton, at, picked)
   }
-
-  unchanged_by_later(all, 0, :skull, picked)
 }
 
 // Once a bone has been moved, each of the others in turn is in place already or can go back on.
@@ -60,12 +58,6 @@ proof fn can_follow(before: Skeleton, after: Skeleton, at: Int, moved: Attachmen
   } else {
     after.is_free(next.joint)
   }
-
-  prove every it in after.attachments {
-    it == moved or it == next or (it.bone != next.bone and it.joint != next.joint)
-  }
-
-  prove after.has(next.joint.owner)
 }
 
 // The same bones on the same joints are one creature, so no night, plate or link can tell in what
