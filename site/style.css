@@ -108,15 +108,15 @@ button.mute { position: fixed; top: 0.7rem; right: 0.7rem; width: 2.6rem; paddin
 .table-screen .controls { gap: 0.25rem; }
 .table-screen .controls button { flex: auto; padding-inline: 0.4rem; font-size: 0.9rem; }
 @media (orientation: landscape) {
-  .table-screen { grid-template: auto 1fr / minmax(0, 1fr) 21.5rem; column-gap: 3vw; padding: 3vh 3vw; }
+  .table-screen { grid-template: auto 1fr / minmax(0, 1fr) min(21.5rem, 55vw); column-gap: 3vw; padding: 3vh 3vw; }
   .table-screen > header { grid-area: 1 / 2; }
   .table-screen > footer { grid-area: 2 / 2; align-content: end; }
   .cloth { grid-area: 1 / 1 / 3; margin: 7vh 1rem; }
 }
 @media (orientation: landscape) and (min-height: 36rem) {
-  .table-screen { grid-template-rows: 1fr 2fr; }
+  .table-screen { grid-template-rows: 1fr auto; }
   .table-screen > header { align-content: end; gap: 0.9rem; padding-bottom: 0.9rem; }
-  .table-screen > footer { align-content: start; gap: 0.9rem; }
+  .table-screen > footer { gap: 0.9rem; margin-bottom: calc(50vh - 16rem); }
   .table-screen .controls { display: grid; grid-template-columns: 1fr 1fr; gap: 0.6rem; }
   .table-screen .controls button { font-size: 1rem; }
 }

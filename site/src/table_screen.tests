@@ -174,3 +174,16 @@ test "nothing that's pressed at random breaks the table" {
   set_time_limit(120s)
   at_the_table(recipe.write(hexapod())).run_random_steps(40)
 }
+
+// Otherwise the second half of a double click on "Take it off" could land on "Leave it be".
+test "the buttons stay where they are when a row of names goes" {
+  set_time_limit(120s)
+  tab = at_the_table(recipe.write(hexapod()))
+  (width, height) = each((1280, 800), (390, 800), (800, 390))
+  tab.resize(width, height)
+  tab.click("spine")
+  before = tab.bounding_boxes(css(".controls button"))
+  tab.click("Take it off")
+  expect bones_named(tab) == ["jaw", "right hand"]
+  expect tab.bounding_boxes(css(".controls button")) == before
+}
