@@ -210,6 +210,10 @@ test "a change may make no difference, or lose the way home" {
   move(tab, bone, joint)
   send_and_skip(tab)
   expect comparison(tab) == sentence
+  if link == "jaw.mouth" {
+    tab.click("Cabinet (2)")
+    expect tab.texts(css(".cabinet small")) == ["25.8 m short", "25.8 m short"]
+  }
 }
 
 test "Leave it be keeps a plate's ghost, and a card, Back or the stairs loses it" {

@@ -7,7 +7,7 @@ const desk = Bounds { left: 40.0, top: 120.0, right: 900.0, bottom: 700.0 }
 fn moments() -> List<F64> { List.filled_by(300, at => F64(at) * 0.0713) }
 
 test "a creature stays in its room all through its motion, and fills most of it" (seed: u16) {
-  skeleton = if seed % 2 == 0 { chain(seed) } else { jumble(seed, 3 + seed % 14) }
+  skeleton = if seed % 2 == 0 { chain(seed) } else { jumble(seed, seed / 2 % 17) }
   room = if seed % 3 == 0 { desk } else { phone }
   spread = Spread(skeleton, room)
   swept = Pose { placements: moments().flat_map(it => spread.pose(it).placements) }.bounds()
