@@ -19,6 +19,7 @@ A jaw chatters, a spine writhes, a ribcage heaves and a pelvis shimmies. Thighs 
 
 - **A bone always tries its own motion, and the weight of others may hold it back.** On average a bone at the end of a limb makes over nine tenths of its swing, and one that carries others about six tenths. About one random skeleton in eight has a bone that keeps under a tenth of its own beat. Much stronger muscles would pull the joints apart.
 - **The stairs don't shrink to fit a phone.** There the middle of the offered bone is off the screen for about 2% of the time, and so is the glow if the skeleton is one long chain. The words at the bottom still name both.
+- **The table leaves room for a creature's whole motion,** so one that's folded up for a moment doesn't fill it. On a phone, a chain of sixteen has bones of only 15 to 40 pixels, and their names are easier to press.
 - **A bone may sink into the ground for a moment,** by over 10 cm in about one night in a thousand.
 
 ## The rules, and how each is checked
@@ -66,9 +67,14 @@ A jaw chatters, a spine writhes, a ribcage heaves and a pelvis shimmies. Thighs 
 - Proved: noting a tick changes each bone's balance by just the impulses of its own contacts, and the bone is chosen from those balances by that rule. So it's never one that braked more than it pushed, or one with a smaller balance than another's.
 - Only tested: that the balances start at zero, and that the sentence names the bone that was chosen.
 
-**Re-setting never adds a bone. Each change moves or removes just the picked bone and what it carries, and leaves one branching piece.** A visit to the table allows three changes.
+**Re-setting never adds a bone. Each change moves or removes just the picked bone and what it carries, and leaves one branching piece.**
+- Proved: the creature on the table never has a bone that it didn't come with. A move puts the picked bone on the chosen joint, and every other bone keeps its joint. Taking off removes just the picked bone and those that hang from it. The result is a skeleton like any other, so it's one piece.
+- Proved: the lit bones are the picked one and all that it carries, and the glowing joints are the free ones that aren't on a lit bone. Any bone but the skull can be picked while a change is left. A visit holds three changes at most, and Undo brings back the creature as it was before the latest.
+- Only tested: that the canvas and the names show those bones and joints, which one a press lands on, that the whole creature stays in view and clear of the buttons, the count of changes that's shown, and when each button is disabled.
 
-**The ghost changes nothing.** A re-set creature has the same night, picture, link and card as if it had been caught on the stairs. The ghost is where the old creature was at the same moment of its own night, and the sentence that compares the two works from the rounded figures on their cards.
+**The ghost changes nothing.** A re-set creature has the same night, picture, link and card as if it had been caught on the stairs.
+- Proved: a re-set skeleton is the same in every respect as a caught one with those bones on those joints. The ghost starts as the old creature's own night did. Each time it's brought up to date, it has had as many ticks as the new creature, unless it got home first, and then it stays still.
+- Only tested: that the page keeps the ghost up to date and out of the new creature's night, picture, link and card, that it's drawn and mapped where the old creature was, and which plates have one. So is the sentence that compares the two, and its use of the cards' rounded figures.
 
 It's also proved that the night never runs past dawn, and that a creature's fate is final. The proofs don't rule out a panic, and say nothing of a call that ends in one. The controls, the gauges and the rest of the cabinet are only tested. Tests read just some pixels of the drawings, such as those of the names on the stones, and nothing checks how the sounds sound.
 
@@ -81,8 +87,11 @@ It's also proved that the night never runs past dawn, and that a creature's fate
 - A link opens with its bones in any order that they could have been caught in. A copied link, and the plate's description for a screen reader, list them in one fixed order.
 - Turns are counted from the start of the night to its end, so a turn backward cancels one forward.
 - A creature is home when its center of mass reaches the door.
-- The game waits while its tab is hidden, and takes no presses while the stairs, the graveyard or the plate fades in.
-- A skeleton that's still on the stairs isn't saved, so a reload there starts over.
+- The game waits while its tab is hidden, and takes no presses while the stairs, the graveyard, the plate or the table fades in.
+- A skeleton that's still on the stairs isn't saved, so a reload there starts over. Nor is one on the table, or a ghost.
+- On the table the bones move at two fifths of their pace, so that they can be picked. The skull lies still and upright, unless the creature is much larger when it's held by another bone. Glowing joints are named on the cloth too, if there's room.
+- A change or an Undo lets go of the picked bone. "Leave it be" keeps the ghost and the sentence that the plate had.
+- The ghost stops when the new creature's night ends, wherever it has got to.
 - A friend's creature goes in your cabinet too, once you've seen its plate. A card keeps the name and result that it was given until its plate is seen again, so one from an earlier version may change then. That's also when the cards for its other orders of catching become one with it.
 
 ## The code
@@ -98,8 +107,9 @@ It's also proved that the night never runs past dawn, and that a creature's fate
 | The stairs | staircase, descent, luck |
 | Physics | part, hinge, contact, graveyard, creature, night |
 | The plate's content | field_notes, taxonomy, report, portrait, collection |
-| State and views | game, sound, app, stage, title, gauges, plate_screen, cabinet |
+| The table and the race | resetting, spread, ghost, comparison |
+| State and views | game, sound, app, stage, title, gauges, plate_screen, table_screen, cabinet |
 | Drawing | camera, and all of art/ |
 | Lemmas | proofs/ |
 
-The page uses Stet's look, icons, dialog, toasts and shortcuts. It leaves out extra/data_table, since the cabinet is a gallery of pictures in one fixed order, and tooltips, since every button but the loudspeaker has words on it.
+The page uses Stet's look, icons, dialog, toasts and shortcuts. It leaves out extra/data_table, since the cabinet is a gallery of pictures in one fixed order, and tooltips, since every button but the loudspeaker has words on it. The table leaves out extra/undo, which doesn't say how many steps it holds, and that's the count that the three changes are proved from. It also leaves out extra/tree_view, whose rows would take the creature's room on a phone, extra/zoomable, since all of the creature has to stay in view, and list_keys, since the names are plain buttons that Tab reaches.
