@@ -10,7 +10,10 @@ const pace = 0.4
 
 // By then every bone has made a whole number of beats, and the poses repeat.
 const loop_seconds = 4.0 / pace
-const moments_tried = 97
+
+// A few moments show how best to hold a creature. It takes many to catch the whip of a long tail.
+const moments_to_choose = 97
+const moments_to_fit = 601
 
 // Bones are drawn up to this many centimeters past their knobs.
 const overhang = 16.0
@@ -39,24 +42,43 @@ pub data Spread {
 // It's fitted to the whole of its motion, so that the picture never has to zoom. A long creature
 // sweeps less room when it's held by its middle.
 pub fn Spread.new(skeleton: Skeleton, room: Bounds) -> Spread {
-  poses = List.filled_by(moments_tried, at => free_pose(skeleton, moment(at)))
-  knobs = poses.map(it => it.knobs())
-  pins = poses[0].placements.map(it => it.bone).filter(it => it.kind != :arm)
-  spreads = pins.flat_map(pin => {
-    [0.0, -0.8, 0.8, 1.6].map(tilt => {
-      swept = sweep(poses, knobs, pin, tilt)
-      (space, size) = (room.size() - 2.0 * largest_glow, swept.size() + 2.0 * overhang)
-      scale = min(space.x / size.x, space.y / size.y).clamp(0.01, largest_scale)
-      Spread { skeleton, room, pin, tilt, scale, origin: room.middle() - swept.middle() * scale }
-    })
+  glimpses = glimpses_of(skeleton, moments_to_choose)
+  pins = glimpses[0].pose.placements.map(it => it.bone).filter(it => it.kind != :arm)
+  trials = pins.flat_map(pin => {
+    [0.0, -0.8, 0.8, 1.6].map(tilt => fitted(skeleton, room, pin, tilt, glimpses))
   })
 
-  best = spreads.map(it => it.scale).max() else panic("the skull can be pinned")
-  spreads.first_where(it => it.scale >= min(ample_scale, ample_share * best))
+  best = trials.map(it => it.scale).max() else panic("the skull can be pinned")
+  chosen = trials.first_where(it => it.scale >= min(ample_scale, ample_share * best))
     else panic("the best is ample")
+  fitted(skeleton, room, chosen.pin, chosen.tilt, glimpses_of(skeleton, moments_to_fit))
 }
 
-fn moment(at: Int) -> F64 { loop_seconds * F64(at) / F64(moments_tried) }
+// The free pose at one moment of the loop.
+data Glimpse { seconds: F64, pose: Pose, knobs: List<Knob> }
+
+fn glimpses_of(skeleton: Skeleton, count: Size) -> List<Glimpse> {
+  List.filled_by(count, at => {
+    seconds = loop_seconds * F64(at) / F64(count)
+    pose = free_pose(skeleton, seconds)
+    Glimpse { seconds, knobs: pose.knobs(), pose }
+  })
+}
+
+fn fitted(skeleton: Skeleton, room: Bounds, pin: Bone, tilt: F64, glimpses: [Glimpse]) -> Spread {
+  var swept = Bounds { left: 0.0, top: 0.0, right: 0.0, bottom: 0.0 }
+  for glimpse in glimpses {
+    pinned = glimpse.pose.of(pin)
+    axis = Vector.toward(turn_about(pinned, tilt, glimpse.seconds))
+    for it in glimpse.knobs {
+      swept.take_in((it.center - pinned.origin).along(axis), it.radius)
+    }
+  }
+
+  (space, size) = (room.size() - 2.0 * largest_glow, swept.size() + 2.0 * overhang)
+  scale = min(space.x / size.x, space.y / size.y).clamp(0.01, largest_scale)
+  Spread { skeleton, room, pin, tilt, scale, origin: room.middle() - swept.middle() * scale }
+}
 
 fn free_pose(skeleton: Skeleton, seconds: F64) -> Pose {
   Pose(skeleton, Vector {}, 0.0, seconds * pace)
@@ -66,20 +88,6 @@ fn free_pose(skeleton: Skeleton, seconds: F64) -> Pose {
 // hangs from, so both are seen to move.
 fn turn_about(pinned: Placement, tilt: F64, seconds: F64) -> F64 {
   tilt - pinned.angle + motion_of(pinned.bone, seconds * pace).bend / 2.0
-}
-
-// The room that's covered, from the pin. `knobs` has those of each pose.
-fn sweep(poses: [Pose], knobs: [List<Knob>], pin: Bone, tilt: F64) -> Bounds {
-  var swept = Bounds { left: 0.0, top: 0.0, right: 0.0, bottom: 0.0 }
-  for at, pose in poses {
-    pinned = pose.of(pin)
-    axis = Vector.toward(turn_about(pinned, tilt, moment(at)))
-    for it in knobs[at] {
-      swept.take_in((it.center - pinned.origin).along(axis), it.radius)
-    }
-  }
-
-  swept
 }
 
 pub fn Spread.pose(self, seconds: F64) -> Pose {

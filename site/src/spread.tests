@@ -6,20 +6,34 @@ const desk = Bounds { left: 40.0, top: 120.0, right: 900.0, bottom: 700.0 }
 // These fall between the moments that the fit tried, and run on past the first loop.
 fn moments() -> List<F64> { List.filled_by(300, at => F64(at) * 0.0713) }
 
+// Where its bones go on the screen. A thumb is drawn 15 cm past the knobs of its hand.
+fn covered_by(spread: Spread) -> Bounds {
+  swept = Pose { placements: moments().flat_map(it => spread.pose(it).placements) }.bounds()
+  from = spread.on_screen(Vector(swept.left, swept.top) - 15.0)
+  to = spread.on_screen(Vector(swept.right, swept.bottom) + 15.0)
+  Bounds { left: from.x, top: from.y, right: to.x, bottom: to.y }
+}
+
+fn is_inside(inner: Bounds, outer: Bounds) -> Bool {
+  outer.left < inner.left
+    and inner.right < outer.right
+    and outer.top < inner.top
+    and inner.bottom < outer.bottom
+}
+
 test "a creature stays in its room all through its motion, and fills most of it" (seed: u16) {
+  set_time_limit(120s)
   skeleton = if seed % 2 == 0 { chain(seed) } else { jumble(seed, seed / 2 % 17) }
   room = if seed % 3 == 0 { desk } else { phone }
   spread = Spread(skeleton, room)
-  swept = Pose { placements: moments().flat_map(it => spread.pose(it).placements) }.bounds()
-
-  // A thumb is drawn 15 cm past the knobs of its hand.
-  top_left = spread.on_screen(Vector(swept.left, swept.top) - 15.0)
-  bottom_right = spread.on_screen(Vector(swept.right, swept.bottom) + 15.0)
-  expect room.left < top_left.x and bottom_right.x < room.right
-  expect room.top < top_left.y and bottom_right.y < room.bottom
-
-  size = bottom_right - top_left
+  covered = covered_by(spread)
+  expect is_inside(covered, room)
+  size = covered.size()
   expect max(size.x / room.size().x, size.y / room.size().y) > 0.9 or spread.scale == largest_scale
+}
+
+test "the tip of a whipping chain stays in the room" {
+  expect is_inside(covered_by(Spread(chain(18672), desk)), desk)
 }
 
 test "a small creature's skull lies upright, and a chain is held by its middle" {
