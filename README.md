@@ -9,11 +9,15 @@ It's a web page written in Stet. Stet's pages are experimental, and this one has
 1. **The stairs.** Press Space, click or tap to attach the nearest bone to the glowing joint. A dotted line shows which bone that is, and a small ring shows where the glow goes next. "That’ll do" leaves the stairs early.
 2. **The graveyard.** The creature has 45 seconds to cross 30 meters and five gravestones, with no help from you. You can hurry the night or skip it, and it ends the same way.
 3. **The plate.** The creature is drawn, labeled and named. Save the picture, or copy a link that lets a friend watch it. The cabinet keeps each creature in your browser, from the moment that it leaves the stairs.
-4. **The bonesetter's table.** "Re-set its bones" gives you three changes. Pick a bone, on the table or by its name, and then pick a glowing joint to move it to, or take it off. All that it carries goes with it. Escape lets go, and "Undo" refunds a change. "Send it out" races the new creature against the old one's ghost, and its plate says which did better.
+4. **The bonesetter's table.** "Re-set its bones" gives you three changes. Pick a bone, on the table or by its name, and then pick a glowing joint to move it to, or take it off, or press "Swap it" and pick another bone to trade joints with. All that a bone carries goes with it. Escape lets go, and "Undo" refunds a change. "Send it out" races the new creature against the old one's ghost, and its plate says which did better.
 
 M turns the sound off and on.
 
 A jaw chatters, a spine writhes, a ribcage heaves and a pelvis shimmies. Thighs kick, shins stamp and feet tap. Upper arms windmill, forearms row and hands claw. If you keep getting stuck, try an upper arm on the skull, with something long on the end of it.
+
+## An open question
+
+**Should a bone swap with one that it carries?** The ticket sends each bone to the other's joint, and makes no exception. But an upper arm that swapped with the hand on its elbow would hang from its own elbow, and come away from the skull. The skeleton has to stay one piece, so two bones can be swapped only if they're on different branches. To turn such a pair round, one of them would have to go to some third joint, and the owner would have to say which.
 
 ## Limits
 
@@ -67,10 +71,12 @@ A jaw chatters, a spine writhes, a ribcage heaves and a pelvis shimmies. Thighs 
 - Proved: noting a tick changes each bone's balance by just the impulses of its own contacts, and the bone is chosen from those balances by that rule. So it's never one that braked more than it pushed, or one with a smaller balance than another's.
 - Only tested: that the balances start at zero, and that the sentence names the bone that was chosen.
 
-**Re-setting never adds a bone. Each change moves or removes just the picked bone and what it carries, and leaves one branching piece.**
+**Re-setting never adds a bone. A move or a taking off affects just the picked bone and what it carries, and leaves one branching piece.**
 - Proved: the creature on the table never has a bone that it didn't come with. A move puts the picked bone on the chosen joint, and every other bone keeps its joint. Taking off removes just the picked bone and those that hang from it. The result is a skeleton like any other, so it's one piece.
 - Proved: the lit bones are the picked one and all that it carries, and the glowing joints are the free ones that aren't on a lit bone. Any bone but the skull can be picked while a change is left. A visit holds three changes at most, and Undo brings back the creature as it was before the latest.
 - Only tested: that the canvas and the names show those bones and joints, which one a press lands on, that the whole creature stays in view and clear of the buttons, the count of changes that's shown, and when each button is disabled.
+
+**A swap costs exactly one change, and only the two bones end up on different joints. Swapping them again gives back the creature as it was.** Calling a swap off spends nothing.
 
 **The ghost changes nothing.** A re-set creature has the same night, picture, link and card as if it had been caught on the stairs.
 - Proved: a re-set skeleton is the same in every respect as a caught one with those bones on those joints. The ghost starts as the old creature's own night did. Each time it's brought up to date, it has had as many ticks as the new creature, unless it got home first, and then it stays still.
@@ -91,6 +97,8 @@ It's also proved that the night never runs past dawn, and that a creature's fate
 - A skeleton that's still on the stairs isn't saved, so a reload there starts over. Nor is one on the table, or a ghost.
 - On the table the bones move at two fifths of their pace, so that they can be picked. The skull lies still and upright, unless the creature is much larger when it's held by another bone. Glowing joints are named on the cloth too, if there's room.
 - A change or an Undo lets go of the picked bone. "Leave it be" keeps the ghost and the sentence that the plate had.
+- During a swap, the picked bone's carriers and the bones that it carries can't be chosen. Their names are disabled, and pressing one on the cloth says why, spends nothing and leaves the question open. "Swap it" is disabled if that leaves no bone to choose, as on a creature that's one chain.
+- Pressing "Swap it" again calls the swap off, and keeps the bone picked. Escape, an Undo or picking that bone again calls it off and lets go.
 - The ghost stops when the new creature's night ends, wherever it has got to.
 - A friend's creature goes in your cabinet too, once you've seen its plate. A card keeps the name and result that it was given until its plate is seen again, so one from an earlier version may change then. That's also when the cards for its other orders of catching become one with it.
 
