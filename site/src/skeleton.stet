@@ -183,6 +183,35 @@ pub fn Skeleton.with_moved(self, bone: Bone, joint: Joint) -> Skeleton {
   moved
 }
 
+// If one bone carried the other, a swap would leave it hanging from itself, and not from the skull.
+pub fn Skeleton.can_swap(self, one: Bone, other: Bone) -> Bool {
+  one != :skull
+    and other != :skull
+    and @has(one)
+    and @has(other)
+    and not @branch(one).has(other)
+    and not @branch(other).has(one)
+}
+
+// Each of the two goes to the other's joint, and every other bone stays on the joint that it had.
+pub fn Skeleton.with_swapped(self, one: Bone, other: Bone) -> Skeleton {
+  require @can_swap(one, other)
+
+  (first, second) = (@joint_of(one), @joint_of(other))
+  var swapped = @without(one).without(other)
+  _ = swapped.attach(one, second)
+  _ = swapped.attach(other, first)
+  for it in @attachments {
+    if not swapped.has(it.bone) { _ = swapped.attach(it.bone, it.joint) }
+  }
+
+  swapped
+}
+
+fn Skeleton.joint_of(self, bone: Bone) -> Joint {
+  @attachments.first_where(it => it.bone == bone)?.joint else panic("the bone is attached")
+}
+
 // Left and right may be swapped, since nobody could tell in the dark.
 pub fn Attachment.is_proper(self) -> Bool { @joint.proper == @bone.kind }
 

@@ -65,3 +65,42 @@ test "a bone can move onto one that was listed after it, and back" {
   expect moved.branch(:left_thigh) == [:left_thigh, :left_hand, :jaw]
   expect moved.with_moved(:jaw, :crown) == tripod()
 }
+
+test "two bones trade joints, and each brings what it carries" {
+  expect near_miss().with_swapped(:jaw, :left_arm)
+    == assembled([(:jaw, :neck), (:left_arm, :crown), (:left_thigh, :left_elbow)])
+  expect tripod().with_swapped(:right_arm, :left_thigh) == assembled([
+    (:spine, :neck), (:left_thigh, :back), (:jaw, :crown), (:left_hand, :left_knee),
+    (:right_arm, :tailbone),
+  ])
+}
+
+test "a bone can't swap with itself, the skull, a missing bone, or one above or below it" {
+  other = each(Bone.left_thigh, Bone.skull, Bone.ribs, Bone.spine, Bone.left_hand)
+  expect not tripod().can_swap(:left_thigh, other) and not tripod().can_swap(other, :left_thigh)
+  expect not tripod().can_swap(:spine, :left_hand)
+}
+
+test "a swap is refused just when it would break the skeleton, and a second undoes it" (seed: u16) {
+  skeleton = jumble(seed, 16 - seed % 15)
+  for at, one in skeleton.attachments {
+    for other in skeleton.attachments[..at] {
+      // With the two joints traded, this catches every bone that can still be caught.
+      var caught = Skeleton()
+      for _ in skeleton.attachments {
+        for it in skeleton.attachments {
+          joint = if it == one { other.joint } else if it == other { one.joint } else { it.joint }
+          _ = caught.attach(it.bone, joint)
+        }
+      }
+
+      is_whole = caught.attachments.size == skeleton.attachments.size
+      expect skeleton.can_swap(one.bone, other.bone) == is_whole
+      if is_whole {
+        expect skeleton.with_swapped(one.bone, other.bone) == caught
+        expect skeleton.with_swapped(other.bone, one.bone) == caught
+        expect caught.with_swapped(one.bone, other.bone) == skeleton
+      }
+    }
+  }
+}
