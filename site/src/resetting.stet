@@ -4,11 +4,13 @@ import ./skeleton { Attachment, Skeleton, goes_with }
 
 const changes_a_visit = 3
 
-// `earlier` has the creature as it was before each change that hasn't been undone.
+// `earlier` has the creature as it was before each change that hasn't been undone. A swap is
+// under way from when it's asked for until its second bone is picked or it's called off.
 pub type Resetting {
   pub readonly original: Skeleton,
   pub readonly skeleton: Skeleton,
   pub readonly picked: Attachment? = none,
+  pub readonly is_swapping: Bool = false,
   earlier: List<Skeleton> = [],
 }
   // There are three changes at most, and undoing them all brings back the creature that came.
@@ -19,6 +21,8 @@ pub type Resetting {
   claim every it in @earlier { has_no_new_bone(it, @original) }
   // What's picked is on the creature, so it's never the skull, and there's a change left for it.
   claim if @picked is some(it) { @skeleton.attachments.has(it) and @earlier.size < 3 }
+  // No swap outlasts its first bone's being picked.
+  claim if @is_swapping { @picked is not none }
 
 pub fn Resetting.new(skeleton: Skeleton) -> Resetting {
   claim identical(result.skeleton, skeleton)
@@ -44,33 +48,70 @@ pub fn Resetting.lit_bones(self) -> List<Bone> {
 pub fn Resetting.glowing_joints(self) -> List<Joint> {
   claim every joint: Joint {
     result.has(joint)
-      == (@picked is not none and @skeleton.is_free(joint) and not @is_lit(joint.owner))
+      == (@picked is not none
+        and not @is_swapping
+        and @skeleton.is_free(joint)
+        and not @is_lit(joint.owner))
   }
 
   picked = @picked else return []
+  if @is_swapping { return [] }
   @skeleton.joints_open_to(picked.bone)
 }
 
-// Picking the same bone again lets go of it.
-pub fn Resetting.pick(edit self, bone: Bone) {
-  claim identical(self, Resetting { ..old self, picked: @picked })
-  claim if bone == :skull or not @skeleton.has(bone) or @changes_left() == 0 {
-    @picked == old @picked
-  } else if (old @picked)?.bone == bone {
-    @picked is none
-  } else {
-    @picked?.bone == bone
+pub fn Resetting.can_swap(self) -> Bool {
+  picked = @picked else return false
+  Bone.all.any(it => @skeleton.can_swap(picked.bone, it))
+}
+
+pub fn Resetting.can_pick(self, bone: Bone) -> Bool {
+  if @is_swapping and @picked is some(picked) {
+    return bone == picked.bone or @skeleton.can_swap(picked.bone, bone)
   }
 
-  if @changes_left() == 0 { return }
-  attachment = @skeleton.attachments.first_where(it => it.bone == bone) else return
-  @picked = if @picked == attachment { none } else { attachment }
+  bone != :skull and @skeleton.has(bone) and @changes_left() > 0
+}
+
+// Picking the same bone again lets go of it. During a swap, picking another makes the swap.
+pub fn Resetting.pick(edit self, bone: Bone) {
+  claim if not (old self).can_pick(bone) {
+    identical(self, old self)
+  } else if (old @picked)?.bone == bone {
+    identical(self, Resetting { ..old self, picked: none, is_swapping: false })
+  } else if old @is_swapping {
+    @is_one_change_after(old self)
+  } else {
+    @picked?.bone == bone and identical(self, Resetting { ..old self, picked: @picked })
+  }
+
+  if not @can_pick(bone) { return }
+  if @picked?.bone == bone {
+    @let_go()
+  } else if @is_swapping and @picked is some(picked) {
+    @earlier.push(@skeleton)
+    @skeleton = @skeleton.with_swapped(picked.bone, bone)
+    @picked = none
+    @is_swapping = false
+  } else {
+    @picked = @skeleton.attachments.first_where(it => it.bone == bone)
+  }
 }
 
 pub fn Resetting.let_go(edit self) {
-  claim identical(self, Resetting { ..old self, picked: none })
+  claim identical(self, Resetting { ..old self, picked: none, is_swapping: false })
 
   @picked = none
+  @is_swapping = false
+}
+
+// Asks for a swap, or calls one off. The bone stays picked.
+pub fn Resetting.toggle_swap(edit self) {
+  claim identical(self, Resetting {
+    ..old self,
+    is_swapping: not old @is_swapping and (old self).can_swap(),
+  })
+
+  @is_swapping = not @is_swapping and @can_swap()
 }
 
 // Moves the picked bone, unless the joint isn't glowing.
@@ -96,13 +137,17 @@ pub fn Resetting.move_to(edit self, joint: Joint) {
 }
 
 pub fn Resetting.take_off(edit self) {
-  claim if old @picked is none { identical(self, old self) } else { @is_one_change_after(old self) }
-  claim every it: Attachment {
-    @skeleton.attachments.has(it)
-      == ((old @skeleton).attachments.has(it) and not (old self).is_lit(it.bone))
+  claim if old @picked is none or old @is_swapping {
+    identical(self, old self)
+  } else {
+    @is_one_change_after(old self) and every it: Attachment {
+      @skeleton.attachments.has(it)
+        == ((old @skeleton).attachments.has(it) and not (old self).is_lit(it.bone))
+    }
   }
 
   picked = @picked else return
+  if @is_swapping { return }
   @earlier.push(@skeleton)
   @skeleton = @skeleton.without(picked.bone)
   @picked = none
@@ -110,13 +155,16 @@ pub fn Resetting.take_off(edit self) {
 
 pub fn Resetting.undo(edit self) {
   claim if (old self).can_undo() {
-    identical(@earlier + [@skeleton], old @earlier) and identical(@original, old @original)
+    identical(@earlier + [@skeleton], old @earlier)
+      and identical(@original, old @original)
+      and @picked is none
   } else {
     identical(self, old self)
   }
 
   @skeleton = @earlier.pop() else return
   @picked = none
+  @is_swapping = false
 }
 
 spec fn Resetting.is_lit(self, bone: Bone) -> Bool {

@@ -1,5 +1,5 @@
 import ./recipe
-import ./specimens { assembled, jumble, near_miss }
+import ./specimens { assembled, chain, jumble, near_miss }
 
 test "the skull and a missing bone can't be picked, and a second pick lets go or picks another" {
   var resetting = Resetting(near_miss())
@@ -20,6 +20,31 @@ test "a bone can't move to its own joint, a taken one or one that it carries" {
   expect not resetting.is_changed() and resetting.changes_left() == 3
 }
 
+test "a swap waits through a move, a taking off, and a bone that it can't take" {
+  var resetting = Resetting(near_miss())
+  (first, relative) = each((Bone.left_arm, Bone.left_thigh), (Bone.left_thigh, Bone.left_arm))
+  resetting.pick(first)
+  resetting.toggle_swap()
+  waiting = copy resetting
+  resetting.move_to(:mouth)
+  resetting.take_off()
+  for bone in [relative, :skull, :ribs] { resetting.pick(bone) }
+  expect resetting == waiting and resetting.is_swapping
+
+  resetting.pick(:jaw)
+  expect resetting.skeleton == near_miss().with_swapped(first, :jaw)
+  expect resetting.changes_left() == 2 and resetting.picked is none and not resetting.is_swapping
+  resetting.undo()
+  expect resetting == Resetting(near_miss())
+}
+
+test "no bone of a chain has another to swap with" {
+  var resetting = Resetting(chain(9))
+  resetting.pick(each(Bone.jaw, Bone.spine, Bone.left_hand))
+  resetting.toggle_swap()
+  expect not resetting.can_swap() and not resetting.is_swapping
+}
+
 // The model is a heap of pairs in no order, and follows each bone up to the skull.
 fn is_carried(pairs: [(Bone, Joint)], bone: Bone, picked: Bone?) -> Bool {
   if picked == bone { return true }
@@ -32,22 +57,35 @@ fn caught(pairs: [(Bone, Joint)]) -> Skeleton {
   assembled(pairs.sorted_by(it => Bone.all.count(other => is_carried(pairs, it.0, other))))
 }
 
-type Step = pick(Bone) | move(u8) | take_off | let_go | undo
+// Each of the two goes to the joint that the other was on. It's none if the heap would fall apart.
+fn traded(pairs: [(Bone, Joint)], one: Bone?, other: Bone) -> List<(Bone, Joint)>? {
+  (first, second) =
+    (try pairs.find_where(it => one == it.0), try pairs.find_where(it => other == it.0))
+  if is_carried(pairs, other, one) or is_carried(pairs, try one, other) { return none }
+  var after: List<(Bone, Joint)> = pairs
+  after[first].1 = pairs[second].1
+  after[second].1 = pairs[first].1
+  after
+}
+
+type Step = pick(Bone) | move(u8) | take_off | toggle_swap | let_go | undo
 
 test "a visit agrees with a plain heap of bones" (seed: u16, steps: List<(Bone, Step)>) {
   original = jumble(seed, 16 - seed % 16)
-  var resetting = Resetting(original), picked: Bone? = none
+  var resetting = Resetting(original), picked: Bone? = none, is_swapping = false
   var versions: List<List<(Bone, Joint)>> = [original.attachments.map(it => (it.bone, it.joint))]
   for step in steps.flat_map(((bone, step)) => [Step.pick(bone), step]) {
     pairs = copy versions[versions.size - 1]
     glowing = Joint.all.filter(joint => {
       picked is not none
+        and not is_swapping
         and (joint.owner == :skull or pairs.any(it => it.0 == joint.owner))
         and not pairs.any(it => it.1 == joint)
         and not is_carried(pairs, joint.owner, picked)
     })
 
-    expect resetting.glowing_joints() == glowing
+    can_swap = Bone.all.any(it => traded(pairs, picked, it) is not none)
+    expect resetting.glowing_joints() == glowing and resetting.can_swap() == can_swap
     for bone in Bone.all {
       expect resetting.lit_bones().has(bone) == is_carried(pairs, bone, picked)
     }
@@ -55,7 +93,12 @@ test "a visit agrees with a plain heap of bones" (seed: u16, steps: List<(Bone, 
     match step {
       :pick(bone) => {
         resetting.pick(bone)
-        if versions.size <= 3 and pairs.any(it => it.0 == bone) {
+        if is_swapping and picked != bone {
+          if traded(pairs, picked, bone) is some(after) {
+            versions.push(after)
+            picked = none
+          }
+        } else if versions.size <= 3 and pairs.any(it => it.0 == bone) {
           picked = if picked == bone { none } else { bone }
         }
       }
@@ -67,11 +110,14 @@ test "a visit agrees with a plain heap of bones" (seed: u16, steps: List<(Bone, 
       }
       :take_off => {
         resetting.take_off()
-        if picked is not none {
+        if picked is not none and not is_swapping {
           versions.push(pairs.filter(it => not is_carried(pairs, it.0, picked)))
+          picked = none
         }
-
-        picked = none
+      }
+      :toggle_swap => {
+        resetting.toggle_swap()
+        is_swapping = can_swap and not is_swapping
       }
       :let_go => {
         resetting.let_go()
@@ -86,6 +132,8 @@ test "a visit agrees with a plain heap of bones" (seed: u16, steps: List<(Bone, 
       }
     }
 
+    if picked is none { is_swapping = false }
+    expect resetting.is_swapping == is_swapping
     expected = caught(versions[versions.size - 1])
     expect resetting.skeleton == expected and resetting.picked?.bone == picked
     expect resetting.changes_left() == 4 - versions.size
