@@ -105,8 +105,9 @@ button.mute { position: fixed; top: 0.7rem; right: 0.7rem; width: 2.6rem; paddin
 .names button.lit[aria-pressed="true"] { background: #1d5c48; color: #f4fff6; }
 .names.joints { flex-wrap: nowrap; height: 2.15rem; }
 .names.joints button { border-radius: 2rem; box-shadow: 0 0 0.6rem #8dffc866; font-style: italic; }
-.table-screen .controls { gap: 0.25rem; }
-.table-screen .controls button { flex: auto; padding-inline: 0.4rem; font-size: 0.9rem; }
+/* A phone on its side has no room for a second row, so a label wraps before the row does. */
+.table-screen .controls { flex-wrap: nowrap; gap: 0.25rem; }
+.table-screen .controls button { flex: auto; padding: 0 0.25rem; font-size: 0.85rem; line-height: 1; white-space: normal; }
 @media (orientation: landscape) {
   .table-screen { grid-template: auto 1fr / minmax(0, 1fr) min(21.5rem, 55vw); column-gap: 3vw; padding: 3vh 3vw; }
   .table-screen > header { grid-area: 1 / 2; }
@@ -117,8 +118,9 @@ button.mute { position: fixed; top: 0.7rem; right: 0.7rem; width: 2.6rem; paddin
   .table-screen { grid-template-rows: 1fr auto; }
   .table-screen > header { align-content: end; gap: 0.9rem; padding-bottom: 0.9rem; }
   .table-screen > footer { gap: 0.9rem; margin-bottom: calc(50vh - 16rem); }
-  .table-screen .controls { display: grid; grid-template-columns: 1fr 1fr; gap: 0.6rem; }
-  .table-screen .controls button { font-size: 1rem; }
+  .table-screen .controls { display: grid; grid-template-columns: repeat(6, 1fr); gap: 0.6rem; }
+  .table-screen .controls button { grid-column: span 2; font-size: 1rem; }
+  .table-screen .controls button:nth-child(n + 4) { grid-column: span 3; }
 }
 
 dialog.cabinet { width: min(50rem, 100vw - 1.5rem); max-width: none; background: #1a152c; color: var(--bone); pointer-events: auto; }

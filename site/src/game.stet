@@ -165,7 +165,15 @@ pub fn open_table() {
 }
 
 pub fn pick(bone: Bone) {
-  if edit @scene is :table(resetting, _) { resetting.pick(bone) }
+  if edit @scene is :table(resetting, _) {
+    changes_left = resetting.changes_left()
+    resetting.pick(bone)
+    if resetting.changes_left() < changes_left { sound.caught(resetting.changes_left()) }
+  }
+}
+
+pub fn toggle_swap() {
+  if edit @scene is :table(resetting, _) { resetting.toggle_swap() }
 }
 
 pub fn let_go() {

@@ -5,7 +5,8 @@ import ./night { Night }
 import ./specimens { near_miss }
 import ./vector { Vector }
 import ./visits {
-  at_the_table, cut, gauges, move, near_miss_link, plate_of, plate_words, save_plate,
+  at_the_table, comparison, cut, gauges, key_in, move, near_miss_link, plate_of, plate_words,
+  save_plate, send_and_skip,
 }
 
 with test_tabs
@@ -15,13 +16,6 @@ const mended_link = "jaw.crown-left_arm.chin-left_thigh.left_elbow"
 
 fn ghost_on_map(tab: BrowserTab) -> Text? {
   if tab.count(css(".haunt")) == 0 { none } else { tab.attribute(css(".haunt"), "style") }
-}
-
-fn comparison(tab: BrowserTab) -> Text? { tab.texts(css(".comparison")).first() }
-
-fn send_and_skip(tab: BrowserTab) {
-  cut(tab, "Send it out")
-  cut(tab, "Skip to the plate")
 }
 
 test "a re-set creature has the plate, link, picture and card of one that was caught so" {
@@ -164,17 +158,6 @@ test "the ghost is drawn pale, just where the old creature was" {
     reds = [haunted, alone].map(tab => tab.color_at(css("#stage"), pixel.x, pixel.y).r)
     expect (reds[0] > reds[1] + 60) == is_on_ghost and reds[0] < 0xd0
   }
-}
-
-// Tabs to a button, and presses it.
-fn key_in(tab: BrowserTab, button: Str, key: Str = "enter") {
-  for _ in 0..12 {
-    if not tab.is_focused(button) { tab.press("tab") }
-  }
-
-  expect tab.is_focused(button)
-  tab.press(key)
-  wait(700ms)
 }
 
 test "the keyboard alone moves an arm, and then takes it off" {

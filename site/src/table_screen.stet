@@ -50,8 +50,11 @@ pub view TableScreen(resetting: Resetting) {
           <button
             class.lit={@lit.has(bone)}
             aria-pressed={resetting.picked?.bone == bone}
-            disabled={game.is_fading_in or resetting.changes_left() == 0}
-            on.click={game.pick(bone)}
+            disabled={game.is_fading_in or not resetting.can_pick(bone)}
+            on.click={
+              game.pick(bone)
+              if game.scene is :table(now, _) and not now.can_pick(bone) { return_to_bones() }
+            }
           >
             {bone.label}
           </button>
@@ -72,13 +75,21 @@ pub view TableScreen(resetting: Resetting) {
       </div>
       <div class="controls">
         <button
-          disabled={resetting.picked is none}
+          disabled={resetting.picked is none or resetting.is_swapping}
           on.click={
             game.take_off()
             return_to_bones()
           }
         >
           "Take it off"
+        </button>
+        <button
+          aria-pressed={resetting.is_swapping}
+          disabled={not resetting.can_swap()}
+          on.click={game.toggle_swap()}
+          on.keydown.escape={return_to_bones()}
+        >
+          "Swap it"
         </button>
         <button
           disabled={not resetting.can_undo()}
@@ -99,7 +110,9 @@ pub view TableScreen(resetting: Resetting) {
 }
 
 view Advice(resetting: Resetting) {
-  if resetting.picked is some(picked) {
+  if resetting.is_swapping and resetting.picked is some(picked) {
+    <span>"Swap the " <em>{picked.bone.label}</em> " with which bone?"</span>
+  } else if resetting.picked is some(picked) {
     <span>
       "The " <em>{picked.bone.label}</em> " is on the " <em>{picked.joint.label}</em> ". "
     </span>

@@ -1,15 +1,14 @@
 // Plays at the table. To read the canvas back, a test lays the creature out beside the page.
-import test_tabs { BrowserTab, TestColor, css, role, wait }
+import test_tabs { BrowserTab, TestColor, css, wait }
 import ./bones { Joint }
 import ./recipe
 import ./specimens { chain, hexapod, near_miss }
 import ./visits {
   at_the_table, bones_named, cut, gauges, joints_named, near_miss_link, plate_of, plate_words,
+  words,
 }
 
 with test_tabs
-
-fn words(tab: BrowserTab) -> Text { tab.texts(role(:status)).join("") }
 
 // `seconds` is the table's own clock.
 type Surgeon { tab: BrowserTab, spread: Spread, seconds: F64 }

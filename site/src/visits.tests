@@ -1,5 +1,5 @@
 // Steps and questions that the page tests share.
-import test_tabs { BrowserTab, css, open_tab, wait }
+import test_tabs { BrowserTab, css, open_tab, role, wait }
 import ./bones { Bone, Joint }
 import ./recipe
 import ./skeleton { Skeleton }
@@ -67,6 +67,7 @@ pub fn save_plate(tab: BrowserTab) {
 }
 
 pub const near_miss_link = "left_arm.neck-jaw.crown-left_thigh.left_elbow"
+pub const biped_link = "left_arm.neck-right_thigh.crown-left_hand.left_elbow-right_foot.right_knee"
 
 pub fn at_the_table(link: Str) -> BrowserTab {
   tab = plate_of(link)
@@ -82,3 +83,22 @@ pub fn move(tab: BrowserTab, bone: Str, joint: Str) {
 
 pub fn bones_named(tab: BrowserTab) -> List<Text> { tab.texts(css("#bones button")) }
 pub fn joints_named(tab: BrowserTab) -> List<Text> { tab.texts(css(".joints button")) }
+pub fn words(tab: BrowserTab) -> Text { tab.texts(role(:status)).join("") }
+
+pub fn comparison(tab: BrowserTab) -> Text? { tab.texts(css(".comparison")).first() }
+
+pub fn send_and_skip(tab: BrowserTab) {
+  cut(tab, "Send it out")
+  cut(tab, "Skip to the plate")
+}
+
+// Tabs to a button, and presses it.
+pub fn key_in(tab: BrowserTab, button: Str, key: Str = "enter") {
+  for _ in 0..12 {
+    if not tab.is_focused(button) { tab.press("tab") }
+  }
+
+  expect tab.is_focused(button)
+  tab.press(key)
+  wait(700ms)
+}
