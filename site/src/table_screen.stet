@@ -11,6 +11,9 @@ import ./vector { Vector }
 
 var drawn: Spread? = none
 
+// A bone on the cloth can't be disabled as its name is, so the words say why a swap won't take it.
+var refused: Bone? = none
+
 // Fits the creature to the room that the words and buttons leave. That's too slow to do again in
 // each frame.
 pub fn lay_out(skeleton: Skeleton) -> Spread? {
@@ -25,7 +28,7 @@ fn press(event: PointerEvent, resetting: Resetting) {
   spread = lay_out(resetting.skeleton) else return
   pixel = Vector(event.client_x, event.client_y)
   match spread.target_at(pixel, resetting.glowing_joints(), game.scene_age) else return {
-    :bone(bone) => game.pick(bone)
+    :bone(bone) => if resetting.can_pick(bone) { game.pick(bone) } else { @refused = bone }
     :joint(joint) => game.move_to(joint)
   }
 }
@@ -86,7 +89,10 @@ pub view TableScreen(resetting: Resetting) {
         <button
           aria-pressed={resetting.is_swapping}
           disabled={not resetting.can_swap()}
-          on.click={game.toggle_swap()}
+          on.click={
+            @refused = none
+            game.toggle_swap()
+          }
           on.keydown.escape={return_to_bones()}
         >
           "Swap it"
@@ -112,6 +118,10 @@ pub view TableScreen(resetting: Resetting) {
 view Advice(resetting: Resetting) {
   if resetting.is_swapping and resetting.picked is some(picked) {
     <span>"Swap the " <em>{picked.bone.label}</em> " with which bone?"</span>
+    if @refused is some(bone) {
+      reason = if resetting.lit_bones().has(bone) { "it carries" } else { "carries it" }
+      <span>" Not the {bone.label}, which {reason}."</span>
+    }
   } else if resetting.picked is some(picked) {
     <span>
       "The " <em>{picked.bone.label}</em> " is on the " <em>{picked.joint.label}</em> ". "

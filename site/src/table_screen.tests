@@ -4,8 +4,8 @@ import ./bones { Joint }
 import ./recipe
 import ./specimens { chain, hexapod, near_miss }
 import ./visits {
-  at_the_table, bones_named, cut, gauges, joints_named, near_miss_link, plate_of, plate_words,
-  words,
+  at_the_table, biped_link, bones_named, comparison, cut, gauges, joints_named, near_miss_link,
+  plate_of, plate_words, send_and_skip, words,
 }
 
 with test_tabs
@@ -61,10 +61,11 @@ fn Surgeon.is_drawn(self, bone: Bone) -> Bool {
 }
 
 // Only a lit bone has both a full green and much red, and only a glow has a full green and little.
+// The middle of a hand is between two fingers, where a lit one has its green outline.
 fn Surgeon.lit_bones(self) -> List<Bone> {
   @spread.pose(@seconds).placements.map(it => it.bone).filter(bone => {
     color = @color_at(@bone_at(bone))
-    color.g == 0xff and color.r >= 0xc0
+    (color.g == 0xff and color.r >= 0xc0) or (color.r, color.g, color.b) == (0x1d, 0x9c, 0x6c)
   })
 }
 
@@ -185,4 +186,80 @@ test "the buttons stay where they are when a row of names goes" {
   tab.click("Take it off")
   expect bones_named(tab) == ["jaw", "right hand"]
   expect tab.bounding_boxes(css(".controls button")) == before
+}
+
+test "a hand and a thigh are swapped on the cloth, whichever is picked first" {
+  set_time_limit(120s)
+  (first, second) = each((Bone.left_hand, Bone.right_thigh), (Bone.right_thigh, Bone.left_hand))
+  lit: List<Bone> = if first == :left_hand { [:left_hand] } else { [:right_thigh, :right_foot] }
+  var surgeon = Surgeon(recipe.parse(biped_link) else panic("the biped is sound"), 900, 600)
+  tab = copy surgeon.tab
+  surgeon.press(surgeon.bone_at(first), false)
+  surgeon.watch(1)
+  expect surgeon.glowing_joints().has(:mouth)
+  tab.click("Swap it")
+  surgeon.watch(1)
+  expect surgeon.lit_bones() == lit and surgeon.glowing_joints().is_empty()
+
+  surgeon.press(surgeon.joint_at(:mouth), false)
+  expect gauges(tab) == ["3"]
+  surgeon.press(surgeon.bone_at(second), false)
+  expect gauges(tab) == ["2"]
+  send_and_skip(tab)
+  plate = plate_words(tab)
+  expect plate[0] == "Brachiodipus vertens" and plate[2].starts_with("Got home in 22.3 seconds")
+  expect comparison(tab) == "Got home, where before it fell 25.8 m short."
+  tab.click("Copy link")
+  expect (tab.copied() else "").ends_with(
+    "=left_arm.neck-left_hand.crown-right_thigh.left_elbow-right_foot.right_knee"
+  )
+}
+
+test "a press on a bone that a swap can't take says why, and the question stays open" {
+  set_time_limit(120s)
+  (first, second, reason) = each(
+    (Bone.left_arm, Bone.left_thigh, "Not the left thigh, which it carries."),
+    (Bone.left_thigh, Bone.left_arm, "Not the left upper arm, which carries it."),
+  )
+  surgeon = Surgeon(near_miss(), 390, 800)
+  (tab, cloth) = (copy surgeon.tab, surgeon.tab.bounding_box(css(".cloth")))
+  question = "Swap the {first.label} with which bone?"
+  for button in [first.label, "Swap it"] { tab.tap(button) }
+  surgeon.press(surgeon.bone_at(second), true)
+  expect words(tab) == "{question} {reason}" and gauges(tab) == ["3"]
+  expect tab.bounding_box(css(".cloth")) == cloth
+
+  for _ in 0..2 { tab.tap("Swap it") }
+  expect words(tab) == question
+  surgeon.press(surgeon.bone_at(:jaw), true)
+  expect gauges(tab) == ["2"]
+}
+
+test "on a phone, a finger swaps the ends of two limbs, and no button moves or goes out of view" {
+  set_time_limit(120s)
+  (width, height) = each((390, 800), (320, 568), (800, 390))
+  var surgeon = Surgeon(hexapod(), width, height)
+  (tab, cloth) = (copy surgeon.tab, surgeon.tab.bounding_box(css(".cloth")))
+  buttons = tab.bounding_boxes(css(".controls button"))
+  expect buttons.size == 5
+  for box in buttons + [cloth] {
+    expect box.x >= 0.0
+      and box.x + box.width <= F64(width)
+      and box.y >= 0.0
+      and box.y + box.height <= F64(height)
+    expect box == cloth or not box.overlaps(cloth)
+  }
+
+  for bone in [Bone.left_foot, Bone.right_hand] {
+    surgeon.press(surgeon.bone_at(bone), true)
+    expect tab.bounding_boxes(css(".cloth, .controls button")) == [cloth] + buttons
+    if bone == :left_foot { tab.tap("Swap it") }
+    expect tab.bounding_boxes(css(".cloth, .controls button")) == [cloth] + buttons
+  }
+
+  surgeon.spread = Spread(hexapod().with_swapped(:left_foot, :right_hand), surgeon.spread.room)
+  surgeon.watch(1)
+  expect hexapod().attachments.all(it => surgeon.is_drawn(it.bone)) and gauges(tab) == ["2"]
+  tab.tap("left foot")
+  expect tab.texts(css(".song em")) == ["left foot", "crown"]
 }
