@@ -1,6 +1,6 @@
 // One visit to the bonesetter's table, where a few of a creature's bones may be re-set.
 import ./bones { Bone, Joint }
-import ./skeleton { Attachment, Skeleton, goes_with }
+import ./skeleton { Attachment, Skeleton, are_on_different_branches, goes_with, is_swap_of }
 
 const changes_a_visit = 3
 
@@ -60,11 +60,20 @@ pub fn Resetting.glowing_joints(self) -> List<Joint> {
 }
 
 pub fn Resetting.can_swap(self) -> Bool {
+  claim result == any bone: Bone { @is_partner(bone) }
+
   picked = @picked else return false
   Bone.all.any(it => @skeleton.can_swap(picked.bone, it))
 }
 
 pub fn Resetting.can_pick(self, bone: Bone) -> Bool {
+  claim result
+    == if @is_swapping {
+      @picked?.bone == bone or @is_partner(bone)
+    } else {
+      bone != :skull and @skeleton.has(bone) and @changes_left() > 0
+    }
+
   if @is_swapping and @picked is some(picked) {
     return bone == picked.bone or @skeleton.can_swap(picked.bone, bone)
   }
@@ -78,8 +87,9 @@ pub fn Resetting.pick(edit self, bone: Bone) {
     identical(self, old self)
   } else if (old @picked)?.bone == bone {
     identical(self, Resetting { ..old self, picked: none, is_swapping: false })
-  } else if old @is_swapping {
+  } else if old @is_swapping and old @picked is some(first) {
     @is_one_change_after(old self)
+      and is_swap_of(@skeleton.attachments, (old @skeleton).attachments, first.bone, bone)
   } else {
     @picked?.bone == bone and identical(self, Resetting { ..old self, picked: @picked })
   }
@@ -170,6 +180,11 @@ pub fn Resetting.undo(edit self) {
 spec fn Resetting.is_lit(self, bone: Bone) -> Bool {
   picked = @picked else return false
   goes_with(@skeleton.attachments, bone, picked.bone)
+}
+
+spec fn Resetting.is_partner(self, bone: Bone) -> Bool {
+  picked = @picked else return false
+  are_on_different_branches(@skeleton.attachments, picked.bone, bone)
 }
 
 // One change has been spent, and it's the one that Undo would take back.

@@ -185,6 +185,8 @@ pub fn Skeleton.with_moved(self, bone: Bone, joint: Joint) -> Skeleton {
 
 // If one bone carried the other, a swap would leave it hanging from itself, and not from the skull.
 pub fn Skeleton.can_swap(self, one: Bone, other: Bone) -> Bool {
+  claim result == are_on_different_branches(@attachments, one, other)
+
   one != :skull
     and other != :skull
     and @has(one)
@@ -195,13 +197,31 @@ pub fn Skeleton.can_swap(self, one: Bone, other: Bone) -> Bool {
 
 // Each of the two goes to the other's joint, and every other bone stays on the joint that it had.
 pub fn Skeleton.with_swapped(self, one: Bone, other: Bone) -> Skeleton {
-  require @can_swap(one, other)
+  proved require are_on_different_branches(@attachments, one, other)
+  claim is_swap_of(result.attachments, @attachments, one, other)
+  claim every bone: Bone { result.has(bone) == @has(bone) }
 
   (first, second) = (@joint_of(one), @joint_of(other))
   var swapped = @without(one).without(other)
+  proof both_come_off(
+    self,
+    @without(one),
+    swapped,
+    Attachment { bone: one, joint: first },
+    Attachment { bone: other, joint: second },
+  )
   _ = swapped.attach(one, second)
   _ = swapped.attach(other, first)
-  for it in @attachments {
+  for at, it in @attachments {
+    invariant swapped.attachments.has(Attachment { bone: one, joint: second })
+    invariant swapped.attachments.has(Attachment { bone: other, joint: first })
+    invariant every placed in swapped.attachments {
+      placed.bone == one or placed.bone == other or @attachments.has(placed)
+    }
+
+    invariant every i in 0..at { swapped.has(@attachments[i].bone) }
+
+    prove swapped.has(it.bone) or swapped.is_free(it.joint)
     if not swapped.has(it.bone) { _ = swapped.attach(it.bone, it.joint) }
   }
 
@@ -209,6 +229,8 @@ pub fn Skeleton.with_swapped(self, one: Bone, other: Bone) -> Skeleton {
 }
 
 fn Skeleton.joint_of(self, bone: Bone) -> Joint {
+  claim @attachments.has(Attachment { bone, joint: result })
+
   @attachments.first_where(it => it.bone == bone)?.joint else panic("the bone is attached")
 }
 
@@ -241,6 +263,21 @@ pub spec fn load_in(attachments: [Attachment], carrier: Bone) -> Int {
 
 pub spec fn goes_with(attachments: [Attachment], bone: Bone, picked: Bone) -> Bool {
   bone == picked or hangs_from(attachments, bone, picked)
+}
+
+pub spec fn are_on_different_branches(attachments: [Attachment], one: Bone, other: Bone) -> Bool {
+  (any it in attachments { it.bone == one })
+    and (any it in attachments { it.bone == other })
+    and not goes_with(attachments, one, other)
+    and not goes_with(attachments, other, one)
+}
+
+// Each of the two is where the other was, and every other bone is where it was itself.
+pub spec fn is_swap_of(after: [Attachment], before: [Attachment], one: Bone, other: Bone) -> Bool {
+  every it: Attachment {
+    was_there = if it.bone == one { other } else if it.bone == other { one } else { it.bone }
+    after.has(it) == before.has(Attachment { bone: was_there, joint: it.joint })
+  }
 }
 
 // Whether `carrier` is on the way from `bone` to the skull.

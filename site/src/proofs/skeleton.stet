@@ -60,6 +60,135 @@ proof fn can_follow(before: Skeleton, after: Skeleton, at: Int, moved: Attachmen
   }
 }
 
+// A bone carries what it did before, so long as no other bone has come into its branch or left it.
+proof fn branch_is_kept(before: Skeleton, after: Skeleton, picked: Bone, size: Int) {
+  spec (was, now) = (before.attachments, after.attachments)
+
+  require 0 <= size <= now.size and picked != :skull
+  require every it in now {
+    goes_with(was, it.bone, picked) == (it.bone == picked or goes_with(was, it.joint.owner, picked))
+  }
+
+  decreases size
+
+  claim every i in 0..size {
+    goes_with(now, now[i].bone, picked) == goes_with(was, now[i].bone, picked)
+  }
+
+  if size > 0 {
+    branch_is_kept(before, after, picked, size - 1)
+    branch_follows_joints(before, picked)
+    branch_follows_joints(after, picked)
+  }
+}
+
+proof fn never_hangs_from_its_load(skeleton: Skeleton, it: Attachment) {
+  spec all = skeleton.attachments
+
+  require all.has(it)
+
+  claim not goes_with(all, it.joint.owner, it.bone)
+
+  if all.find(it) is some(at) {
+    hangs_by_its_joint(skeleton, at, it.bone)
+    carries_nothing_yet(skeleton, at, at, it.joint.owner)
+  }
+}
+
+// Nothing hangs from a bone before it's attached.
+proof fn carries_nothing_yet(skeleton: Skeleton, at: Int, size: Int, bone: Bone) {
+  spec all = skeleton.attachments
+
+  require 0 <= size <= at < all.size
+  decreases size
+
+  claim not hangs_from(all[..size], bone, all[at].bone)
+
+  if size > 0 {
+    carries_nothing_yet(skeleton, at, size - 1, bone)
+    carries_nothing_yet(skeleton, at, size - 1, all[size - 1].joint.owner)
+  }
+}
+
+// With two bones off, each can go on the joint that the other had.
+proof fn both_come_off(
+  whole: Skeleton,
+  half: Skeleton,
+  rest: Skeleton,
+  one: Attachment,
+  other: Attachment,
+) {
+  spec all = whole.attachments
+
+  require all.has(one) and all.has(other) and are_on_different_branches(all, one.bone, other.bone)
+  require every it: Attachment {
+    half.attachments.has(it) == (all.has(it) and not goes_with(all, it.bone, one.bone))
+  }
+
+  require every it: Attachment {
+    rest.attachments.has(it)
+      == (half.attachments.has(it) and not goes_with(half.attachments, it.bone, other.bone))
+  }
+
+  claim every it in rest.attachments { all.has(it) }
+  claim not rest.has(one.bone) and not rest.has(other.bone)
+  claim rest.is_free(one.joint) and rest.is_free(other.joint) and one.joint != other.joint
+
+  branch_follows_joints(whole, one.bone)
+  branch_follows_joints(whole, other.bone)
+  branch_is_kept(whole, half, other.bone, half.attachments.size)
+  prove every it in all {
+    rest.attachments.has(it)
+      == (not goes_with(all, it.bone, one.bone) and not goes_with(all, it.bone, other.bone))
+  }
+
+  prove not goes_with(all, other.joint.owner, one.bone)
+    and not goes_with(all, one.joint.owner, other.bone)
+  never_hangs_from_its_load(whole, one)
+  never_hangs_from_its_load(whole, other)
+  prove whole.has(one.joint.owner) and whole.has(other.joint.owner)
+  prove rest.has(one.joint.owner)
+  prove rest.has(other.joint.owner)
+}
+
+// Both bones still carry just what they did, so they can be swapped again. That gives back the
+// creature as it was.
+pub proof fn swapping_twice_changes_nothing(skeleton: Skeleton, one: Bone, other: Bone) {
+  require are_on_different_branches(skeleton.attachments, one, other)
+
+  spec once = skeleton.with_swapped(one, other)
+  claim are_on_different_branches(once.attachments, one, other)
+  claim identical(once.with_swapped(one, other), skeleton)
+  claim identical(once.with_swapped(other, one), skeleton)
+
+  swap_keeps_branch(skeleton, once, one, other)
+  swap_keeps_branch(skeleton, once, other, one)
+  catching_order_leaves_no_trace(once.with_swapped(one, other), skeleton)
+  catching_order_leaves_no_trace(once.with_swapped(other, one), skeleton)
+}
+
+// What a swapped bone carries comes along, and nothing else does.
+proof fn swap_keeps_branch(before: Skeleton, after: Skeleton, one: Bone, other: Bone) {
+  spec (was, now) = (before.attachments, after.attachments)
+
+  require are_on_different_branches(was, one, other) and is_swap_of(now, was, one, other)
+
+  claim every it in now { goes_with(now, it.bone, one) == goes_with(was, it.bone, one) }
+
+  branch_follows_joints(before, one)
+  prove every it in now {
+    goes_with(was, it.bone, one) == (it.bone == one or goes_with(was, it.joint.owner, one))
+  } by {
+    if it.bone == other {
+      never_hangs_from_its_load(before, Attachment { bone: one, joint: it.joint })
+    } else if it.bone != one {
+      prove was.has(it)
+    }
+  }
+
+  branch_is_kept(before, after, one, now.size)
+}
+
 // The same bones on the same joints are one creature, so no night, plate or link can tell in what
 // order they were caught.
 pub proof fn catching_order_leaves_no_trace(a: Skeleton, b: Skeleton) {
