@@ -142,13 +142,10 @@ proof fn both_come_off(
       == (not goes_with(all, it.bone, one.bone) and not goes_with(all, it.bone, other.bone))
   }
 
-  prove not goes_with(all, other.joint.owner, one.bone)
-    and not goes_with(all, one.joint.owner, other.bone)
+  // So the bones that the two hung from are still there.
   never_hangs_from_its_load(whole, one)
   never_hangs_from_its_load(whole, other)
   prove whole.has(one.joint.owner) and whole.has(other.joint.owner)
-  prove rest.has(one.joint.owner)
-  prove rest.has(other.joint.owner)
 }
 
 // Both bones still carry just what they did, so they can be swapped again. That gives back the
@@ -181,8 +178,6 @@ proof fn swap_keeps_branch(before: Skeleton, after: Skeleton, one: Bone, other: 
   } by {
     if it.bone == other {
       never_hangs_from_its_load(before, Attachment { bone: one, joint: it.joint })
-    } else if it.bone != one {
-      prove was.has(it)
     }
   }
 
