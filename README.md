@@ -73,10 +73,13 @@ A jaw chatters, a spine writhes, a ribcage heaves and a pelvis shimmies. Thighs 
 
 **Re-setting never adds a bone. A move or a taking off affects just the picked bone and what it carries, and leaves one branching piece.**
 - Proved: the creature on the table never has a bone that it didn't come with. A move puts the picked bone on the chosen joint, and every other bone keeps its joint. Taking off removes just the picked bone and those that hang from it. The result is a skeleton like any other, so it's one piece.
-- Proved: the lit bones are the picked one and all that it carries, and the glowing joints are the free ones that aren't on a lit bone. Any bone but the skull can be picked while a change is left. A visit holds three changes at most, and Undo brings back the creature as it was before the latest.
+- Proved: the lit bones are the picked one and all that it carries, and the glowing joints are the free ones that aren't on a lit bone. Any bone but the skull can be picked while a change is left. Those rules for glowing and picking give way during a swap, as below. A visit holds three changes at most, and Undo brings back the creature as it was before the latest.
 - Only tested: that the canvas and the names show those bones and joints, which one a press lands on, that the whole creature stays in view and clear of the buttons, the count of changes that's shown, and when each button is disabled.
 
-**A swap costs exactly one change, and only the two bones end up on different joints. Swapping them again gives back the creature as it was.** Calling a swap off spends nothing.
+**A swap costs exactly one change, and only the two bones end up on different joints. Swapping them again gives back the creature as it was.**
+- Proved: each of the two goes to the joint that the other was on, every other bone keeps its joint, and each of the two carries just what it did. That's one change, which lets go of the picked bone and which one Undo takes back. The two are still on different branches, and swapping them again, in either order, gives the very same creature.
+- Proved: a swap can be begun just when some bone is on a different branch from the picked one, and any such bone completes it. Meanwhile no joint glows, nothing can be moved or taken off, and picking the skull, a carrier or a carried bone changes nothing. Calling it off spends nothing.
+- Only tested: that each pair that's refused really would come apart, that the mouse, a finger and the keys reach those rules, the words, the focus, and that the five buttons stay still and in view on a phone. The question is in a status region for screen readers, but none has been tried.
 
 **The ghost changes nothing.** A re-set creature has the same night, picture, link and card as if it had been caught on the stairs.
 - Proved: a re-set skeleton is the same in every respect as a caught one with those bones on those joints. The ghost starts as the old creature's own night did. Each time it's brought up to date, it has had as many ticks as the new creature, unless it got home first, and then it stays still.
