@@ -28,30 +28,30 @@ A jaw chatters, a spine writhes, a ribcage heaves and a pelvis shimmies. Thighs 
 
 ## The rules, and how each is checked
 
+The proofs are about the game's own figures. The drawing, the saving and the controls are only tested. A *tick* is one step of the night, and there are 180 in a second.
+
 **Each bone is attached at most once, and the skeleton is always one branching piece.**
 - Proved, for every skeleton, including one from a link: no bone appears twice, no joint holds two bones, and each bone hangs from the skull, directly or through others. The creature in the graveyard has just those bones, on those joints, all night.
 - Only tested: the simulated bones stay together as they crawl, to within 5 cm.
 
 **The same bones on the same joints are one creature, with one night, one plate, one link and one card.** Left and right bones are different bones.
-- Proved: two skeletons with the same bones on the same joints are the same in every respect, so nothing that's worked out from one can tell the order of catching. A new card replaces all that are found to be its creature's, and no other card is lost.
-- Only tested: finding those cards, reading and writing links, and that the page's night, words, picture and link come from the skeleton alone.
+- Proved: two skeletons with the same bones on the same joints are the same in every respect, so nothing that's worked out from one can tell the order of catching. Adding a card to the cabinet replaces that creature's earlier cards, and drops no other.
+- Only tested: telling which cards are that creature's, keeping the cabinet in the browser, reading and writing links, and that the page's night, words, picture and link come from the skeleton alone.
 
 **A press attaches the nearest bone to the glowing joint.**
 - Proved: there's always a free joint, and the glow is on one and skips none as it moves. Every bone that isn't attached is on the stairs, once. A press adds the loose bone whose middle is nearest to that joint, if one is within 2.6 m, and otherwise changes nothing. Time passing attaches nothing.
-- The proof takes the places of the bones and the joint from the code that works them out for drawing.
-- Only tested: how soon the glow moves on, that the small ring is on the joint that glows next, and that the joint which glows on the canvas, the bone that's lit and the dotted line between them are what a press joins.
+- Only tested: where the loose bones are as they bounce, how soon the glow moves on, that the small ring is on the joint that glows next, and that the joint which glows on the canvas, the bone that's lit and the dotted line between them are what a press joins.
 
 **Each bone brings its own motion, wherever it ends up.**
 - Proved: on the stairs, every attached bone starts at its joint and makes its own motion there. In the graveyard, every muscle tries in each tick to turn its bone by that bone's own motion.
 - Only tested: what each motion is, how it quickens through the night, the stretching in the graveyard, and how much a muscle achieves. Every bone is measured at every joint, in the air and with nothing hanging from it. On whole crawling skeletons the stretches are exact, but the bends are only judged on average (see Limits).
 
 **Travel comes only from bones pushing on the ground.** The ground feels each bone as a few round knobs.
-- Proved: the creature starts with no speed toward home. In each tick, that speed changes by exactly the impulse of its contacts over its mass, and its center moves at that speed. Each contact is a knob of one of its bones that has reached the turf or a gravestone. The ground never pulls, and its grip is limited by how hard the bone presses.
+- Proved: the creature starts with no speed toward home. In each tick, that speed changes by exactly the ground's pushes at its contacts, divided by its mass, and its center moves at that speed. Each contact is a knob of one of its bones that has reached the turf or a gravestone. The ground never pulls, and its grip is limited by how hard the bone presses.
 - Proved: the friction only ever resists. No bone ends a tick sliding, at over 0.1 mm a second, the way that the ground's grip pushed it. That holds because each tick looks for such a grip and loosens it.
-- Those proofs would also hold of a ground that missed a bone or never gripped, and they're about the simulation's own figures.
-- Only tested: that every touch is found, the creature's mass, the size of each impulse, and that the drawn bones are where the simulation has them and balance about that center. A creature that thrashes in the air falls straight down, none goes through a gravestone, and a bare skull goes nowhere.
+- Only tested: that every touch is found, that the ground grips at all, the creature's mass, the size of each push, and that the drawn bones are where the simulation has them and balance about that center. A creature that thrashes in the air falls straight down, none goes through a gravestone, and a bare skull goes nowhere.
 
-**The plate names the creature from its structure and the way it moved.** The genus comes from the bone that carries the most others, and the number of limbs. A tie goes to the bone on the neck, and then to the one on the crown. A lone skull is *Calvaria*, and four or more bones that are all in their proper places are *Homo*. The species is the first of these that fits:
+**The plate names the creature from its structure and the way it moved.** The genus comes from the bone that carries the most others, and the number of limbs. A tie goes to the bone on the neck, and then to the one on the crown. A lone skull is *Calvaria*, and four or more bones that are all in their proper places are *Homo*. Left and right don't matter to that, so a left arm is in its proper place on either shoulder. The species is the first of these that fits:
 
 | Species | The creature |
 |-|-|
@@ -64,17 +64,18 @@ A jaw chatters, a spine writhes, a ribcage heaves and a pelvis shimmies. Thighs 
 | *incedens* | had its skull on the ground for under 3% |
 | *repens* | had its skull on the ground for 3% to 19%, however high it was in between |
 
-- Proved: the genus follows that rule, with the limbs and loads rightly counted. The species follows the table, from that night's own measurements. The distance is the center's, and the shares of time come from counting the contacts of every tick. The somersaults follow from how far each bone turned.
-- Only tested: that a skipped night is played to its end, measuring how far the skull and each bone turned, the Latin and English words, and the plate's sentences. Tests read the words beside the picture, and each label and caption that's drawn in it, with its place.
+- Proved: the genus follows that rule, with the limbs and loads rightly counted. The species follows the table, from the figures noted for that night. Of those figures, the distance is how far its center went, and the shares of time count every tick.
+- Only tested: the numbers of somersaults and head spins, and so whether a *volvens* or a *vertens* has earned its name. The sum that makes somersaults out of each bone's turns is proved, but not that the plate's number comes from it.
+- Also only tested: that a skipped night is played to its end, the Latin and English words, and the plate's sentences. The list of proper places is tested for only some bones. Tests read the words beside the picture, and each label and caption that's drawn in it, with its place.
 
-**The plate credits the bone that pushed.** A bone's balance is what the turf and the gravestones gave it toward home over the night, less what they gave it away from home. "Pushed off chiefly with" names the bone with the greatest balance, which may be the skull. A tie goes to the name on the plate that's first in the alphabet. The sentence is left out if no balance is above zero, and for a bare skull.
-- Proved: noting a tick changes each bone's balance by just the impulses of its own contacts, and the bone is chosen from those balances by that rule. So it's never one that braked more than it pushed, or one with a smaller balance than another's.
+**The plate credits the bone that pushed.** A bone's balance is all the push that the turf and the gravestones gave it toward home over the night, less all that they gave it away from home. "Pushed off chiefly with" names the bone with the greatest balance, which may be the skull. A tie goes to the name on the plate that's first in the alphabet. The sentence is left out if no balance is above zero, and for a bare skull.
+- Proved: each tick changes a bone's balance by just the pushes at its own contacts, and the bone is chosen from those balances by that rule. So it's never one that braked more than it pushed, or one with a smaller balance than another's.
 - Only tested: that the balances start at zero, and that the sentence names the bone that was chosen.
 
 **Re-setting never adds a bone. A move or a taking off affects just the picked bone and what it carries, and leaves one branching piece.**
 - Proved: the creature on the table never has a bone that it didn't come with. A move puts the picked bone on the chosen joint, and every other bone keeps its joint. Taking off removes just the picked bone and those that hang from it. The result is a skeleton like any other, so it's one piece.
-- Proved: the lit bones are the picked one and all that it carries, and the glowing joints are the free ones that aren't on a lit bone. Any bone but the skull can be picked while a change is left. Those rules for glowing and picking give way during a swap, as below. A visit holds three changes at most, and Undo brings back the creature as it was before the latest.
-- Only tested: that the canvas and the names show those bones and joints, which one a press lands on, that the whole creature stays in view and clear of the buttons, the count of changes that's shown, and when each button is disabled.
+- Proved: the lit bones are the picked one and all that it carries. Except during a swap, the glowing joints are the free ones that aren't on a lit bone, and any bone but the skull can be picked while a change is left. A visit holds three changes at most, and Undo brings back the creature as it was before the latest.
+- Only tested: that the canvas and the names show those bones and joints, which one a press lands on, that the whole creature stays in view and clear of the buttons, that "Changes left" goes down by one each time, so that you do get all three, and when each button is disabled.
 
 **A swap costs exactly one change, and only the two bones end up on different joints. Swapping them again gives back the creature as it was.**
 - Proved: each of the two goes to the joint that the other was on, every other bone keeps its joint, and each of the two carries just what it did. That's one change, which lets go of the picked bone and which one Undo takes back. The two are still on different branches, and swapping them again, in either order, gives the very same creature.
@@ -82,10 +83,10 @@ A jaw chatters, a spine writhes, a ribcage heaves and a pelvis shimmies. Thighs 
 - Only tested: that each pair that's refused really would come apart, that the mouse, a finger and the keys reach those rules, the words, the focus, and that the five buttons stay still and in view on a phone. The question is in a status region for screen readers, but none has been tried.
 
 **The ghost changes nothing.** A re-set creature has the same night, picture, link and card as if it had been caught on the stairs.
-- Proved: a re-set skeleton is the same in every respect as a caught one with those bones on those joints. The ghost starts as the old creature's own night did. Each time it's brought up to date, it has had as many ticks as the new creature, unless it got home first, and then it stays still.
-- Only tested: that the page keeps the ghost up to date and out of the new creature's night, picture, link and card, that it's drawn and mapped where the old creature was, and which plates have one. So is the sentence that compares the two, and its use of the cards' rounded figures.
+- Proved: a re-set skeleton is the same in every respect as a caught one with those bones on those joints. A new ghost starts just as the old creature did. Each time that it catches up, it comes to the same tick as the new creature, unless it got home first, and then it stays still.
+- Only tested: that the ghost goes just where the old creature went, on the canvas and on the map, and that "Watch again" starts it over. So is keeping it out of the new creature's night, picture, link and card, which plates have a ghost, and the sentence that compares the two by their cards' rounded figures.
 
-It's also proved that the night never runs past dawn, and that a creature's fate is final. The proofs don't rule out a panic, and say nothing of a call that ends in one. The controls, the gauges and the rest of the cabinet are only tested. Tests read just some pixels of the drawings, such as those of the names on the stones, and nothing checks how the sounds sound.
+It's also proved that the night never runs past dawn, and that a creature's fate is final. The proofs don't rule out a panic, and say nothing of a call that ends in one. The gauges and the rest of the cabinet are only tested. Tests read just some pixels of the drawings, such as those of the names on the stones, and nothing checks how the sounds sound.
 
 ## What the brief left open
 
