@@ -39,3 +39,40 @@ Three small bugs. No panic, no lost card, and no proved rule broken.
 - **Should a bone swap with one that it carries?** README.md's question is still open. On `left_arm.neck-left_hand.left_elbow`, picking the hand leaves "Swap it" disabled though there's a second bone, and nothing says why.
 - **Should a left arm on the right shoulder count as correctly placed?** `spine.neck-ribs.back-left_arm.right_shoulder-right_arm.left_shoulder` is *Homo arans*, with "Correctly placed: 4." The code means it, but everywhere else left and right bones are different bones.
 - **Should a reload lose unfinished work without warning?** At the table it goes back to the title, and the changes are gone. README.md says so, and says the same of the stairs, where up to 40 seconds of catching would be lost.
+
+## 2027-01-09, a second review, at 4ba543b
+
+Two more small bugs, both on phones. No panic, no lost card, and no proved rule broken. The code hasn't changed since the review above, so its bugs and questions still stand.
+
+### What was tried
+
+All but the last two items were in the released page, in Chromium, with touch emulated for the phones.
+
+- **Phones:** pinching and swiping at the table, every screen at three sizes, the title at eight more, and swaps of a bone with the longest name at twelve. None of the five buttons moved during a swap.
+- **The stairs:** 233 presses in six whole descents, three of them with the phone being turned. Each caught just what the words offered, and each plate had those bones on those joints. Holding Enter on "Catch" caught one bone. Notes were played with the sound on, and none with it off.
+- **The plate:** 240 random creatures. Each genus agreed with a model written from README.md, and each species and outcome with the native code's. Six saved pictures were looked at.
+- **The cabinet:** the order of 240 cards, another tab adding a card while it's open, leaving the page and coming Back after another tab had added one, and storage that's full or refused (the page says that it couldn't save).
+- **The night:** 11,133 different skeletons as native code, for how high they really leave the ground and how deep they sink. Eight sank over 10 cm, as README.md allows.
+- **The cameras,** also as native code. README.md's 2% for the stairs on a phone is right.
+- **Not tried:** a real phone, a screen reader, listening to the sound, or any browser but Chromium.
+
+### Bugs
+
+**1. A pinch or a swipe on the cloth is taken as a press, and can spend a change.**
+- Input: on a touch screen of 390 by 800, put the sixteen-bone creature of the first review's bug 1 on the table. Press "jaw" and "Swap it". Put two fingers on the middle of the cloth, about 80 pixels apart, and spread them to see the bones better. Or, at 568 by 320, swipe up from the middle of the cloth to bring the buttons into view.
+- Right: the page zooms or scrolls, the question stays open, and three changes are left. The player hasn't picked a second bone. README.md says that bones can be very small on a phone, so a player has reason to zoom.
+- Seen: the page zooms or scrolls, but the jaw is also swapped with a bone that a finger came down on, and two changes are left. That happened in all six pinches and all four swipes. Without "Swap it", all six pinches dropped the jaw and picked another bone. "Undo" does refund the swap, if the player notices it.
+
+**2. On a narrow phone, the title's instructions lie over the skeleton and can't all be read.**
+- Input: with a card in the cabinet, open `/` at 360 by 560 or 320 by 568. Or open a friend's link, such as `/?skeleton=left_arm.neck-jaw.crown-left_thigh.left_elbow`, at 320 by 568.
+- Right: the words can be read, as they can at 375 by 553, or with no card and no link. "Press Space or tap to stick the nearest bone…" is the page's only statement of how to play.
+- Seen: the two buttons take two rows, and the words are above the turf, pale on the pale bones of the crawling skeleton. "stick the" is lost against its skull, and so is "sent" in "Someone has sent you a skeleton". The warning for a broken link, `/?skeleton=zz`, is hidden in the same way at 320 by 568 and 568 by 320.
+
+### For the owner to decide
+
+- **Should the graveyard keep a long creature's skull in view on an upright phone?** README.md gives such a limit only for the stairs. At 390 by 800, the middle of this one's skull is off the screen for 31 of its 45 seconds, so it mostly crawls headless. Over 100 chains of sixteen it's 4% of the time, and over 100 random creatures of sixteen, never.
+
+      /?skeleton=left_hand.neck-right_thigh.left_fingertip-left_shin.right_knee-left_thigh.left_ankle-left_foot.left_knee-left_forearm.left_toe-right_foot.left_wrist-right_shin.right_toe-spine.right_ankle-ribs.tailbone-right_forearm.left_shoulder-left_arm.right_wrist-pelvis.left_elbow-right_hand.right_hip-jaw.right_fingertip-right_arm.chin
+
+- **Should the plate's labels tell left from right?** The picture for `left_thigh.neck-right_thigh.mouth` says "built on the left thigh" and "Pushed off chiefly with the right thigh", but labels both "Femur, kicks", so a reader can't tell which is which.
+- **Should a rattle count as being in the air?** Any gap at all counts. `right_foot.neck-left_foot.right_toe-right_forearm.left_toe` is a "Bounding" *saltans* with 32% of its journey in the air. But after its first second it's never more than 4 cm off the ground, and its skull is down for 59% of the night. That follows README.md's table, and it's rare: 3 of 2,112 *saltans* were over 2 cm up for under 3% of the time.
