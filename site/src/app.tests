@@ -26,6 +26,12 @@ test "Space, a tap and the button each catch the offered bone on the glowing joi
   expect gauges(tab)[0] == "1 of 16"
 }
 
+test "on the stairs, a finger catches a bone as it lands" {
+  tab = on_the_stairs()
+  tab.finger_down(css("#stage"), 200.0, 300.0)
+  expect gauges(tab)[0] == "1 of 16"
+}
+
 test "a press with no bone in reach catches nothing" {
   tab = on_the_stairs()
   for _ in 0..5 { tab.press("space") }

@@ -2,6 +2,7 @@
 import test_tabs { BrowserTab, TestColor, css, wait }
 import ./bones { Joint }
 import ./recipe
+import ./spread { Target }
 import ./specimens { chain, hexapod, near_miss }
 import ./visits {
   at_the_table, biped_link, bones_named, comparison, cut, gauges, joints_named, near_miss_link,
@@ -35,12 +36,33 @@ fn Surgeon.joint_at(self, joint: Joint) -> Vector {
   @spread.on_screen(@spread.pose(@seconds).place_of(joint))
 }
 
+fn Surgeon.on_cloth(self, pixel: Vector) -> (F64, F64) {
+  (pixel.x - @spread.room.left, pixel.y - @spread.room.top)
+}
+
+fn Surgeon.touch(self, pixel: Vector, finger: Int = 1) {
+  (x, y) = @on_cloth(pixel)
+  @tab.finger_down(css(".cloth"), x, y, finger: finger)
+}
+
+fn Surgeon.slide(self, pixel: Vector, finger: Int = 1) {
+  (x, y) = @on_cloth(pixel)
+  @tab.finger_move(css(".cloth"), x, y, finger: finger)
+}
+
+fn Surgeon.pinch(self) {
+  sides = [(1, Vector(-1.0, 0.0)), (2, Vector(1.0, 0.0))]
+  for (finger, side) in sides { @touch(@spread.room.middle() + side * 40.0, finger: finger) }
+  for (finger, side) in sides { @slide(@spread.room.middle() + side * 100.0, finger: finger) }
+  for (finger, _) in sides { @tab.finger_up(finger: finger) }
+}
+
 fn Surgeon.press(self, pixel: Vector, by_touch: Bool) {
-  (x, y) = (pixel.x - @spread.room.left, pixel.y - @spread.room.top)
   if by_touch {
-    @tab.finger_down(css(".cloth"), x, y)
+    @touch(pixel)
     @tab.finger_up()
   } else {
+    (x, y) = @on_cloth(pixel)
     @tab.point_at(css(".cloth"), x, y)
     @tab.pointer_down()
     @tab.pointer_up()
@@ -262,4 +284,77 @@ test "on a phone, a finger swaps the ends of two limbs, and no button moves or g
   expect hexapod().attachments.all(it => surgeon.is_drawn(it.bone)) and gauges(tab) == ["2"]
   tab.tap("left foot")
   expect tab.texts(css(".song em")) == ["left foot", "crown"]
+}
+
+test "a pinch, an interrupted touch and two fingers all leave the picked jaw where it is" {
+  set_time_limit(120s)
+  surgeon = Surgeon(near_miss(), 390, 800)
+  tab = copy surgeon.tab
+  tab.tap("jaw")
+  match each("pinch", "interrupted", "two fingers") {
+    "pinch" => surgeon.pinch()
+    "interrupted" => {
+      surgeon.touch(surgeon.joint_at(:mouth))
+      tab.cancel_touch()
+    }
+    else => {
+      surgeon.touch(surgeon.joint_at(:mouth))
+      surgeon.touch(surgeon.bone_at(:left_thigh), finger: 2)
+      for finger in [1, 2] { tab.finger_up(finger: finger) }
+    }
+  }
+
+  expect gauges(tab) == ["3"] and words(tab).starts_with("The jaw is on the crown.")
+}
+
+test "a swipe and a pinch leave a swap's question open" {
+  set_time_limit(120s)
+  surgeon = Surgeon(hexapod(), 390, 800)
+  (tab, middle) = (copy surgeon.tab, surgeon.spread.room.middle())
+  for button in ["jaw", "Swap it"] { tab.tap(button) }
+  surgeon.touch(middle)
+  surgeon.slide(middle - Vector(0.0, 100.0))
+  tab.finger_up()
+  surgeon.pinch()
+  expect gauges(tab) == ["3"] and words(tab) == "Swap the jaw with which bone?"
+}
+
+test "a slow tap that slips a little still makes a swap" {
+  set_time_limit(120s)
+  surgeon = Surgeon(near_miss(), 390, 800)
+  (tab, arm) = (copy surgeon.tab, surgeon.bone_at(:left_arm))
+  for button in ["jaw", "Swap it"] { tab.tap(button) }
+  surgeon.touch(arm)
+  surgeon.slide(arm + Vector(3.0, 0.0))
+  wait(333ms)
+  tab.finger_up()
+  expect gauges(tab) == ["2"]
+  send_and_skip(tab)
+  plate = plate_words(tab)
+  expect plate[0] == "Brachiodipus vertens" and plate[2].starts_with("Got home in 29.8 seconds")
+}
+
+test "a tap goes to the bone that it came down on, though that has moved away" {
+  set_time_limit(120s)
+  var surgeon = Surgeon(near_miss(), 390, 800)
+  pixel = surgeon.bone_at(:left_thigh)
+  surgeon.touch(pixel)
+  while surgeon.spread.target_at(pixel, [], surgeon.seconds) == Target.bone(:left_thigh) {
+    surgeon.watch(3)
+  }
+
+  surgeon.tab.finger_up()
+  expect surgeon.tab.texts(css(".song em")) == ["left thigh", "left elbow"]
+}
+
+test "the mouse picks a bone as its button goes down, and may then be dragged" {
+  set_time_limit(120s)
+  surgeon = Surgeon(near_miss(), 900, 600)
+  (tab, (x, y)) = (copy surgeon.tab, surgeon.on_cloth(surgeon.bone_at(:jaw)))
+  tab.point_at(css(".cloth"), x, y)
+  tab.pointer_down()
+  expect words(tab).starts_with("The jaw is on the crown.")
+  if each(true, false) { tab.point_at(css(".cloth"), x + 50.0, y) }
+  tab.pointer_up()
+  expect words(tab).starts_with("The jaw is on the crown.")
 }
