@@ -1,4 +1,6 @@
 // Plays at the table. To read the canvas back, a test lays the creature out beside the page.
+import math { tau }
+import random
 import test_tabs { BrowserTab, TestColor, css, wait }
 import ./bones { Joint }
 import ./recipe
@@ -357,4 +359,53 @@ test "the mouse picks a bone as its button goes down, and may then be dragged" {
   if each(true, false) { tab.point_at(css(".cloth"), x + 50.0, y) }
   tab.pointer_up()
   expect words(tab).starts_with("The jaw is on the crown.")
+}
+
+// What can keep a touch from being a tap. Another finger may be on any part of the page.
+type Stray = swipe | there_and_back | interrupted | already_down(Text) | joined(Text)
+
+fn Surgeon.stray(self, stray: Stray, pixel: Vector, slide: Vector, last_to_lift: Int) {
+  if stray is :already_down(target) { @tab.finger_down(target, 15.0, 15.0, finger: 2) }
+  @touch(pixel)
+  match stray {
+    :swipe => @slide(pixel + slide)
+    :there_and_back => for it in [pixel + slide, pixel] { @slide(it) }
+    :interrupted => return @tab.cancel_touch()
+    :already_down(_) => {}
+    :joined(target) => @tab.finger_down(target, 15.0, 15.0, finger: 2)
+  }
+
+  fingers: List<Int> = match stray {
+    :already_down(_) | :joined(_) => [3 - last_to_lift, last_to_lift]
+    else => [1]
+  }
+
+  for finger in fingers { @tab.finger_up(finger: finger) }
+}
+
+test "no touch but a tap changes the visit, and the next tap still does" {
+  set_time_limit(120s)
+  buttons = ["jaw", "Swap it"][..each(0..=2)]
+  surgeon = Surgeon(near_miss(), 390, 800)
+  tab = copy surgeon.tab
+
+  // The first of the controls is "Take it off", which is sometimes disabled.
+  places = [css(".cloth"), css(".song"), css(".controls"), "left thigh", "Mute"]
+  strays = [Stray.swipe, Stray.swipe, Stray.there_and_back, Stray.interrupted]
+    + places.flat_map(it => [Stray.already_down(it), Stray.joined(it)])
+  var aims =
+    [surgeon.bone_at(:left_arm), surgeon.bone_at(:jaw), surgeon.bone_at(:left_thigh)].list()
+  if buttons.size == 1 { aims.push(surgeon.joint_at(:mouth)) }
+
+  var rng = random.new(buttons.size)
+  for stray in strays {
+    for button in buttons { tab.click(button) }
+    (before, aim) = (tab.screen(), aims[rng.below(aims.size)])
+    slide = Vector.toward(tau * rng.float()) * (12.0 + 100.0 * rng.float().powi(3))
+    surgeon.stray(stray, aim, slide, 1 + rng.below(2))
+    expect tab.screen() == before
+    surgeon.press(aim, true)
+    expect tab.screen() != before
+    if tab.is_enabled("Undo") { tab.click("Undo") } else { tab.press("escape") }
+  }
 }
