@@ -82,6 +82,9 @@ The proofs are about the game's own figures. The drawing, the saving and the con
 - Proved: a swap can be begun just when some bone is on a different branch from the picked one, and any such bone completes it. Meanwhile no joint glows, nothing can be moved or taken off, and picking the skull, a carrier or a carried bone changes nothing. Calling it off spends nothing.
 - Only tested: that each pair that's refused really would come apart, that the mouse, a finger and the keys reach those rules, the words, the focus, and that the five buttons stay still and in view on a phone. The question is in a status region for screen readers, but none has been tried.
 
+**A pinch or a swipe never picks, moves or swaps a bone.** On the cloth, a finger presses only by a tap: it lifts within about 10 pixels of where it came down, isn't interrupted, and has no other finger with it anywhere on the page. The tap goes to what was under the finger when it came down, however long it's held. A pen counts as a finger. The mouse presses as its button goes down, and on the stairs so does a finger as it lands.
+- Only tested, with emulated fingers. No pen has been tried.
+
 **The ghost changes nothing.** A re-set creature has the same night, picture, link and card as if it had been caught on the stairs.
 - Proved: a re-set skeleton is the same in every respect as a caught one with those bones on those joints. A new ghost starts just as the old creature did. Each time that it catches up, it comes to the same tick as the new creature, unless it got home first, and then it stays still.
 - Only tested: that the ghost goes just where the old creature went, on the canvas and on the map, and that "Watch again" starts it over. So is keeping it out of the new creature's night, picture, link and card, which plates have a ghost, and the sentence that compares the two by their cards' rounded figures.
@@ -124,4 +127,4 @@ It's also proved that the night never runs past dawn, and that a creature's fate
 | Drawing | camera, and all of art/ |
 | Lemmas | proofs/ |
 
-The page uses Stet's look, icons, dialog, toasts and shortcuts. It leaves out extra/data_table, since the cabinet is a gallery of pictures in one fixed order, and tooltips, since every button but the loudspeaker has words on it. The table leaves out extra/undo, which doesn't say how many steps it holds, and that's the count that the three changes are proved from. It also leaves out extra/tree_view, whose rows would take the creature's room on a phone, extra/zoomable, since all of the creature has to stay in view, and list_keys, since the names are plain buttons that Tab reaches.
+The page uses Stet's look, icons, dialog, toasts, shortcuts and extra/gestures. It leaves out extra/data_table, since the cabinet is a gallery of pictures in one fixed order, and tooltips, since every button but the loudspeaker has words on it. The table leaves out extra/undo, which doesn't say how many steps it holds, and that's the count that the three changes are proved from. It also leaves out extra/tree_view, whose rows would take the creature's room on a phone, extra/zoomable, since all of the creature has to stay in view, and list_keys, since the names are plain buttons that Tab reaches.

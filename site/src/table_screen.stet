@@ -1,12 +1,14 @@
 // The words and buttons at the bonesetter's table. Bones move and overlap, so each can also be
 // picked by its name, and so can each glowing joint.
+import browser
 import page
+import extra/gestures
 import ./bones { Bone }
 import ./game
 import ./pose { Bounds }
 import ./resetting { Resetting }
 import ./skeleton { Skeleton }
-import ./spread { Spread }
+import ./spread { Spread, Target }
 import ./vector { Vector }
 
 var drawn: Spread? = none
@@ -23,14 +25,47 @@ pub fn lay_out(skeleton: Skeleton) -> Spread? {
   @drawn
 }
 
-fn press(event: PointerEvent, resetting: Resetting) {
-  if event.button != 0 or game.is_fading_in { return }
-  spread = lay_out(resetting.skeleton) else return
+fn target_of(event: PointerEvent, resetting: Resetting) -> Target? {
+  if event.button != 0 or game.is_fading_in { return none }
+  spread = try lay_out(resetting.skeleton)
   pixel = Vector(event.client_x, event.client_y)
-  match spread.target_at(pixel, resetting.glowing_joints(), game.scene_age) else return {
+  spread.target_at(pixel, resetting.glowing_joints(), game.scene_age)
+}
+
+fn press(target: Target?, resetting: Resetting) {
+  match target else return {
     :bone(bone) => if resetting.can_pick(bone) { game.pick(bone) } else { @refused = bone }
     :joint(joint) => game.move_to(joint)
   }
+}
+
+// The mouse presses at once. A finger or a pen may be starting to zoom or scroll, so it presses
+// only when it lifts from a tap.
+view Cloth(resetting: Resetting) {
+  var fingers = gestures.Pointers.new()
+
+  // The bones keep moving, so this is what was under the finger when it came down.
+  var touched: Target? = none
+
+  // The other finger of a pinch needn't be on the cloth.
+  task hear_other_fingers {
+    window.on_pointerdown(event => if not event.is_primary { @touched = none })
+  }
+
+  <div
+    class="cloth"
+    on.pointerdown={
+      if event.touch or event.pen {
+        @fingers.press(event)
+        @touched = target_of(event, resetting)
+      } else {
+        press(target_of(event, resetting), resetting)
+      }
+    }
+    on.pointermove={_ = @fingers.move(event)}
+    on.pointerup={if @fingers.lift(event) { press(@touched, resetting) }}
+    on.pointercancel={@fingers.cancel(event)}
+  ></div>
 }
 
 // The button that made a change has gone or is disabled, so the keyboard starts again at the bones.
@@ -46,7 +81,7 @@ pub view TableScreen(resetting: Resetting) {
       </dl>
       <p class="song" role="status"><Advice resetting={resetting}/></p>
     </header>
-    <div class="cloth" on.pointerdown={press(event, resetting)}></div>
+    <Cloth resetting={resetting}/>
     <footer>
       <div id="bones" class="names" role="group" aria-label="Bones" tabindex="-1" autofocus>
         for bone in Bone.all[1..].filter(it => resetting.skeleton.has(it)) {
