@@ -1,5 +1,5 @@
 // Steps and questions that the page tests share.
-import test_tabs { BrowserTab, css, open_tab, role, wait }
+import test_tabs { BoundingBox, BrowserTab, css, open_tab, role, wait }
 import ./bones { Bone, Joint }
 import ./recipe
 import ./skeleton { Skeleton }
@@ -36,6 +36,16 @@ pub fn gauges(tab: BrowserTab) -> List<Text> { tab.texts(css(".gauges dd")) }
 pub fn color_at(tab: BrowserTab, canvas: Str, x: F64, y: F64) -> Int {
   color = tab.color_at(css(canvas), x, y)
   color.r * 65536 + color.g * 256 + color.b
+}
+
+// The stage fills the window.
+pub fn window_of(tab: BrowserTab) -> BoundingBox { tab.bounding_box(css("#stage")) }
+
+pub fn is_inside(box: BoundingBox, frame: BoundingBox) -> Bool {
+  box.x >= frame.x
+    and box.y >= frame.y
+    and box.x + box.width <= frame.x + frame.width
+    and box.y + box.height <= frame.y + frame.height
 }
 
 pub fn plate_words(tab: BrowserTab) -> List<Text> {

@@ -1,0 +1,54 @@
+// The table in small windows.
+import test_tabs { BoundingBox, BrowserTab, css, wait }
+import ./bones { Bone }
+import ./recipe
+import ./specimens { hexapod }
+import ./visits { at_the_table, gauges, is_inside, window_of }
+
+with test_tabs
+
+fn five_buttons(tab: BrowserTab) -> List<BoundingBox> {
+  tab.bounding_boxes(css(".controls button"))
+}
+
+// The creature is fitted to the cloth, so it's in view if that is.
+fn expect_all_in_view(tab: BrowserTab) {
+  boxes = tab.bounding_boxes(css(".gauges dt, .gauges dd, .song, .cloth, .controls button"))
+  expect boxes.size == 9
+  for at, box in boxes {
+    expect is_inside(box, window_of(tab))
+    expect not boxes[..at].any(it => it.overlaps(box))
+  }
+}
+
+// Scrolls the names as little as it takes, and presses one. A name is at least 34 pixels high.
+fn press_name(tab: BrowserTab, name: Str) {
+  row = css(".names:has(button)", showing: name)
+  (box, list) = (tab.bounding_box(name), tab.bounding_box(row))
+  if not is_inside(box, list) { tab.scroll_by(row, 0.0, box.y - list.y - 4.0) }
+  expect is_inside(tab.bounding_box(name), list) and is_inside(list, window_of(tab))
+  expect box.height >= 34.0
+  tab.tap(name)
+}
+
+test "on a small phone, all but the names stay in view, and every name can be pressed" {
+  set_time_limit(120s)
+  (width, height) = each((568, 320), (640, 280), (568, 280), (667, 331), (320, 450))
+  tab = at_the_table(recipe.write(hexapod()))
+  tab.resize(width, height)
+  expect_all_in_view(tab)
+  buttons = five_buttons(tab)
+  for bone in Bone.all[1..] {
+    press_name(tab, bone.label)
+    expect tab.texts(css(".song em"))[0] == bone.label
+  }
+
+  press_name(tab, "left foot")
+  tab.tap("Swap it")
+  press_name(tab, "right hand")
+  expect gauges(tab) == ["2"] and five_buttons(tab) == buttons
+
+  for name in ["jaw", "right toe"] { press_name(tab, name) }
+  expect gauges(tab) == ["1"] and five_buttons(tab) == buttons
+  expect_all_in_view(tab)
+}
