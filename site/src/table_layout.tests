@@ -1,9 +1,9 @@
 // The table in small windows.
-import test_tabs { BoundingBox, BrowserTab, css, wait }
+import test_tabs { BoundingBox, BrowserTab, css }
 import ./bones { Bone }
 import ./recipe
 import ./specimens { hexapod }
-import ./visits { at_the_table, gauges, is_inside, window_of }
+import ./visits { at_the_table, gauges, is_inside, window_of, windows }
 
 with test_tabs
 
@@ -13,8 +13,8 @@ fn five_buttons(tab: BrowserTab) -> List<BoundingBox> {
 
 // The creature is fitted to the cloth, so it's in view if that is.
 fn expect_all_in_view(tab: BrowserTab) {
-  boxes = tab.bounding_boxes(css(".gauges dt, .gauges dd, .song, .cloth, .controls button"))
-  expect boxes.size == 9
+  boxes = tab.bounding_boxes(css(".gauges dt, .gauges dd, .song, .cloth, .controls button, .mute"))
+  expect boxes.size == 10
   for at, box in boxes {
     expect is_inside(box, window_of(tab))
     expect not boxes[..at].any(it => it.overlaps(box))
@@ -23,7 +23,7 @@ fn expect_all_in_view(tab: BrowserTab) {
 
 // Scrolls the names as little as it takes, and presses one. A name is at least 34 pixels high.
 fn press_name(tab: BrowserTab, name: Str) {
-  row = css(".names:has(button)", showing: name)
+  row = css(".names", showing: name)
   (box, list) = (tab.bounding_box(name), tab.bounding_box(row))
   if not is_inside(box, list) { tab.scroll_by(row, 0.0, box.y - list.y - 4.0) }
   expect is_inside(tab.bounding_box(name), list) and is_inside(list, window_of(tab))
@@ -51,4 +51,36 @@ test "on a small phone, all but the names stay in view, and every name can be pr
   for name in ["jaw", "right toe"] { press_name(tab, name) }
   expect gauges(tab) == ["1"] and five_buttons(tab) == buttons
   expect_all_in_view(tab)
+}
+
+// Picking its right upper arm brings the longest words, and as many glowing joints as there can be.
+const wordiest = "spine.neck-ribs.back-pelvis.tailbone-left_arm.left_shoulder-right_hand.crown"
+  + "-right_forearm.right_shoulder-left_forearm.left_elbow-left_hand.left_wrist-left_thigh.left_hip"
+  + "-right_thigh.right_hip-left_shin.left_knee-right_shin.right_knee-left_foot.left_ankle"
+  + "-right_foot.right_ankle-jaw.mouth-right_arm.right_fingertip"
+
+test "in any window, all but the names stay in view, and no name is squeezed or out of reach" {
+  set_time_limit(120s)
+  tab = at_the_table(each(wordiest, "right_arm.neck"))
+  for (width, height) in windows(24) {
+    tab.resize(width, height)
+    expect_all_in_view(tab)
+    buttons = five_buttons(tab)
+    press_name(tab, "right upper arm")
+    expect_all_in_view(tab)
+    expect five_buttons(tab) == buttons
+
+    // Four bones or five joints fill a row that's as wide as the five buttons.
+    (row, list) = (tab.bounding_box(css(".controls")), tab.bounding_box(css("#bones")))
+    for box in tab.bounding_boxes(css("#bones button")) {
+      expect box.width >= row.width / 4.0 - 4.0 and box.height >= 34.0 and box.height <= list.height
+    }
+
+    for box in tab.bounding_boxes(css(".joints button")) {
+      expect box.width >= row.width / 5.0 - 4.0 and box.height >= 34.0
+      expect is_inside(box, window_of(tab)) and not (buttons + [list]).any(it => it.overlaps(box))
+    }
+
+    tab.press("escape")
+  }
 }

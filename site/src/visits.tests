@@ -1,4 +1,5 @@
 // Steps and questions that the page tests share.
+import random
 import test_tabs { BoundingBox, BrowserTab, css, open_tab, role, wait }
 import ./bones { Bone, Joint }
 import ./recipe
@@ -36,6 +37,19 @@ pub fn gauges(tab: BrowserTab) -> List<Text> { tab.texts(css(".gauges dd")) }
 pub fn color_at(tab: BrowserTab, canvas: Str, x: F64, y: F64) -> Int {
   color = tab.color_at(css(canvas), x, y)
   color.r * 65536 + color.g * 256 + color.b
+}
+
+// Windows of at least 568 by 280 or 320 by 450. The smallest come first, with those where the
+// layout changes, and then `count` that are drawn, most of them small.
+pub fn windows(count: Size) -> List<(Int, Int)> {
+  var rng = random.new(count)
+  var sizes: List<(Int, Int)> = [(568, 280), (320, 450), (450, 450), (451, 450), (577, 576), (1280, 800)]
+  for at in 0..count {
+    (width, height) = sizes[at % 2]
+    sizes.push((width + rng.below(1 + rng.below(800)), height + rng.below(1 + rng.below(500))))
+  }
+
+  sizes
 }
 
 // The stage fills the window.
