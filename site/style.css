@@ -92,15 +92,21 @@ button.mute { position: fixed; top: 0.7rem; right: 0.7rem; width: 2.6rem; paddin
 .actions button { padding-inline: 0.5rem; }
 .actions .across { grid-column: 1 / -1; }
 
-/* The canvas draws the table round wherever .cloth ends up, and the creature inside it. */
-.table-screen { display: grid; grid-template: auto minmax(9rem, 1fr) auto / minmax(0, 1fr); gap: 0; padding: 0.7rem 0.5rem; overflow-y: auto; outline: none; pointer-events: auto; }
+/* The canvas draws the table round wherever .cloth ends up, and the creature inside it. In a short
+   window the footer shrinks, as far as one row of bones, and their names scroll. */
+.table-screen { display: grid; grid-template: auto minmax(9rem, 1fr) minmax(7.8rem, auto) / minmax(0, 1fr); gap: 0; padding: 0.7rem 0.5rem; overflow-y: auto; outline: none; pointer-events: auto; }
 .table-screen > header { gap: 0.2rem; }
-.table-screen > footer { gap: 0.45rem; justify-items: stretch; }
+.table-screen > footer { container-type: inline-size; grid-template-rows: minmax(0, auto) auto auto; gap: 0.45rem; align-content: end; justify-items: stretch; }
 .table-screen .gauges div { width: auto; }
 .table-screen .song { display: grid; align-content: center; min-height: 2.6em; color: var(--bone); font-size: 1rem; line-height: 1.2; }
 .cloth { margin: 0.9rem 0.3rem 2.1rem; cursor: pointer; touch-action: manipulation; }
 .names { display: flex; flex-wrap: wrap; justify-content: center; gap: 0.25rem; outline: none; }
-.names button { flex: 0 1 calc(25% - 0.2rem); min-width: 0; min-height: 2.15rem; padding: 0 0.2rem; border-radius: 0.4rem; font-size: 0.78rem; line-height: 1; white-space: normal; }
+.names button { flex: 0 1 calc(25cqw - 0.2rem); min-width: 0; min-height: 2.15rem; padding: 0 0.2rem; border-radius: 0.4rem; font-size: 0.78rem; line-height: 1; white-space: normal; }
+/* It reaches past the footer, so that it clips no focus ring and a scroll bar narrows no name. */
+#bones { margin: -0.25rem -0.5rem; padding-block: 0.25rem; overflow-y: auto; scrollbar-color: auto; }
+/* A phone would hide its own scroll bar, and then nothing might show that there are more names. */
+#bones::-webkit-scrollbar { width: 0.25rem; }
+#bones::-webkit-scrollbar-thumb { border-radius: 0.25rem; background: var(--faded); }
 .names button.lit, .names button.lit:hover { border-color: var(--glow); color: var(--glow); }
 .names button.lit[aria-pressed="true"] { background: #1d5c48; color: #f4fff6; }
 .names.joints { flex-wrap: nowrap; height: 2.15rem; }
@@ -109,13 +115,13 @@ button.mute { position: fixed; top: 0.7rem; right: 0.7rem; width: 2.6rem; paddin
 .table-screen .controls { flex-wrap: nowrap; gap: 0.25rem; }
 .table-screen .controls button { flex: auto; padding: 0 0.25rem; font-size: 0.85rem; line-height: 1; white-space: normal; }
 @media (orientation: landscape) {
-  .table-screen { grid-template: auto 1fr / minmax(0, 1fr) min(21.5rem, 55vw); column-gap: 3vw; padding: 3vh 3vw; }
+  .table-screen { grid-template: auto minmax(7.8rem, 1fr) / minmax(0, 1fr) min(21.5rem, 55vw); gap: 0.25rem 3vw; padding: 3vh 3vw 2vh; }
   .table-screen > header { grid-area: 1 / 2; }
-  .table-screen > footer { grid-area: 2 / 2; align-content: end; }
+  .table-screen > footer { grid-area: 2 / 2; }
   .cloth { grid-area: 1 / 1 / 3; margin: 7vh 1rem; }
 }
 @media (orientation: landscape) and (min-height: 36rem) {
-  .table-screen { grid-template-rows: 1fr auto; }
+  .table-screen { grid-template-rows: 1fr auto; row-gap: 0; padding-bottom: 3vh; }
   .table-screen > header { align-content: end; gap: 0.9rem; padding-bottom: 0.9rem; }
   .table-screen > footer { gap: 0.9rem; margin-bottom: calc(50vh - 16rem); }
   .table-screen .controls { display: grid; grid-template-columns: repeat(6, 1fr); gap: 0.6rem; }

@@ -3,7 +3,7 @@ import test_tabs { BoundingBox, BrowserTab, css }
 import ./bones { Bone }
 import ./recipe
 import ./specimens { hexapod }
-import ./visits { at_the_table, gauges, is_inside, window_of, windows }
+import ./visits { at_the_table, gauges, is_inside, window_of, windows, words }
 
 with test_tabs
 
@@ -51,6 +51,19 @@ test "on a small phone, all but the names stay in view, and every name can be pr
   for name in ["jaw", "right toe"] { press_name(tab, name) }
   expect gauges(tab) == ["1"] and five_buttons(tab) == buttons
   expect_all_in_view(tab)
+}
+
+test "a swipe scrolls the names, and picks none" {
+  set_time_limit(120s)
+  tab = at_the_table(recipe.write(hexapod()))
+  tab.resize(568, 280)
+  list = tab.bounding_box(css("#bones"))
+  expect not is_inside(tab.bounding_box("right hand"), list)
+  tab.finger_down(css("#bones"), 50.0, 60.0)
+  tab.finger_move(css("#bones"), 50.0, -60.0)
+  tab.finger_up()
+  expect is_inside(tab.bounding_box("right hand"), list)
+  expect words(tab) == "Pick a bone to move or take off."
 }
 
 // Picking its right upper arm brings the longest words, and as many glowing joints as there can be.
