@@ -3,7 +3,7 @@ import colors
 import palette
 import test_tabs { BoundingBox, BrowserTab, TestColor, css, wait }
 import ./vector { Vector }
-import ./visits { is_inside, near_miss_link, open, window_of }
+import ./visits { is_inside, near_miss_link, open, window_of, windows }
 
 with test_tabs
 
@@ -77,6 +77,17 @@ test "on a small phone, the title's words can be read and the skeleton seen" {
   tab.resize(width, height)
   for pause in [1s, 4s, 15s] {
     wait(pause)
+    expect_readable(tab)
+  }
+}
+
+// The crawl takes under 36 seconds. The smallest windows come last, when the sky is palest.
+test "in any window, the title's words can be read all through the crawl" {
+  set_time_limit(120s)
+  tab = title_with_card(each(addresses))
+  for (width, height) in windows(16).reversed() {
+    tab.resize(width, height)
+    wait(1600ms)
     expect_readable(tab)
   }
 }
