@@ -13,7 +13,7 @@ It's a web page written in Stet. Stet's pages are experimental, and this one has
 
 M turns the sound off and on.
 
-The game is laid out for any window of at least 568 by 280 pixels, or at least 320 by 450. In those, the table's five buttons, its count, its words and the whole creature are in view without scrolling. If there's no room for all of the bones' names, they scroll, and keep their size.
+The game is laid out for any window of at least 568 by 280 pixels, or at least 320 by 450. In those, the table's five buttons, its count, its words and the whole creature are in view without scrolling. If there's no room for all of the bones' names, they scroll, and keep their size. On the title, the skeleton and the moon keep to the space between the words, and the scene shrinks to fit it.
 
 A jaw chatters, a spine writhes, a ribcage heaves and a pelvis shimmies. Thighs kick, shins stamp and feet tap. Upper arms windmill, forearms row and hands claw. If you keep getting stuck, try an upper arm on the skull, with something long on the end of it.
 
@@ -91,7 +91,7 @@ The proofs are about the game's own figures. The drawing, the saving and the con
 - Proved: a re-set skeleton is the same in every respect as a caught one with those bones on those joints. A new ghost starts just as the old creature did. Each time that it catches up, it comes to the same tick as the new creature, unless it got home first, and then it stays still.
 - Only tested: that the ghost goes just where the old creature went, on the canvas and on the map, and that "Watch again" starts it over. So is keeping it out of the new creature's night, picture, link and card, which plates have a ghost, and the sentence that compares the two by their cards' rounded figures.
 
-It's also proved that the night never runs past dawn, and that a creature's fate is final. The proofs don't rule out a panic, and say nothing of a call that ends in one. The gauges and the rest of the cabinet are only tested. Tests read just some pixels of the drawings, such as those of the names on the stones, and nothing checks how the sounds sound.
+It's also proved that the night never runs past dawn, and that a creature's fate is final. The proofs don't rule out a panic, and say nothing of a call that ends in one. The gauges, the rest of the cabinet, and that the title's words can be read are only tested. The layout is tested in one typeface, and a wider one leaves less room for the drawings. Tests read just some pixels of the drawings, such as those of the names on the stones, and nothing checks how the sounds sound.
 
 ## What the brief left open
 
@@ -126,7 +126,7 @@ It's also proved that the night never runs past dawn, and that a creature's fate
 | The plate's content | field_notes, taxonomy, report, portrait, collection |
 | The table and the race | resetting, spread, ghost, comparison |
 | State and views | game, sound, app, stage, title, gauges, plate_screen, table_screen, cabinet |
-| Drawing | camera, and all of art/ |
+| Drawing | camera, room, and all of art/ |
 | Lemmas | proofs/ |
 
 The page uses Stet's look, icons, dialog, toasts, shortcuts and extra/gestures. It leaves out extra/data_table, since the cabinet is a gallery of pictures in one fixed order, and tooltips, since every button but the loudspeaker has words on it. The table leaves out extra/undo, which doesn't say how many steps it holds, and that's the count that the three changes are proved from. It also leaves out extra/tree_view, whose rows would take the creature's room on a phone, extra/zoomable, since all of the creature has to stay in view, and list_keys, since the names are plain buttons that Tab reaches.

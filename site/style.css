@@ -50,8 +50,13 @@ button.mute { position: fixed; top: 0.7rem; right: 0.7rem; width: 2.6rem; paddin
 .overlay p { font-size: clamp(1rem, 2.6vmin, 1.3rem); text-wrap: balance; }
 
 .title { margin-top: 7vh; }
-.title h1 { margin: 0; font-size: clamp(2.2rem, 10vmin, 6rem); line-height: 1; text-shadow: 0 3px 14px var(--night); }
+/* The heading keeps clear of the loudspeaker. */
+.title h1 { margin: 0 2.5rem; font-size: min(clamp(1.75rem, 10vmin, 6rem), (100vw - 7rem) / 7); line-height: 1; text-shadow: 0 3px 14px var(--night); }
 .title p { font-style: italic; }
+/* The canvas keeps the skeleton and the moon inside this, where they hide no word. */
+.crawl { flex: 1; margin-block: 0.2rem 0.4rem; }
+@media (max-height: 36rem) { .title p, .title ~ footer p { line-height: 1.2; } }
+@media (max-height: 36rem) and (orientation: portrait) { .title { margin-top: 0; } }
 
 .gauges { display: flex; gap: 1rem; }
 .gauges div { width: 7.2rem; }

@@ -5,6 +5,8 @@ import ./art/pen { Pen }
 import ./art/stairs_scene { draw_stairs }
 import ./art/table_scene { draw_table }
 import ./game
+import ./pose { Bounds }
+import ./room { room_of }
 import ./table_screen
 import ./vector { Vector }
 
@@ -63,7 +65,11 @@ fn fit_to_window(canvas: HTMLCanvasElement, pen: Pen) -> Vector {
 fn draw(pen: Pen, screen: Vector) {
   match game.scene {
     :stairs(descent) => draw_stairs(pen, screen, game.camera, descent)
-    :title(night) | :graveyard(night) => draw_night(pen, screen, game.camera, night, game.ghost)
+    :title(night) | :graveyard(night) => {
+      // Only the title has a .crawl, and the graveyard takes the whole screen.
+      room = room_of(".crawl") else Bounds { left: 0.0, top: 0.0, right: screen.x, bottom: screen.y }
+      draw_night(pen, screen, room, game.camera, night, game.ghost)
+    }
     :table(resetting, _) => if table_screen.lay_out(resetting.skeleton) is some(spread) {
       draw_table(pen, screen, spread, resetting, game.scene_age)
     }

@@ -1,12 +1,11 @@
 // The words and buttons at the bonesetter's table. Bones move and overlap, so each can also be
 // picked by its name, and so can each glowing joint.
 import browser
-import page
 import extra/gestures
 import ./bones { Bone }
 import ./game
-import ./pose { Bounds }
 import ./resetting { Resetting }
+import ./room { room_of }
 import ./skeleton { Skeleton }
 import ./spread { Spread, Target }
 import ./vector { Vector }
@@ -19,8 +18,7 @@ var refused: Bone? = none
 // Fits the creature to the room that the words and buttons leave. That's too slow to do again in
 // each frame.
 pub fn lay_out(skeleton: Skeleton) -> Spread? {
-  box = try page.rect(".cloth")
-  room = Bounds { left: box.x, top: box.y, right: box.x + box.width, bottom: box.y + box.height }
+  room = try room_of(".cloth")
   if @drawn?.skeleton != skeleton or @drawn?.room != room { @drawn = Spread(skeleton, room) }
   @drawn
 }

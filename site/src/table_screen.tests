@@ -3,6 +3,7 @@ import math { tau }
 import random
 import test_tabs { BrowserTab, TestColor, css, wait }
 import ./bones { Joint }
+import ./pose { Bounds }
 import ./recipe
 import ./spread { Target }
 import ./specimens { chain, hexapod, near_miss }

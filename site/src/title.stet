@@ -7,6 +7,7 @@ pub view Title() {
     <h1>"Some Assembly Required"</h1>
     <p>"A skeleton has fallen down the crypt stairs, and it has to be home by dawn."</p>
   </header>
+  <div class="crawl"></div>
   <footer>
     if game.visitor is some(skeleton) {
       <p>"Someone has sent you a skeleton of their own making."</p>

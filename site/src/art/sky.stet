@@ -14,16 +14,22 @@ pub fn at_dawn(dawn: F64, night: Int, morning: Int) -> Text {
   "rgb({channels.join(" ")})"
 }
 
-pub fn draw_sky(pen: Pen, visible: Bounds, dawn: F64) {
-  sky = pen.create_linear_gradient(0, visible.top, 0, -40)
+// The moon starts this share of the way down the sky, and sinks.
+const moon_start = 0.46
+const moon_radius = 26.0
+
+// If the moon would be above `ceiling`, the whole sky starts lower, with plain dark over it.
+pub fn draw_sky(pen: Pen, visible: Bounds, ceiling: F64, dawn: F64) {
+  top = max(visible.top, (ceiling + moon_radius) / (1.0 - moon_start))
+  sky = pen.create_linear_gradient(0, top, 0, -40)
   sky.add_color_stop(0, at_dawn(dawn, 0x100d26, 0x56629f))
   sky.add_color_stop(0.55, at_dawn(dawn, 0x27224e, 0xd9849a))
   sky.add_color_stop(1, at_dawn(dawn, 0x4a4580, 0xffcf8a))
   pen.fill_style = sky
   pen.fill_rect(visible.left, visible.top, visible.size().x, visible.size().y)
 
-  size = Vector(visible.size().x, -visible.top)
-  draw_at(pen, Vector(visible.left, visible.top), () => draw_heavens(pen, size, dawn))
+  size = Vector(visible.size().x, -top)
+  draw_at(pen, Vector(visible.left, top), () => draw_heavens(pen, size, dawn))
   draw_hills(pen, visible, 0.2, 78.0, at_dawn(dawn, 0x2e2a58, 0xb9748a))
   draw_hills(pen, visible, 0.45, 30.0, at_dawn(dawn, 0x201c40, 0x744a6c))
 }
@@ -35,9 +41,9 @@ fn draw_heavens(pen: Pen, size: Vector, dawn: F64) {
     disc(pen, place, 0.4 + 0.7 * noise(star, 3), "rgb(235 230 255 / {twinkle * (1.0 - dawn)})")
   }
 
-  moon = Vector(size.x * (0.17 - 0.08 * dawn), size.y * (0.46 + 0.32 * dawn))
+  moon = Vector(size.x * (0.17 - 0.08 * dawn), size.y * (moon_start + 0.32 * dawn))
   halo(pen, moon, 130.0, "200 200 255", 0.35 * (1.0 - dawn))
-  disc(pen, moon, 26.0, at_dawn(dawn, 0xd5d2ea, 0xf0c4b8))
+  disc(pen, moon, moon_radius, at_dawn(dawn, 0xd5d2ea, 0xf0c4b8))
   for (x, y, radius) in [(-8.0, -7.0, 6.0), (9.0, 5.0, 4.5), (-3.0, 13.0, 3.0)] {
     disc(pen, moon + Vector(x, y), radius, at_dawn(dawn, 0xbcb8da, 0xe8b2ae))
   }
