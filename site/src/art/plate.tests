@@ -71,6 +71,24 @@ test "every word in the picture is true of its creature" with Lettering = Proofr
   expect Lettering.write.calls.size == 6 + 2 * (skeleton.attachments.size + 1)
 }
 
+test "a wrong-way creature's distances add up, in the picture and beside it"
+    with Lettering = Proofreader {} {
+  set_time_limit(120s)
+  (link, name, from_home, farther) = each(
+    ("left_thigh.neck-ribs.crown", "Merodipus recedens", "39.4", "9.4"),
+    ("right_thigh.neck-ribs.crown", "Merodipus recedens", "40.0", "10.0"),
+    ("ribs.neck-right_thigh.right_shoulder", "Pleurocercus recedens", "38.1", "8.1"),
+  )
+  tab = plate_of(link)
+  (beside, drawn) = (plate_words(tab), captions())
+  outcome = "Found at sunrise {from_home} m from home,"
+  habit = "Ended {farther} m farther from home than it began."
+  expect beside[0] == name and beside[2].starts_with(outcome) and beside[3].contains(habit)
+  expect drawn[4].starts_with("Fig. 2.  {habit}") and drawn[5].starts_with("Fig. 3.  {outcome}")
+  tab.click("Cabinet (1)")
+  expect tab.texts(css(".cabinet small")) == ["{from_home} m short"]
+}
+
 // Whether there's ink at each of a row of points through the middle of the name.
 fn ink_across_name(tab: BrowserTab) -> List<Bool> {
   scale = tab.bounding_box(css("#plate")).width / width
