@@ -112,3 +112,26 @@ test "the plate credits the bone that gained the most, net of its braking" (seed
   (_, credit) = Report(night).habit.cut_text(" Pushed off chiefly with the ")
   expect credit == if pushed[Int(best)] > braked[Int(best)] { some("{best.label}.") } else { none }
 }
+
+// The figure that follows some words, in tenths of a meter, just as it's printed.
+fn tenths_after(words: Str, sentence: Str) -> Int {
+  (_, some(rest)) = sentence.cut_text(words) else panic("the words are missing")
+  rest.cut(' ').0.replace(".", "").to_int() else panic("a figure follows them")
+}
+
+// These go the wrong way, and a report at every tick of their nights tries thousands of distances.
+test "wherever a wrong-way creature stops, its two distances differ by the 30 m that it began at" {
+  link =
+    each("left_thigh.neck-ribs.crown", "right_thigh.crown-ribs.mouth", "ribs.neck-left_thigh.mouth")
+  var night = Night(recipe.parse(link) else panic("the link is refused")), figures = Set<Int>()
+  while night.fate() == :crawling {
+    night.advance_to(night.creature.ticks + 1)
+    report = Report(night)
+    if report.name.species != "recedens" { continue }
+    farther = tenths_after("Ended ", report.habit)
+    expect farther == tenths_after("Found at sunrise ", report.outcome) - 300
+    figures.add(farther)
+  }
+
+  expect figures.size > 40
+}
