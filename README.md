@@ -70,6 +70,9 @@ The proofs are about the game's own figures. The drawing, the saving and the con
 - Only tested: the numbers of somersaults and head spins, and so whether a *volvens* or a *vertens* has earned its name. The sum that makes somersaults out of each bone's turns is proved, but not that the plate's number comes from it.
 - Also only tested: that a skipped night is played to its end, the Latin and English words, and the plate's sentences. The list of proper places is tested for only some bones. Tests read the words beside the picture, and each label and caption that's drawn in it, with its place.
 
+**A plate's two distances always agree.** The distance from home is rounded up to a tenth of a meter, and how much farther from home a *recedens* ended is that figure less 30.0.
+- Only tested, beside the picture and in it, and at every tick of three wrong-way nights.
+
 **The plate credits the bone that pushed.** A bone's balance is all the push that the turf and the gravestones gave it toward home over the night, less all that they gave it away from home. "Pushed off chiefly with" names the bone with the greatest balance, which may be the skull. A tie goes to the name on the plate that's first in the alphabet. The sentence is left out if no balance is above zero, and for a bare skull.
 - Proved: each tick changes a bone's balance by just the pushes at its own contacts, and the bone is chosen from those balances by that rule. So it's never one that braked more than it pushed, or one with a smaller balance than another's.
 - Only tested: that the balances start at zero, and that the sentence names the bone that was chosen.

@@ -1,6 +1,6 @@
 // The words of an anatomical plate.
 import ./field_notes { Movement }
-import ./graveyard { gravestones }
+import ./graveyard { gravestones, home }
 import ./night { Night }
 import ./skeleton { Skeleton }
 import ./taxonomy { Name }
@@ -17,7 +17,7 @@ pub fn Report.new(night: Night) -> Report {
   Report {
     name: taxonomy.name_of(night.skeleton, movement),
     build: describe_build(night.skeleton),
-    habit: describe_gait(movement) + describe_driver(movement),
+    habit: describe_gait(movement, night.meters_left()) + describe_driver(movement),
     outcome: describe_outcome(night),
   }
 }
@@ -30,11 +30,15 @@ fn describe_build(skeleton: Skeleton) -> Text {
   "A skull and {bones} in {limbs}, built on the {trunk.label}. Correctly placed: {proper}."
 }
 
-// Each sentence says only what was measured.
-fn describe_gait(movement: Movement) -> Text {
+const meters_at_start = home / 100.0
+
+// Each sentence says only what was measured. A retreat is worked out from `meters_left`, which is
+// the outcome's own rounded figure, so that the two always agree.
+fn describe_gait(movement: Movement, meters_left: F64) -> Text {
   match taxonomy.gait_of(movement) {
     :lying => "Ended within a meter of where it began."
-    :retreating => "Ended {(-movement.meters).to_fixed(1)} m farther from home than it began."
+    :retreating =>
+      "Ended {(meters_left - meters_at_start).to_fixed(1)} m farther from home than it began."
     :somersaulting => "Turned {movement.somersaults} somersaults."
     :head_spinning => "Spun its head round {movement.head_spins} times."
     :bounding => "Spent {movement.percent_airborne}% of the journey in the air."
