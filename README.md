@@ -27,6 +27,7 @@ A jaw chatters, a spine writhes, a ribcage heaves and a pelvis shimmies. Thighs 
 - **The stairs don't shrink to fit a phone.** There the middle of the offered bone is off the screen for about 2% of the time, and so is the glow if the skeleton is one long chain. The words at the bottom still name both.
 - **The table leaves room for a creature's whole motion,** so one that's folded up for a moment doesn't fill it. On a phone, a chain of sixteen has bones of only 15 to 40 pixels, and their names are easier to press.
 - **A bone may sink into the ground for a moment,** by over 10 cm in about one night in a thousand.
+- **A joint may open by over 5 cm for a moment.** That happened to two of 5,000 random creatures of sixteen bones. The widest gap that's known is 7.6 cm, for about a hundredth of a second. It's left so, because a tighter joint would change the nights behind players' cards and links.
 
 ## The rules, and how each is checked
 
@@ -34,7 +35,7 @@ The proofs are about the game's own figures. The drawing, the saving and the con
 
 **Each bone is attached at most once, and the skeleton is always one branching piece.**
 - Proved, for every skeleton, including one from a link: no bone appears twice, no joint holds two bones, and each bone hangs from the skull, directly or through others. The creature in the graveyard has just those bones, on those joints, all night.
-- Only tested: the simulated bones stay together as they crawl, to within 5 cm.
+- Only tested: the simulated bones stay together as they crawl, to within 5 cm for nearly every creature. The rare ones that are known to open wider stay within 10 cm at every tick (see Limits).
 
 **The same bones on the same joints are one creature, with one night, one plate, one link and one card.** Left and right bones are different bones.
 - Proved: two skeletons with the same bones on the same joints are the same in every respect, so nothing that's worked out from one can tell the order of catching. Adding a card to the cabinet replaces that creature's earlier cards, and drops no other.

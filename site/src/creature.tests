@@ -1,5 +1,8 @@
 import ./specimens { assembled, center_of, chain, homecomer, jumble, tripod }
 import ./bones { Joint }
+import ./collection { Specimen }
+import ./night { Night }
+import ./recipe
 
 type BoneCount = Int where 0 <= it <= 16
 
@@ -119,6 +122,35 @@ test "a long chain holds together at every tick" {
   while creature.seconds() < 45.0 {
     creature.tick()
     expect widest_gap(skeleton, creature.pose()) < 5.0
+  }
+}
+
+// Their joints open by 7.6 and 6.2 cm for a moment, as README.md's limits allow.
+const rattler = "left_shin.crown-pelvis.left_ankle-left_forearm.neck-left_hand.right_hip"
+  + "-right_hand.left_wrist-ribs.right_fingertip-left_foot.left_hip-spine.mouth-right_foot.back"
+  + "-right_shin.left_toe-jaw.right_ankle-right_arm.tailbone-right_forearm.chin"
+  + "-left_thigh.right_shoulder-left_arm.right_elbow-right_thigh.left_elbow"
+
+const loose_chain = "left_foot.crown-left_arm.left_toe-right_foot.left_elbow-left_hand.right_toe"
+  + "-right_thigh.left_fingertip-jaw.right_knee-right_forearm.chin-left_forearm.right_wrist"
+  + "-left_thigh.left_wrist-left_shin.left_knee-right_hand.left_ankle-pelvis.right_fingertip"
+  + "-right_arm.right_hip-ribs.right_elbow-right_shin.left_shoulder-spine.right_ankle"
+
+test "the rare creature whose joint opens over 5 cm stays within 10 at every tick" {
+  (link, known_gap) = each((rattler, "7.6"), (loose_chain, "6.2"))
+  var night = Night(recipe.parse(link) else panic("the link is refused")), widest = 0.0
+  while night.fate() == :crawling {
+    night.advance_to(night.creature.ticks + 1)
+    gap = widest_gap(night.skeleton, night.creature.pose())
+    expect gap < 10.0
+    widest = max(widest, gap)
+  }
+
+  // Players keep cards and send links, so these nights mustn't change.
+  expect widest.to_fixed(1) == known_gap
+  if link == loose_chain {
+    card = Specimen(night)
+    expect card.binomial == "Podocercus vertens" and card.result() == "0.5 m short"
   }
 }
 
