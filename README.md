@@ -17,17 +17,16 @@ The game is laid out for any window of at least 568 by 280 pixels, or at least 3
 
 A jaw chatters, a spine writhes, a ribcage heaves and a pelvis shimmies. Thighs kick, shins stamp and feet tap. Upper arms windmill, forearms row and hands claw. If you keep getting stuck, try an upper arm on the skull, with something long on the end of it.
 
-## An open question
-
-**Should a bone swap with one that it carries?** The ticket sends each bone to the other's joint, and makes no exception. But an upper arm that swapped with the hand on its elbow would hang from its own elbow, and come away from the skull. The skeleton has to stay one piece, so two bones can be swapped only if they're on different branches. To turn such a pair round, one of them would have to go to some third joint, and the owner would have to say which.
-
 ## Limits
 
 - **A bone always tries its own motion, and the weight of others may hold it back.** On average a bone at the end of a limb makes over nine tenths of its swing, and one that carries others about six tenths. About one random skeleton in eight has a bone that keeps under a tenth of its own beat. Much stronger muscles would pull the joints apart.
 - **The stairs don't shrink to fit a phone.** There the middle of the offered bone is off the screen for about 2% of the time, and so is the glow if the skeleton is one long chain. The words at the bottom still name both.
+- **A long chain's skull may be off an upright phone's screen in the graveyard,** since the view follows the creature's center.
 - **The table leaves room for a creature's whole motion,** so one that's folded up for a moment doesn't fill it. On a phone, a chain of sixteen has bones of only 15 to 40 pixels, and their names are easier to press.
 - **A bone may sink into the ground for a moment,** by over 10 cm in about one night in a thousand.
 - **A joint may open by over 5 cm for a moment.** That happened to two of 5,000 random creatures of sixteen bones. The widest gap that's known is 7.6 cm, for about a hundredth of a second. It's left so, because a tighter joint would change the nights behind players' cards and links.
+- **Any gap at all counts as being in the air,** so a creature that only rattles a few centimeters off the ground can be a *saltans*.
+- **The plate's labels don't say left or right,** though its captions do. Both thighs are labeled "Femur".
 
 ## The rules, and how each is checked
 
@@ -83,7 +82,7 @@ The proofs are about the game's own figures. The drawing, the saving and the con
 - Proved: the lit bones are the picked one and all that it carries. Except during a swap, the glowing joints are the free ones that aren't on a lit bone, and any bone but the skull can be picked while a change is left. A visit holds three changes at most, and Undo brings back the creature as it was before the latest.
 - Only tested: that the canvas and the names show those bones and joints, which one a press lands on, that the whole creature stays in view and clear of the buttons, that "Changes left" goes down by one each time, so that you do get all three, and when each button is disabled.
 
-**A swap costs exactly one change, and only the two bones end up on different joints. Swapping them again gives back the creature as it was.**
+**A swap costs exactly one change, and only the two bones end up on different joints. Swapping them again gives back the creature as it was.** Two bones swap only if they're on different branches, since one that swapped with a bone that it carries would come away from the skull.
 - Proved: each of the two goes to the joint that the other was on, every other bone keeps its joint, and each of the two carries just what it did. That's one change, which lets go of the picked bone and which one Undo takes back. The two are still on different branches, and swapping them again, in either order, gives the very same creature.
 - Proved: a swap can be begun just when some bone is on a different branch from the picked one, and any such bone completes it. Meanwhile no joint glows, nothing can be moved or taken off, and picking the skull, a carrier or a carried bone changes nothing. Calling it off spends nothing.
 - Only tested: that each pair that's refused really would come apart, that the mouse, a finger and the keys reach those rules, the words, the focus, and that the five buttons stay still and in view in the windows that Playing gives. The question is in a status region for screen readers, but none has been tried.
