@@ -67,7 +67,8 @@ fn draw(pen: Pen, screen: Vector) {
     :stairs(descent) => draw_stairs(pen, screen, game.camera, descent)
     :title(night) | :graveyard(night) => {
       // Only the title has a .crawl, and the graveyard takes the whole screen.
-      room = room_of(".crawl") else Bounds { left: 0.0, top: 0.0, right: screen.x, bottom: screen.y }
+      room = room_of(".crawl")
+        else Bounds { left: 0.0, top: 0.0, right: screen.x, bottom: screen.y }
       draw_night(pen, screen, room, game.camera, night, game.ghost)
     }
     :table(resetting, _) => if table_screen.lay_out(resetting.skeleton) is some(spread) {

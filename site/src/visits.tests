@@ -43,7 +43,9 @@ pub fn color_at(tab: BrowserTab, canvas: Str, x: F64, y: F64) -> Int {
 // layout changes, and then `count` that are drawn, most of them small.
 pub fn windows(count: Size) -> List<(Int, Int)> {
   var rng = random.new(count)
-  var sizes: List<(Int, Int)> = [(568, 280), (320, 450), (450, 450), (451, 450), (577, 576), (1280, 800)]
+  var sizes: List<(Int, Int)> = [
+    (568, 280), (320, 450), (450, 450), (451, 450), (577, 576), (1280, 800),
+  ]
   for at in 0..count {
     (width, height) = sizes[at % 2]
     sizes.push((width + rng.below(1 + rng.below(800)), height + rng.below(1 + rng.below(500))))

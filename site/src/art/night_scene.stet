@@ -41,7 +41,14 @@ fn frame(screen: Vector, room: Bounds, camera: Camera) -> Bounds {
 
 // The words over the scene are pale, so all that's pale in it is kept between the top and the
 // bottom of `room`, which is in pixels.
-pub fn draw_night(pen: Pen, screen: Vector, room: Bounds, camera: Camera, night: Night, ghost: Ghost?) {
+pub fn draw_night(
+  pen: Pen,
+  screen: Vector,
+  room: Bounds,
+  camera: Camera,
+  night: Night,
+  ghost: Ghost?,
+) {
   visible = frame(screen, room, camera)
   ceiling = visible.top + visible.size().y * room.top / screen.y
   dawn = night.creature.seconds() / F64(night_seconds)
