@@ -13,7 +13,7 @@ It's a web page written in Stet. Stet's pages are experimental, and this one has
 
 M turns the sound off and on.
 
-The game is laid out for any window of at least 568 by 280 pixels, or at least 320 by 450. In those, the table's five buttons, its count, its words and the whole creature are in view without scrolling. If there's no room for all of the bones' names, they scroll, and keep their size. On the title, the skeleton and the moon keep to the space between the words, and the scene shrinks to fit it.
+The title and the table are laid out for any window of at least 568 by 280 pixels, or at least 320 by 450. In those, the table's five buttons, its count, its words and the whole creature are in view without scrolling. If there's no room for all of the bones' names, they scroll, and keep their size. On the title, the skeleton and the moon keep to the space between the words, and the scene shrinks to fit it.
 
 A jaw chatters, a spine writhes, a ribcage heaves and a pelvis shimmies. Thighs kick, shins stamp and feet tap. Upper arms windmill, forearms row and hands claw. If you keep getting stuck, try an upper arm on the skull, with something long on the end of it.
 
@@ -85,10 +85,10 @@ The proofs are about the game's own figures. The drawing, the saving and the con
 **A swap costs exactly one change, and only the two bones end up on different joints. Swapping them again gives back the creature as it was.** Two bones swap only if they're on different branches, since one that swapped with a bone that it carries would come away from the skull.
 - Proved: each of the two goes to the joint that the other was on, every other bone keeps its joint, and each of the two carries just what it did. That's one change, which lets go of the picked bone and which one Undo takes back. The two are still on different branches, and swapping them again, in either order, gives the very same creature.
 - Proved: a swap can be begun just when some bone is on a different branch from the picked one, and any such bone completes it. Meanwhile no joint glows, nothing can be moved or taken off, and picking the skull, a carrier or a carried bone changes nothing. Calling it off spends nothing.
-- Only tested: that each pair that's refused really would come apart, that the mouse, a finger and the keys reach those rules, the words, the focus, and that the five buttons stay still and in view in the windows that Playing gives. The question is in a status region for screen readers, but none has been tried.
+- Only tested: that each pair that's refused really would come apart, that the mouse, a finger and the keys reach those rules, the words, the focus, and that the five buttons stay still and in view in a window of at least 568 by 280 or 320 by 450. The question is in a status region for screen readers, but none has been tried.
 
 **A pinch or a swipe never picks, moves or swaps a bone.** On the cloth, a finger presses only by a tap: it lifts within about 10 pixels of where it came down, isn't interrupted, and has no other finger with it anywhere on the page. The tap goes to what was under the finger when it came down, however long it's held. A pen counts as a finger. The mouse presses as its button goes down, and on the stairs so does a finger as it lands.
-- Only tested, with emulated fingers. No pen has been tried.
+- Only tested, with emulated fingers. No real phone or pen has been tried.
 
 **The ghost changes nothing.** A re-set creature has the same night, picture, link and card as if it had been caught on the stairs.
 - Proved: a re-set skeleton is the same in every respect as a caught one with those bones on those joints. A new ghost starts just as the old creature did. Each time that it catches up, it comes to the same tick as the new creature, unless it got home first, and then it stays still.
