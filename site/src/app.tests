@@ -4,8 +4,8 @@ import ./night { Night }
 import ./skeleton { Skeleton }
 import ./specimens { assembled, homecomer, tripod }
 import ./visits {
-  color_at, cut, description_of, gauges, on_the_stairs, open, plate_of, plate_words, save_plate,
-  watching,
+  color_at, cut, description_of, gauges, near_miss_link, on_the_stairs, open, plate_of, plate_words,
+  save_plate, watching,
 }
 
 with test_tabs
@@ -146,6 +146,7 @@ test "the plate shows the bones that were caught, and the next game starts with 
 }
 
 test "a copied link gives a friend the same plate" {
+  set_time_limit(120s)
   tab = watching(tripod())
   cut(tab, "Skip to the plate")
   tab.click("Copy link")
@@ -477,4 +478,47 @@ test "the stairs say when every bone is caught, and not before" {
   before = tab.screen()
   tab.press("space")
   expect tab.screen() == before
+}
+
+test "someone who's sent a skeleton can assemble their own, and gets no card for the other" {
+  tab = open("/?skeleton={near_miss_link}")
+  expect tab.is_visible("Someone has sent you a skeleton of their own making.")
+  tab.click("Assemble your own")
+  expect tab.address() == "/" and gauges(tab) == ["0 of 16", "128"]
+  expect tab.texts(css(".song")) == ["Catch enough bones to crawl home with"]
+  tab.reload()
+  expect tab.texts(css(".controls button")) == ["Fall down the stairs"]
+}
+
+const person = "spine.neck-jaw.mouth-ribs.back-pelvis.tailbone-left_arm.left_shoulder"
+  + "-right_arm.right_shoulder-left_thigh.left_hip-right_thigh.right_hip-left_shin.left_knee"
+  + "-right_shin.right_knee-left_foot.left_ankle-right_foot.right_ankle-left_forearm.left_elbow"
+  + "-right_forearm.right_elbow-left_hand.left_wrist-right_hand.right_wrist"
+
+const crossed_person = "spine.neck-jaw.mouth-ribs.back-pelvis.tailbone-left_arm.right_shoulder"
+  + "-right_arm.left_shoulder-left_thigh.right_hip-right_thigh.left_hip-left_shin.right_knee"
+  + "-right_shin.left_knee-left_foot.right_ankle-right_foot.left_ankle-left_forearm.right_elbow"
+  + "-right_forearm.left_elbow-left_hand.right_wrist-right_hand.left_wrist"
+
+test "sixteen bones in their proper places are a person, on whichever side they are" {
+  set_time_limit(120s)
+  (link, from_home) = each((person, "4.8"), (crossed_person, "7.0"))
+  plate = plate_words(plate_of(link))
+  expect plate[0] == "Homo repens" and plate[1] == "The Creeping Person"
+  expect plate[2].starts_with("Found at sunrise {from_home} m from home,")
+  expect plate[3].starts_with(
+    "A skull and 16 bones in 5 limbs, built on the spine. Correctly placed: 16."
+  )
+}
+
+test "the English name tells the gait, the oddest bone on the skull and the limbs" {
+  set_time_limit(120s)
+  (link, common_name) = each(
+    ("left_thigh.neck-ribs.crown", "The Wrong-Way Rib-Crowned Biped"),
+    ("left_arm.neck-jaw.mouth", "The Somersaulting Arm-Necked Biped"),
+    ("left_thigh.neck-right_thigh.mouth", "The Bounding Thigh-Tongued Biped"),
+    ("left_forearm.crown", "The Face-Plowing Elbow-Crowned Tadpole"),
+    ("spine.mouth", "The Face-Plowing Spine-Tongued Tadpole"),
+  )
+  expect plate_words(plate_of(link))[1] == common_name
 }

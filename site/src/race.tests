@@ -6,7 +6,7 @@ import ./specimens { near_miss }
 import ./vector { Vector }
 import ./visits {
   at_the_table, comparison, cut, gauges, key_in, move, near_miss_link, plate_of, plate_words,
-  save_plate, send_and_skip,
+  save_plate, send_and_skip, watching,
 }
 
 with test_tabs
@@ -229,4 +229,44 @@ test "Leave it be keeps a plate's ghost, and a card, Back or the stairs loses it
     and tab.is_visible("Back to the old one") == is_kept
   tab.click("Watch again")
   expect (ghost_on_map(tab) is not none) == is_kept
+}
+
+test "a screen reader is told what the canvas shows, and whether there's a ghost" {
+  set_time_limit(120s)
+  alone = "A wrongly assembled skeleton crosses a graveyard"
+  racing = "A wrongly assembled skeleton races its own ghost across a graveyard"
+  tab = watching(near_miss())
+  expect tab.name_of(css("#stage")) == alone
+  for button in ["Skip to the plate", "Re-set its bones"] { cut(tab, button) }
+  expect tab.name_of(css("#stage")) == "A wrongly assembled skeleton lies on the bonesetter’s table"
+
+  move(tab, "left upper arm", "chin")
+  cut(tab, "Send it out")
+  expect tab.name_of(css("#stage")) == racing
+  for button in ["Skip to the plate", "Re-set its bones", "Leave it be", "Watch again"] {
+    cut(tab, button)
+  }
+
+  expect tab.name_of(css("#stage")) == racing
+  for button in ["Skip to the plate", "Back to the old one", "Watch again"] { cut(tab, button) }
+  expect tab.name_of(css("#stage")) == alone
+  for button in ["Skip to the plate", "Fall down the stairs again"] { cut(tab, button) }
+  expect tab.name_of(css("#stage")) == "A skull rolls down the crypt stairs after its bones"
+}
+
+test "closing the cabinet leaves the plate its ghost, and its link can still be copied" {
+  set_time_limit(120s)
+  tab = at_the_table(near_miss_link)
+  move(tab, "left upper arm", "chin")
+  send_and_skip(tab)
+  for by_key in [false, true] {
+    tab.click("Cabinet (2)")
+    expect tab.count(css("dialog")) == 1
+    if by_key { tab.press("escape") } else { tab.click("Close") }
+    expect tab.count(css("dialog")) == 0 and tab.is_visible("Back to the old one")
+    expect comparison(tab) == "Got home, where before it fell 5.5 m short."
+  }
+
+  tab.click("Copy link")
+  expect tab.is_visible("Copied. Whoever opens the link can watch this creature.")
 }

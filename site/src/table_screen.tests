@@ -9,7 +9,7 @@ import ./spread { Target }
 import ./specimens { chain, hexapod, near_miss }
 import ./visits {
   at_the_table, biped_link, bones_named, comparison, cut, gauges, joints_named, near_miss_link,
-  plate_of, plate_words, send_and_skip, words,
+  plate_of, plate_words, send_and_skip, take_off, words,
 }
 
 with test_tabs
@@ -157,6 +157,19 @@ test "Undo brings back what was taken off, and Leave it be keeps nothing" {
   expect bones_named(tab).size == 3 and gauges(tab) == ["3"]
 }
 
+test "the words say when only the skull is left, and when the changes are all spent" {
+  tab = at_the_table(near_miss_link)
+  for bone in ["jaw", "left upper arm"] { take_off(tab, bone) }
+  expect words(tab) == "Only the skull is left." and gauges(tab) == ["1"]
+  expect tab.is_enabled("Send it out")
+
+  tab.click("Undo")
+  for bone in ["left thigh", "left upper arm"] { take_off(tab, bone) }
+  expect words(tab) == "That’s all three changes." and gauges(tab) == ["0"]
+  tab.click("Undo")
+  expect words(tab) == "Pick a bone to move or take off." and gauges(tab) == ["1"]
+}
+
 test "the table takes no presses while it fades in" {
   tab = plate_of(near_miss_link)
   tab.click("Re-set its bones")
@@ -258,6 +271,28 @@ test "a press on a bone that a swap can't take says why, and the question stays 
   expect words(tab) == question
   surgeon.press(surgeon.bone_at(:jaw), true)
   expect gauges(tab) == ["2"]
+}
+
+test "a refusal outlasts neither its swap nor its visit" {
+  set_time_limit(120s)
+  surgeon = Surgeon(near_miss(), 900, 600)
+  tab = copy surgeon.tab
+  question = "Swap the left thigh with which bone?"
+  refusal = "{question} Not the left upper arm, which carries it."
+  for button in ["left thigh", "Swap it"] { tab.click(button) }
+  surgeon.press(surgeon.bone_at(:left_arm), false)
+  expect words(tab) == refusal
+  tab.press("escape")
+  for button in ["jaw", "Swap it"] { tab.click(button) }
+  expect words(tab) == "Swap the jaw with which bone?"
+
+  tab.press("escape")
+  for button in ["left thigh", "Swap it"] { tab.click(button) }
+  surgeon.press(surgeon.bone_at(:left_arm), false)
+  expect words(tab) == refusal
+  for button in ["Leave it be", "Re-set its bones"] { cut(tab, button) }
+  for button in ["left thigh", "Swap it"] { tab.click(button) }
+  expect words(tab) == question and gauges(tab) == ["3"]
 }
 
 test "on a phone, a finger swaps the ends of two limbs, and no button moves or goes out of view" {

@@ -107,6 +107,11 @@ pub fn move(tab: BrowserTab, bone: Str, joint: Str) {
   tab.click(joint)
 }
 
+pub fn take_off(tab: BrowserTab, bone: Str) {
+  tab.click(bone)
+  tab.click("Take it off")
+}
+
 pub fn bones_named(tab: BrowserTab) -> List<Text> { tab.texts(css("#bones button")) }
 pub fn joints_named(tab: BrowserTab) -> List<Text> { tab.texts(css(".joints button")) }
 pub fn words(tab: BrowserTab) -> Text { tab.texts(role(:status)).join("") }
