@@ -47,8 +47,8 @@ view Page() {
     match game.scene {
       :title(_) => <div class="overlay"><Title/></div>
       :stairs(descent) => <div class="overlay"><StairsGauges descent={descent}/></div>
-      :graveyard(night) => <div class="overlay"><NightGauges night={night}/></div>
-      :plate(night) => <PlateScreen key={recipe.write(night.skeleton)} night={night}/>
+      :graveyard(outing) => <div class="overlay"><NightGauges outing={outing}/></div>
+      :plate(outing) => <PlateScreen key={recipe.write(outing.night.skeleton)} outing={outing}/>
       :table(resetting, _) => <TableScreen resetting={resetting}/>
     }
     if game.scene is not :plate(_) { <MuteButton/> }

@@ -7,9 +7,9 @@ import ./bones { Bone, Joint }
 import ./camera { Camera }
 import ./collection { Collection, Specimen }
 import ./descent { Descent }
-import ./ghost { Ghost }
 import ./luck { Luck }
 import ./night { Night }
+import ./outing { Outing }
 import ./recipe
 import ./resetting { Resetting }
 import ./skeleton { Skeleton }
@@ -28,19 +28,15 @@ const verdict_seconds = 2.5
 // A landing that sheds this many centimeters a second makes the loudest clatter.
 const hardest_landing = 300.0
 
-// The table keeps the night of the plate that it was opened from.
+// The table keeps the outing of the plate that it was opened from.
 pub type Scene =
   | title(Night)
   | stairs(Descent)
-  | graveyard(Night)
-  | plate(Night)
-  | table(Resetting, Night)
+  | graveyard(Outing)
+  | plate(Outing)
+  | table(Resetting, Outing)
 
 pub var scene = title_scene()
-
-// A re-set creature has a ghost from when it's sent out until another creature is in play.
-pub var ghost: Ghost? = none
-
 pub var camera = wanted_camera(@scene)
 pub var is_hurrying = false
 live speed = if @is_hurrying { hurried_speed } else { 1.0 }
@@ -79,7 +75,8 @@ fn title_scene() -> Scene {
 fn wanted_camera(shown: Scene) -> Camera {
   match shown {
     :stairs(descent) => stairs_camera(descent)
-    :title(night) | :graveyard(night) | :plate(night) | :table(_, night) => night_camera(night)
+    :title(night) => night_camera(night)
+    :graveyard(outing) | :plate(outing) | :table(_, outing) => night_camera(outing.night)
   }
 }
 
@@ -88,15 +85,14 @@ fn keeps_link(shown: Scene) -> Bool {
   match shown {
     :title(_) => true
     :stairs(_) => false
-    :graveyard(night) | :plate(night) | :table(_, night) => @visitor == night.skeleton
+    :graveyard(outing) | :plate(outing) | :table(_, outing) => @visitor == outing.night.skeleton
   }
 }
 
-fn cut_to(take next: Scene, take haunted_by: Ghost? = none) {
+fn cut_to(take next: Scene) {
   if @linked_recipe is not none and not keeps_link(next) { router.replace("/") }
   @camera = wanted_camera(next)
   @scene = next
-  @ghost = haunted_by
   @scene_age = 0.0
   @verdict_age = 0.0
   @is_hurrying = false
@@ -115,41 +111,42 @@ pub fn press() {
   }
 }
 
-pub fn let_loose(skeleton: Skeleton, take haunted_by: Ghost? = none) {
+pub fn watch(skeleton: Skeleton) { let_loose(Outing.alone(skeleton)) }
+
+fn let_loose(take outing: Outing) {
   sound.wake()
-  cut_to(:graveyard(Night(skeleton)), haunted_by: haunted_by)
+  cut_to(:graveyard(outing))
 }
 
 // The creature gets its card at once, so that it isn't lost if the page is closed in the night.
-fn let_loose_with_card(take skeleton: Skeleton, take haunted_by: Ghost? = none) {
-  var night = Night(skeleton)
+fn let_loose_with_card(take outing: Outing) {
+  var night = Night(outing.night.skeleton)
   night.finish()
   put_in_cabinet(night)
-  let_loose(skeleton, haunted_by: haunted_by)
+  let_loose(outing)
 }
 
 pub fn leave_stairs() {
-  if @scene is :stairs(descent) { let_loose_with_card(descent.skeleton) }
+  if @scene is :stairs(descent) { let_loose_with_card(Outing.alone(descent.skeleton)) }
 }
 
 pub fn watch_again() {
-  if edit @ghost is some(ghost) { ghost.rewind() }
-  if @scene is :plate(night) { let_loose(night.skeleton, haunted_by: @ghost) }
+  if @scene is :plate(outing) { let_loose(outing.from_start()) }
 }
 
 pub fn toggle_hurry() { @is_hurrying = not @is_hurrying }
 
 pub fn show_plate() {
-  if @scene is :graveyard(night) { conclude(night, haunted_by: @ghost) }
+  if @scene is :graveyard(outing) { conclude(outing) }
 }
 
-pub fn show_plate_of(skeleton: Skeleton) { conclude(Night(skeleton)) }
+pub fn show_plate_of(skeleton: Skeleton) { conclude(Outing.alone(skeleton)) }
 
 // The rest of the night is still played out, so skipping it doesn't change the plate.
-fn conclude(take night: Night, take haunted_by: Ghost? = none) {
-  night.finish()
-  put_in_cabinet(night)
-  cut_to(:plate(night), haunted_by: haunted_by)
+fn conclude(take outing: Outing) {
+  outing.finish()
+  put_in_cabinet(outing.night)
+  cut_to(:plate(outing))
 }
 
 fn put_in_cabinet(night: Night) {
@@ -159,9 +156,7 @@ fn put_in_cabinet(night: Night) {
 
 pub fn open_table() {
   sound.wake()
-  if @scene is :plate(night) {
-    cut_to(:table(Resetting(night.skeleton), night), haunted_by: @ghost)
-  }
+  if @scene is :plate(outing) { cut_to(:table(Resetting(outing.night.skeleton), outing)) }
 }
 
 pub fn pick(bone: Bone) {
@@ -199,12 +194,12 @@ pub fn undo() {
 }
 
 pub fn leave_table() {
-  if @scene is :table(_, night) { cut_to(:plate(night), haunted_by: @ghost) }
+  if @scene is :table(_, outing) { cut_to(:plate(outing)) }
 }
 
 pub fn send_out() {
-  if @scene is :table(resetting, night) {
-    let_loose_with_card(resetting.skeleton, haunted_by: Ghost(night))
+  if @scene is :table(resetting, outing) {
+    let_loose_with_card(Outing.against(resetting.skeleton, outing.night))
   }
 }
 
@@ -213,7 +208,7 @@ pub fn advance(seconds: F64) {
   match @scene {
     :title(_) => parade(seconds)
     :stairs(_) => roll(seconds)
-    :graveyard(night) => if night.fate() == :crawling {
+    :graveyard(outing) => if outing.night.fate() == :crawling {
       crawl(seconds * @speed)
     } else {
       linger(seconds)
@@ -241,12 +236,11 @@ fn roll(seconds: F64) {
 }
 
 fn crawl(seconds: F64) {
-  if edit @scene is :graveyard(night) {
-    falling = night.creature.velocity.y
-    night.advance(seconds)
-    if edit @ghost is some(ghost) { ghost.keep_up_with(night) }
-    jolt = (falling - night.creature.velocity.y) / hardest_landing
-    match night.fate() {
+  if edit @scene is :graveyard(outing) {
+    falling = outing.night.creature.velocity.y
+    outing.advance(seconds)
+    jolt = (falling - outing.night.creature.velocity.y) / hardest_landing
+    match outing.night.fate() {
       :crawling => if jolt > 0.1 { sound.clatter(min(jolt, 1.0)) }
       :home => sound.homecoming()
       :caught => sound.sunrise()

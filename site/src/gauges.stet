@@ -5,7 +5,7 @@ import ./bones { Bone }
 import ./descent { Descent }
 import ./game
 import ./graveyard
-import ./night { Night }
+import ./outing { Outing }
 
 pub view StairsGauges(descent: Descent) {
   <header>
@@ -42,7 +42,9 @@ pub view StairsGauges(descent: Descent) {
   </footer>
 }
 
-pub view NightGauges(night: Night) {
+pub view NightGauges(outing: Outing) {
+  night = outing.night
+
   <header>
     <dl class="gauges">
       <div><dt>"To home"</dt><dd>"{night.meters_left().ceil().to_fixed(0)} m"</dd></div>
@@ -57,7 +59,7 @@ pub view NightGauges(night: Night) {
     </p>
   </header>
   <footer>
-    <Route x={night.creature.center.x} ghost_x={game.ghost?.night.creature.center.x}/>
+    <Route x={night.creature.center.x} ghost_x={outing.ghost?.night.creature.center.x}/>
     <div class="controls">
       <button
         disabled={game.is_fading_in}

@@ -12,7 +12,7 @@ pub fn Ghost.new(ended: Night) -> Ghost {
   Ghost { night: Night(ended.skeleton), card: Specimen(ended) }
 }
 
-pub fn Ghost.rewind(edit self) { @night = Night(@night.skeleton) }
+pub fn Ghost.from_start(self) -> Ghost { Ghost { night: Night(@night.skeleton), card: @card } }
 
 // It only reads the new creature's night, so it can change nothing there.
 pub fn Ghost.keep_up_with(edit self, other: Night) {

@@ -26,9 +26,7 @@ test "a ghost that gets home first waits at the door, and can be run again" {
   night.finish()
   ghost.keep_up_with(night)
   expect ghost.night.creature == at_the_door
-
-  ghost.rewind()
-  expect ghost == ghost_of(homecomer())
+  expect ghost.from_start() == ghost_of(homecomer())
 }
 
 test "the ghost stops in the tick that the new creature gets home" {

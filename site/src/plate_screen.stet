@@ -7,13 +7,15 @@ import ./cabinet { Cabinet }
 import ./collection { Specimen }
 import ./comparison { compare }
 import ./game
-import ./night { Night }
+import ./outing { Outing }
 import ./recipe
 import ./report { Report }
 import ./skeleton { Skeleton }
 
-pub view PlateScreen(night: Night) {
-  live report = Report(night)
+pub view PlateScreen(outing: Outing) {
+  live report = Report(outing.night)
+
+  night = outing.night
 
   <div class="plate-screen" tabindex="-1" autofocus={game.is_fading_in}>
     <canvas
@@ -30,7 +32,7 @@ pub view PlateScreen(night: Night) {
         <p>{@report.name.common}</p>
       </hgroup>
       <p class="outcome">{@report.outcome}</p>
-      if game.ghost is some(ghost) {
+      if outing.ghost is some(ghost) {
         <p class="comparison">{compare(Specimen(night), ghost.card)}</p>
       }
       <p class="evidence">"{@report.build} {@report.habit}"</p>
@@ -43,7 +45,7 @@ pub view PlateScreen(night: Night) {
             <Icon name={icons.bone}/>"Re-set its bones"
           </button>
         }
-        if game.ghost is some(ghost) {
+        if outing.ghost is some(ghost) {
           <button
             class="across"
             disabled={game.is_fading_in}

@@ -19,11 +19,9 @@ const top_pixel_ratio = 2.0
 live description = match game.scene {
   :stairs(_) => "A skull rolls down the crypt stairs after its bones"
   :table(_, _) => "A wrongly assembled skeleton lies on the bonesetter’s table"
-  else => if game.ghost is none {
-    "A wrongly assembled skeleton crosses a graveyard"
-  } else {
+  :graveyard(outing) if outing.ghost is not none =>
     "A wrongly assembled skeleton races its own ghost across a graveyard"
-  }
+  else => "A wrongly assembled skeleton crosses a graveyard"
 }
 
 pub view Stage() {
@@ -65,11 +63,12 @@ fn fit_to_window(canvas: HTMLCanvasElement, pen: Pen) -> Vector {
 fn draw(pen: Pen, screen: Vector) {
   match game.scene {
     :stairs(descent) => draw_stairs(pen, screen, game.camera, descent)
-    :title(night) | :graveyard(night) => {
-      // Only the title has a .crawl, and the graveyard takes the whole screen.
-      room = room_of(".crawl")
-        else Bounds { left: 0.0, top: 0.0, right: screen.x, bottom: screen.y }
-      draw_night(pen, screen, room, game.camera, night, game.ghost)
+    :title(night) => if room_of(".crawl") is some(room) {
+      draw_night(pen, screen, room, game.camera, night, none)
+    }
+    :graveyard(outing) => {
+      room = Bounds { left: 0.0, top: 0.0, right: screen.x, bottom: screen.y }
+      draw_night(pen, screen, room, game.camera, outing.night, outing.ghost)
     }
     :table(resetting, _) => if table_screen.lay_out(resetting.skeleton) is some(spread) {
       draw_table(pen, screen, spread, resetting, game.scene_age)

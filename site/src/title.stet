@@ -12,7 +12,7 @@ pub view Title() {
     if game.visitor is some(skeleton) {
       <p>"Someone has sent you a skeleton of their own making."</p>
       <div class="controls">
-        <button class="primary" autofocus on.click={game.let_loose(skeleton)}>"Watch it go"</button>
+        <button class="primary" autofocus on.click={game.watch(skeleton)}>"Watch it go"</button>
         <button on.click={game.fall_downstairs()}>"Assemble your own"</button>
       </div>
     } else {
