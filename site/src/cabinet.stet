@@ -1,56 +1,13 @@
 // The cabinet of curiosities, which keeps every creature in this browser.
-import browser
-import icons { Icon }
-import widgets/dialog
-import ./art/plate { draw_thumbnail }
-import ./collection { Specimen }
-import ./game
-import ./recipe
-import ./skeleton { Skeleton }
+import storage
+import ./collection { Collection, Specimen }
+import ./night { Night }
 
-// A button that opens the cabinet. There's none until the cabinet has something in it.
-pub view Cabinet(is_disabled: Bool = false) {
-  var is_open = false
+live collection = storage.slot("cabinet", Collection {})
+pub live specimens = @collection.value.ranked()
 
-  if not game.specimens.is_empty() {
-    <button disabled={is_disabled} on.click={@is_open = true}>
-      <Icon name={icons.library}/>"Cabinet ({game.specimens.size})"
-    </button>
-  }
-  if @is_open {
-    <dialog.Dialog class="cabinet" aria-label="Cabinet of curiosities" on.close={@is_open = false}>
-      <header>
-        <h2>"Cabinet of curiosities"</h2>
-        <button on.click={@is_open = false}>"Close"</button>
-      </header>
-      <ul>
-        for specimen in game.specimens {
-          skeleton = recipe.parse(specimen.recipe) else continue
-          <Card
-            specimen={specimen}
-            skeleton={skeleton}
-            on.open={
-              @is_open = false
-              game.show_plate_of(skeleton)
-            }
-          />
-        }
-      </ul>
-    </dialog.Dialog>
-  }
-}
-
-view Card(specimen: Specimen, skeleton: Skeleton, on.open) {
-  <li>
-    <button class="plain" on.click={on.open()}>
-      <canvas
-        width="320"
-        height="320"
-        aria-hidden="true"
-        on.mount={if element.get_context("2d") is some(pen) { draw_thumbnail(pen, skeleton) }}
-      ></canvas>
-      <i>{specimen.binomial}</i>
-      <small class.home={specimen.is_home()}>{specimen.result()}</small>
-    </button>
-  </li>
+// `ended` is the creature's whole night.
+pub fn add_card(ended: Night) {
+  specimen = Specimen(ended)
+  @collection.change(it => it.add(specimen))
 }

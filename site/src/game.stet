@@ -1,11 +1,10 @@
-// The state of play, and all that can change it.
-import router
-import storage
+// Which scene is playing, how time moves it on, and the cuts from one to the next.
+import ./address
 import ./art/night_scene { night_camera }
 import ./art/stairs_scene { stairs_camera }
 import ./bones { Bone, Joint }
+import ./cabinet
 import ./camera { Camera }
-import ./collection { Collection, Specimen }
 import ./descent { Descent }
 import ./luck { Luck }
 import ./night { Night }
@@ -60,14 +59,6 @@ task fade_in_plate {
 // The seconds since the creature met its fate.
 var verdict_age = 0.0
 
-live cabinet = storage.slot("cabinet", Collection {})
-pub live specimens = @cabinet.value.ranked()
-
-// A link can bring someone else's skeleton.
-live linked_recipe = router.query("skeleton")
-pub live visitor = recipe.parse(@linked_recipe else "")
-pub live is_link_broken = @linked_recipe is not none and @visitor is none
-
 fn title_scene() -> Scene {
   :title(Night(recipe.parse(mascot) else panic("the mascot is sound")))
 }
@@ -80,17 +71,15 @@ fn wanted_camera(shown: Scene) -> Camera {
   }
 }
 
-// The address shouldn't go on naming a skeleton that's no longer the one in play.
-fn keeps_link(shown: Scene) -> Bool {
-  match shown {
-    :title(_) => true
-    :stairs(_) => false
-    :graveyard(outing) | :plate(outing) | :table(_, outing) => @visitor == outing.night.skeleton
-  }
-}
-
 fn cut_to(take next: Scene) {
-  if @linked_recipe is not none and not keeps_link(next) { router.replace("/") }
+  // The address shouldn't go on naming a skeleton that's no longer the one in play.
+  match next {
+    :title(_) => {}
+    :stairs(_) => address.drop_link()
+    :graveyard(outing) | :plate(outing) | :table(_, outing) =>
+      address.drop_link_unless_to(outing.night.skeleton)
+  }
+
   @camera = wanted_camera(next)
   @scene = next
   @scene_age = 0.0
@@ -122,7 +111,7 @@ fn let_loose(take outing: Outing) {
 fn let_loose_with_card(take outing: Outing) {
   var night = Night(outing.night.skeleton)
   night.finish()
-  put_in_cabinet(night)
+  cabinet.add_card(night)
   let_loose(outing)
 }
 
@@ -145,13 +134,8 @@ pub fn show_plate_of(skeleton: Skeleton) { conclude(Outing.alone(skeleton)) }
 // The rest of the night is still played out, so skipping it doesn't change the plate.
 fn conclude(take outing: Outing) {
   outing.finish()
-  put_in_cabinet(outing.night)
+  cabinet.add_card(outing.night)
   cut_to(:plate(outing))
-}
-
-fn put_in_cabinet(night: Night) {
-  specimen = Specimen(night)
-  @cabinet.change(it => it.add(specimen))
 }
 
 pub fn open_table() {

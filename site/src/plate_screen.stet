@@ -2,13 +2,13 @@
 import browser
 import icons { Icon }
 import widgets/toasts
+import ./address
 import ./art/plate { draw_plate }
-import ./cabinet { Cabinet }
+import ./cabinet_dialog { CabinetButton }
 import ./collection { Specimen }
 import ./comparison { compare }
 import ./game
 import ./outing { Outing }
-import ./recipe
 import ./report { Report }
 import ./skeleton { Skeleton }
 
@@ -63,7 +63,7 @@ pub view PlateScreen(outing: Outing) {
         <button disabled={game.is_fading_in} on.click={await copy_link(night.skeleton)}>
           <Icon name={icons.link}/>"Copy link"
         </button>
-        <Cabinet is_disabled={game.is_fading_in}/>
+        <CabinetButton is_disabled={game.is_fading_in}/>
       </div>
     </section>
   </div>
@@ -86,7 +86,7 @@ fn save_plate(name: Text) {
 }
 
 fn copy_link(skeleton: Skeleton) {
-  if await Clipboard.write("{window.location.origin}/?skeleton={recipe.write(skeleton)}") {
+  if await Clipboard.write(address.link_to(skeleton)) {
     toasts.show("Copied. Whoever opens the link can watch this creature.")
   } else {
     toasts.show("This browser wouldn’t copy the link.", kind: :error)

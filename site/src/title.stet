@@ -1,5 +1,6 @@
 // The first screen.
-import ./cabinet { Cabinet }
+import ./address
+import ./cabinet_dialog { CabinetButton }
 import ./game
 
 pub view Title() {
@@ -9,14 +10,14 @@ pub view Title() {
   </header>
   <div class="crawl"></div>
   <footer>
-    if game.visitor is some(skeleton) {
+    if address.visitor is some(skeleton) {
       <p>"Someone has sent you a skeleton of their own making."</p>
       <div class="controls">
         <button class="primary" autofocus on.click={game.watch(skeleton)}>"Watch it go"</button>
         <button on.click={game.fall_downstairs()}>"Assemble your own"</button>
       </div>
     } else {
-      if game.is_link_broken {
+      if address.is_link_broken {
         <p role="alert">"The skeleton in that link doesn’t hold together."</p>
       }
       <p>
@@ -28,7 +29,7 @@ pub view Title() {
         <button class="primary" autofocus on.click={game.fall_downstairs()}>
           "Fall down the stairs"
         </button>
-        <Cabinet/>
+        <CabinetButton/>
       </div>
     }
   </footer>
