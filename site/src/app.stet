@@ -2,6 +2,7 @@ import icons { Icon }
 import widgets/shortcuts { Command }
 import widgets/toasts
 import ./art/lettering { CanvasLettering, Lettering }
+import ./bonesetter
 import ./game
 import ./gauges { NightGauges, StairsGauges }
 import ./luck { Luck, RandomLuck }
@@ -36,7 +37,7 @@ fn press_key(event: KeyEvent) {
   if event.repeat { return }
   match shortcut {
     :catch_bone => game.press()
-    :let_go => game.let_go()
+    :let_go => bonesetter.let_go()
     :mute => sound.toggle()
   }
 }

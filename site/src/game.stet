@@ -2,7 +2,6 @@
 import ./address
 import ./art/night_scene { night_camera }
 import ./art/stairs_scene { stairs_camera }
-import ./bones { Bone, Joint }
 import ./cabinet
 import ./camera { Camera }
 import ./descent { Descent }
@@ -143,38 +142,8 @@ pub fn open_table() {
   if @scene is :plate(outing) { cut_to(:table(Resetting(outing.night.skeleton), outing)) }
 }
 
-pub fn pick(bone: Bone) {
-  if edit @scene is :table(resetting, _) {
-    changes_left = resetting.changes_left()
-    resetting.pick(bone)
-    if resetting.changes_left() < changes_left { sound.caught(resetting.changes_left()) }
-  }
-}
-
-pub fn toggle_swap() {
-  if edit @scene is :table(resetting, _) { resetting.toggle_swap() }
-}
-
-pub fn let_go() {
-  if edit @scene is :table(resetting, _) { resetting.let_go() }
-}
-
-pub fn move_to(joint: Joint) {
-  if edit @scene is :table(resetting, _) {
-    resetting.move_to(joint)
-    sound.caught(resetting.changes_left())
-  }
-}
-
-pub fn take_off() {
-  if edit @scene is :table(resetting, _) {
-    resetting.take_off()
-    sound.clatter(1.0)
-  }
-}
-
-pub fn undo() {
-  if edit @scene is :table(resetting, _) { resetting.undo() }
+pub fn change_visit(change: fn(edit Resetting)) {
+  if edit @scene is :table(resetting, _) { change(edit resetting) }
 }
 
 pub fn leave_table() {

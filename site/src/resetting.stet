@@ -81,29 +81,35 @@ pub fn Resetting.can_pick(self, bone: Bone) -> Bool {
   bone != :skull and @skeleton.has(bone) and @changes_left() > 0
 }
 
+pub type Pick = refused | let_go | swapped | picked
+
 // Picking the same bone again lets go of it. During a swap, picking another makes the swap.
-pub fn Resetting.pick(edit self, bone: Bone) {
+pub fn Resetting.pick(edit self, bone: Bone) -> Pick {
   claim if not (old self).can_pick(bone) {
-    identical(self, old self)
+    result == :refused and identical(self, old self)
   } else if (old @picked)?.bone == bone {
-    identical(self, Resetting { ..old self, picked: none, is_swapping: false })
+    result == :let_go
+      and identical(self, Resetting { ..old self, picked: none, is_swapping: false })
   } else if old @is_swapping and old @picked is some(first) {
-    @is_one_change_after(old self)
+    result == :swapped
+      and @is_one_change_after(old self)
       and is_swap_of(@skeleton.attachments, (old @skeleton).attachments, first.bone, bone)
   } else {
-    @picked?.bone == bone and identical(self, Resetting { ..old self, picked: @picked })
+    result == :picked
+      and @picked?.bone == bone
+      and identical(self, Resetting { ..old self, picked: @picked })
   }
 
-  if not @can_pick(bone) { return }
+  if not @can_pick(bone) { return :refused }
   if @picked?.bone == bone {
     @let_go()
+    :let_go
   } else if @is_swapping and @picked is some(picked) {
-    @earlier.push(@skeleton)
-    @skeleton = @skeleton.with_swapped(picked.bone, bone)
-    @picked = none
-    @is_swapping = false
+    @spend_change(@skeleton.with_swapped(picked.bone, bone))
+    :swapped
   } else {
     @picked = @skeleton.attachments.first_where(it => it.bone == bone)
+    :picked
   }
 }
 
@@ -141,9 +147,7 @@ pub fn Resetting.move_to(edit self, joint: Joint) {
 
   picked = @picked else return
   if not @glowing_joints().has(joint) { return }
-  @earlier.push(@skeleton)
-  @skeleton = @skeleton.with_moved(picked.bone, joint)
-  @picked = none
+  @spend_change(@skeleton.with_moved(picked.bone, joint))
 }
 
 pub fn Resetting.take_off(edit self) {
@@ -158,9 +162,14 @@ pub fn Resetting.take_off(edit self) {
 
   picked = @picked else return
   if @is_swapping { return }
-  @earlier.push(@skeleton)
-  @skeleton = @skeleton.without(picked.bone)
-  @picked = none
+  @spend_change(@skeleton.without(picked.bone))
+}
+
+fn Resetting.spend_change(edit self, take changed: Skeleton) {
+  proved require @picked is not none and has_no_new_bone(changed, @original)
+
+  @let_go()
+  @earlier.push(replace(edit @skeleton, changed))
 }
 
 pub fn Resetting.undo(edit self) {

@@ -3,19 +3,19 @@ import ./specimens { assembled, chain, jumble, near_miss }
 
 test "the skull and a missing bone can't be picked, and a second pick lets go or picks another" {
   var resetting = Resetting(near_miss())
-  resetting.pick(each(Bone.skull, Bone.ribs))
+  expect resetting.pick(each(Bone.skull, Bone.ribs)) == :refused
   expect resetting.picked is none and resetting.glowing_joints().is_empty()
-  resetting.pick(:left_arm)
+  expect resetting.pick(:left_arm) == :picked
   expect resetting.lit_bones() == [:left_arm, :left_thigh]
-  resetting.pick(:left_thigh)
+  expect resetting.pick(:left_thigh) == :picked
   expect resetting.lit_bones() == [:left_thigh] and resetting.glowing_joints() == [:mouth, :chin]
-  resetting.pick(:left_thigh)
+  expect resetting.pick(:left_thigh) == :let_go
   expect resetting.lit_bones().is_empty() and resetting.changes_left() == 3
 }
 
 test "a bone can't move to its own joint, a taken one or one that it carries" {
   var resetting = Resetting(near_miss())
-  resetting.pick(:left_arm)
+  expect resetting.pick(:left_arm) == :picked
   resetting.move_to(each(Joint.neck, Joint.crown, Joint.left_knee, Joint.left_hip))
   expect not resetting.is_changed() and resetting.changes_left() == 3
 }
@@ -23,15 +23,15 @@ test "a bone can't move to its own joint, a taken one or one that it carries" {
 test "a swap waits through a move, a taking off, and a bone that it can't take" {
   var resetting = Resetting(near_miss())
   (first, relative) = each((Bone.left_arm, Bone.left_thigh), (Bone.left_thigh, Bone.left_arm))
-  resetting.pick(first)
+  expect resetting.pick(first) == :picked
   resetting.toggle_swap()
   waiting = copy resetting
   resetting.move_to(:mouth)
   resetting.take_off()
-  for bone in [relative, :skull, :ribs] { resetting.pick(bone) }
+  for bone in [relative, :skull, :ribs] { expect resetting.pick(bone) == :refused }
   expect resetting == waiting and resetting.is_swapping
 
-  resetting.pick(:jaw)
+  expect resetting.pick(:jaw) == :swapped
   expect resetting.skeleton == near_miss().with_swapped(first, :jaw)
   expect resetting.changes_left() == 2 and resetting.picked is none and not resetting.is_swapping
   resetting.undo()
@@ -40,7 +40,7 @@ test "a swap waits through a move, a taking off, and a bone that it can't take" 
 
 test "no bone of a chain has another to swap with" {
   var resetting = Resetting(chain(9))
-  resetting.pick(each(Bone.jaw, Bone.spine, Bone.left_hand))
+  expect resetting.pick(each(Bone.jaw, Bone.spine, Bone.left_hand)) == :picked
   resetting.toggle_swap()
   expect not resetting.can_swap() and not resetting.is_swapping
 }
@@ -92,7 +92,8 @@ test "a visit agrees with a plain heap of bones" (seed: u16, steps: List<(Bone, 
 
     match step {
       :pick(bone) => {
-        resetting.pick(bone)
+        has_swapped = resetting.pick(bone) == :swapped
+        expect has_swapped == (is_swapping and traded(pairs, picked, bone) is not none)
         if is_swapping and picked != bone {
           if traded(pairs, picked, bone) is some(after) {
             versions.push(after)

@@ -3,6 +3,7 @@
 import browser
 import extra/gestures
 import ./bones { Bone }
+import ./bonesetter
 import ./game
 import ./resetting { Resetting }
 import ./room { room_of }
@@ -32,8 +33,8 @@ fn target_of(event: PointerEvent, resetting: Resetting) -> Target? {
 
 fn press(target: Target?, resetting: Resetting) {
   match target else return {
-    :bone(bone) => if resetting.can_pick(bone) { game.pick(bone) } else { @refused = bone }
-    :joint(joint) => game.move_to(joint)
+    :bone(bone) => if resetting.can_pick(bone) { bonesetter.pick(bone) } else { @refused = bone }
+    :joint(joint) => bonesetter.move_to(joint)
   }
 }
 
@@ -88,7 +89,7 @@ pub view TableScreen(resetting: Resetting) {
             aria-pressed={resetting.picked?.bone == bone}
             disabled={game.is_fading_in or not resetting.can_pick(bone)}
             on.click={
-              game.pick(bone)
+              bonesetter.pick(bone)
               if game.scene is :table(now, _) and not now.can_pick(bone) { return_to_bones() }
             }
           >
@@ -101,7 +102,7 @@ pub view TableScreen(resetting: Resetting) {
           <button
             class="lit"
             on.click={
-              game.move_to(joint)
+              bonesetter.move_to(joint)
               return_to_bones()
             }
           >
@@ -113,7 +114,7 @@ pub view TableScreen(resetting: Resetting) {
         <button
           disabled={resetting.picked is none or resetting.is_swapping}
           on.click={
-            game.take_off()
+            bonesetter.take_off()
             return_to_bones()
           }
         >
@@ -124,7 +125,7 @@ pub view TableScreen(resetting: Resetting) {
           disabled={not resetting.can_swap()}
           on.click={
             @refused = none
-            game.toggle_swap()
+            bonesetter.toggle_swap()
           }
           on.keydown.escape={return_to_bones()}
         >
@@ -133,7 +134,7 @@ pub view TableScreen(resetting: Resetting) {
         <button
           disabled={not resetting.can_undo()}
           on.click={
-            game.undo()
+            bonesetter.undo()
             if game.scene is :table(now, _) and not now.can_undo() { return_to_bones() }
           }
         >
