@@ -4,13 +4,16 @@ import ./skeleton { Attachment, Skeleton, are_on_different_branches, goes_with, 
 
 const changes_a_visit = 3
 
-// `earlier` has the creature as it was before each change that hasn't been undone. A swap is
-// under way from when it's asked for until its second bone is picked or it's called off.
+// A swap is under way from when it's asked for until its second bone is picked or it's called off.
+// `refused` is the latest bone that it couldn't take.
+pub data Swap { refused: Bone? = none }
+
+// `earlier` has the creature as it was before each change that hasn't been undone.
 pub type Resetting {
   pub readonly original: Skeleton,
   pub readonly skeleton: Skeleton,
   pub readonly picked: Attachment? = none,
-  pub readonly is_swapping: Bool = false,
+  pub readonly swap: Swap? = none,
   earlier: List<Skeleton> = [],
 }
   // There are three changes at most, and undoing them all brings back the creature that came.
@@ -22,7 +25,7 @@ pub type Resetting {
   // What's picked is on the creature, so it's never the skull, and there's a change left for it.
   claim if @picked is some(it) { @skeleton.attachments.has(it) and @earlier.size < 3 }
   // No swap outlasts its first bone's being picked.
-  claim if @is_swapping { @picked is not none }
+  claim if @swap is not none { @picked is not none }
 
 pub fn Resetting.new(skeleton: Skeleton) -> Resetting {
   claim identical(result.skeleton, skeleton)
@@ -33,6 +36,7 @@ pub fn Resetting.new(skeleton: Skeleton) -> Resetting {
 }
 
 pub fn Resetting.changes_left(self) -> Int { changes_a_visit - @earlier.size }
+pub fn Resetting.is_swapping(self) -> Bool { @swap is not none }
 pub fn Resetting.can_undo(self) -> Bool { not @earlier.is_empty() }
 
 // Changes may cancel out, and then there's nothing new to send out.
@@ -49,13 +53,13 @@ pub fn Resetting.glowing_joints(self) -> List<Joint> {
   claim every joint: Joint {
     result.has(joint)
       == (@picked is not none
-        and not @is_swapping
+        and @swap is none
         and @skeleton.is_free(joint)
         and not @is_lit(joint.owner))
   }
 
   picked = @picked else return []
-  if @is_swapping { return [] }
+  if @is_swapping() { return [] }
   @skeleton.joints_open_to(picked.bone)
 }
 
@@ -68,13 +72,13 @@ pub fn Resetting.can_swap(self) -> Bool {
 
 pub fn Resetting.can_pick(self, bone: Bone) -> Bool {
   claim result
-    == if @is_swapping {
+    == if @swap is not none {
       @picked?.bone == bone or @is_partner(bone)
     } else {
       bone != :skull and @skeleton.has(bone) and @changes_left() > 0
     }
 
-  if @is_swapping and @picked is some(picked) {
+  if @is_swapping() and @picked is some(picked) {
     return bone == picked.bone or @skeleton.can_swap(picked.bone, bone)
   }
 
@@ -86,11 +90,12 @@ pub type Pick = refused | let_go | swapped | picked
 // Picking the same bone again lets go of it. During a swap, picking another makes the swap.
 pub fn Resetting.pick(edit self, bone: Bone) -> Pick {
   claim if not (old self).can_pick(bone) {
-    result == :refused and identical(self, old self)
+    result == :refused
+      and identical(self, Resetting { ..old self, swap: @swap })
+      and @swap == if old @swap is none { none } else { some(Swap { refused: bone }) }
   } else if (old @picked)?.bone == bone {
-    result == :let_go
-      and identical(self, Resetting { ..old self, picked: none, is_swapping: false })
-  } else if old @is_swapping and old @picked is some(first) {
+    result == :let_go and identical(self, Resetting { ..old self, picked: none, swap: none })
+  } else if old @swap is not none and old @picked is some(first) {
     result == :swapped
       and @is_one_change_after(old self)
       and is_swap_of(@skeleton.attachments, (old @skeleton).attachments, first.bone, bone)
@@ -100,11 +105,13 @@ pub fn Resetting.pick(edit self, bone: Bone) -> Pick {
       and identical(self, Resetting { ..old self, picked: @picked })
   }
 
-  if not @can_pick(bone) { return :refused }
-  if @picked?.bone == bone {
+  if not @can_pick(bone) {
+    if edit @swap is some(swap) { swap.refused = bone }
+    :refused
+  } else if @picked?.bone == bone {
     @let_go()
     :let_go
-  } else if @is_swapping and @picked is some(picked) {
+  } else if @is_swapping() and @picked is some(picked) {
     @spend_change(@skeleton.with_swapped(picked.bone, bone))
     :swapped
   } else {
@@ -114,20 +121,20 @@ pub fn Resetting.pick(edit self, bone: Bone) -> Pick {
 }
 
 pub fn Resetting.let_go(edit self) {
-  claim identical(self, Resetting { ..old self, picked: none, is_swapping: false })
+  claim identical(self, Resetting { ..old self, picked: none, swap: none })
 
   @picked = none
-  @is_swapping = false
+  @swap = none
 }
 
 // Asks for a swap, or calls one off. The bone stays picked.
 pub fn Resetting.toggle_swap(edit self) {
   claim identical(self, Resetting {
     ..old self,
-    is_swapping: not old @is_swapping and (old self).can_swap(),
+    swap: if old @swap is none and (old self).can_swap() { some(Swap {}) } else { none },
   })
 
-  @is_swapping = not @is_swapping and @can_swap()
+  @swap = if @swap is none and @can_swap() { some(Swap {}) } else { none }
 }
 
 // Moves the picked bone, unless the joint isn't glowing.
@@ -151,7 +158,7 @@ pub fn Resetting.move_to(edit self, joint: Joint) {
 }
 
 pub fn Resetting.take_off(edit self) {
-  claim if old @picked is none or old @is_swapping {
+  claim if old @picked is none or old @swap is not none {
     identical(self, old self)
   } else {
     @is_one_change_after(old self) and every it: Attachment {
@@ -161,7 +168,7 @@ pub fn Resetting.take_off(edit self) {
   }
 
   picked = @picked else return
-  if @is_swapping { return }
+  if @is_swapping() { return }
   @spend_change(@skeleton.without(picked.bone))
 }
 
@@ -181,9 +188,9 @@ pub fn Resetting.undo(edit self) {
     identical(self, old self)
   }
 
-  @skeleton = @earlier.pop() else return
-  @picked = none
-  @is_swapping = false
+  if not @can_undo() { return }
+  @let_go()
+  @skeleton = @earlier.pop() else panic("there's a change to undo")
 }
 
 spec fn Resetting.is_lit(self, bone: Bone) -> Bool {

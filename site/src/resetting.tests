@@ -28,12 +28,15 @@ test "a swap waits through a move, a taking off, and a bone that it can't take" 
   waiting = copy resetting
   resetting.move_to(:mouth)
   resetting.take_off()
-  for bone in [relative, :skull, :ribs] { expect resetting.pick(bone) == :refused }
-  expect resetting == waiting and resetting.is_swapping
+  expect resetting == waiting and resetting.swap == Swap { refused: none }
+  for bone in [relative, :skull, :ribs] {
+    expect resetting.pick(bone) == :refused
+    expect resetting == Resetting { ..waiting, swap: Swap { refused: bone } }
+  }
 
   expect resetting.pick(:jaw) == :swapped
   expect resetting.skeleton == near_miss().with_swapped(first, :jaw)
-  expect resetting.changes_left() == 2 and resetting.picked is none and not resetting.is_swapping
+  expect resetting.changes_left() == 2 and resetting.picked is none and not resetting.is_swapping()
   resetting.undo()
   expect resetting == Resetting(near_miss())
 }
@@ -42,7 +45,7 @@ test "no bone of a chain has another to swap with" {
   var resetting = Resetting(chain(9))
   expect resetting.pick(each(Bone.jaw, Bone.spine, Bone.left_hand)) == :picked
   resetting.toggle_swap()
-  expect not resetting.can_swap() and not resetting.is_swapping
+  expect not resetting.can_swap() and not resetting.is_swapping()
 }
 
 // The model is a heap of pairs in no order, and follows each bone up to the skull.
@@ -72,7 +75,8 @@ type Step = pick(Bone) | move(u8) | take_off | toggle_swap | let_go | undo
 
 test "a visit agrees with a plain heap of bones" (seed: u16, steps: List<(Bone, Step)>) {
   original = jumble(seed, 16 - seed % 16)
-  var resetting = Resetting(original), picked: Bone? = none, is_swapping = false
+  var resetting = Resetting(original), picked: Bone? = none
+  var is_swapping = false, refused: Bone? = none
   var versions: List<List<(Bone, Joint)>> = [original.attachments.map(it => (it.bone, it.joint))]
   for step in steps.flat_map(((bone, step)) => [Step.pick(bone), step]) {
     pairs = copy versions[versions.size - 1]
@@ -98,6 +102,8 @@ test "a visit agrees with a plain heap of bones" (seed: u16, steps: List<(Bone, 
           if traded(pairs, picked, bone) is some(after) {
             versions.push(after)
             picked = none
+          } else {
+            refused = bone
           }
         } else if versions.size <= 3 and pairs.any(it => it.0 == bone) {
           picked = if picked == bone { none } else { bone }
@@ -134,7 +140,8 @@ test "a visit agrees with a plain heap of bones" (seed: u16, steps: List<(Bone, 
     }
 
     if picked is none { is_swapping = false }
-    expect resetting.is_swapping == is_swapping
+    if not is_swapping { refused = none }
+    expect resetting.is_swapping() == is_swapping and resetting.swap?.refused == refused
     expected = caught(versions[versions.size - 1])
     expect resetting.skeleton == expected and resetting.picked?.bone == picked
     expect resetting.changes_left() == 4 - versions.size

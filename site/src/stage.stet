@@ -7,7 +7,7 @@ import ./art/table_scene { draw_table }
 import ./game
 import ./pose { Bounds }
 import ./room { room_of }
-import ./table_screen
+import ./table_layout { lay_out }
 import ./vector { Vector }
 
 // A hidden tab gets no frames, so a long gap counts as a short one and the game waits.
@@ -70,7 +70,7 @@ fn draw(pen: Pen, screen: Vector) {
       room = Bounds { left: 0.0, top: 0.0, right: screen.x, bottom: screen.y }
       draw_night(pen, screen, room, game.camera, outing.night, outing.ghost)
     }
-    :table(resetting, _) => if table_screen.lay_out(resetting.skeleton) is some(spread) {
+    :table(resetting, _) => if lay_out(resetting.skeleton) is some(spread) {
       draw_table(pen, screen, spread, resetting, game.scene_age)
     }
     :plate(_) => return

@@ -1,71 +1,10 @@
 // The words and buttons at the bonesetter's table. Bones move and overlap, so each can also be
 // picked by its name, and so can each glowing joint.
-import browser
-import extra/gestures
 import ./bones { Bone }
 import ./bonesetter
+import ./cloth { Cloth }
 import ./game
 import ./resetting { Resetting }
-import ./room { room_of }
-import ./skeleton { Skeleton }
-import ./spread { Spread, Target }
-import ./vector { Vector }
-
-var drawn: Spread? = none
-
-// A bone on the cloth can't be disabled as its name is, so the words say why a swap won't take it.
-var refused: Bone? = none
-
-// Fits the creature to the room that the words and buttons leave. That's too slow to do again in
-// each frame.
-pub fn lay_out(skeleton: Skeleton) -> Spread? {
-  room = try room_of(".cloth")
-  if @drawn?.skeleton != skeleton or @drawn?.room != room { @drawn = Spread(skeleton, room) }
-  @drawn
-}
-
-fn target_of(event: PointerEvent, resetting: Resetting) -> Target? {
-  if event.button != 0 or game.is_fading_in { return none }
-  spread = try lay_out(resetting.skeleton)
-  pixel = Vector(event.client_x, event.client_y)
-  spread.target_at(pixel, resetting.glowing_joints(), game.scene_age)
-}
-
-fn press(target: Target?, resetting: Resetting) {
-  match target else return {
-    :bone(bone) => if resetting.can_pick(bone) { bonesetter.pick(bone) } else { @refused = bone }
-    :joint(joint) => bonesetter.move_to(joint)
-  }
-}
-
-// The mouse presses at once. A finger or a pen may be starting to zoom or scroll, so it presses
-// only when it lifts from a tap.
-view Cloth(resetting: Resetting) {
-  var fingers = gestures.Pointers.new()
-
-  // The bones keep moving, so this is what was under the finger when it came down.
-  var touched: Target? = none
-
-  // The other finger of a pinch needn't be on the cloth.
-  task hear_other_fingers {
-    window.on_pointerdown(event => if not event.is_primary { @touched = none })
-  }
-
-  <div
-    class="cloth"
-    on.pointerdown={
-      if event.touch or event.pen {
-        @fingers.press(event)
-        @touched = target_of(event, resetting)
-      } else {
-        press(target_of(event, resetting), resetting)
-      }
-    }
-    on.pointermove={_ = @fingers.move(event)}
-    on.pointerup={if @fingers.lift(event) { press(@touched, resetting) }}
-    on.pointercancel={@fingers.cancel(event)}
-  ></div>
-}
 
 // The button that made a change has gone or is disabled, so the keyboard starts again at the bones.
 fn return_to_bones() { Window.focus("bones") }
@@ -112,7 +51,7 @@ pub view TableScreen(resetting: Resetting) {
       </div>
       <div class="controls">
         <button
-          disabled={resetting.picked is none or resetting.is_swapping}
+          disabled={resetting.picked is none or resetting.is_swapping()}
           on.click={
             bonesetter.take_off()
             return_to_bones()
@@ -121,12 +60,9 @@ pub view TableScreen(resetting: Resetting) {
           "Take it off"
         </button>
         <button
-          aria-pressed={resetting.is_swapping}
+          aria-pressed={resetting.is_swapping()}
           disabled={not resetting.can_swap()}
-          on.click={
-            @refused = none
-            bonesetter.toggle_swap()
-          }
+          on.click={bonesetter.toggle_swap()}
           on.keydown.escape={return_to_bones()}
         >
           "Swap it"
@@ -150,9 +86,11 @@ pub view TableScreen(resetting: Resetting) {
 }
 
 view Advice(resetting: Resetting) {
-  if resetting.is_swapping and resetting.picked is some(picked) {
+  if resetting.swap is some(swap) and resetting.picked is some(picked) {
     <span>"Swap the " <em>{picked.bone.label}</em> " with which bone?"</span>
-    if @refused is some(bone) {
+
+    // A bone on the cloth can't be disabled as its name is, so the words say why it wasn't taken.
+    if swap.refused is some(bone) {
       reason = if resetting.lit_bones().has(bone) { "it carries" } else { "carries it" }
       <span>" Not the {bone.label}, which {reason}."</span>
     }
