@@ -1,12 +1,11 @@
 import test_tabs { css, open_tab, role, wait }
 import ./bones { Bone, Joint }
-import ./night { Night }
-import ./skeleton { Skeleton }
-import ./specimens { assembled, homecomer, tripod }
-import ./visits {
-  color_at, cut, description_of, gauges, near_miss_link, on_the_stairs, open, plate_of, plate_words,
-  save_plate, watching,
+import ./page_helpers {
+  color_at, cut, description_of, gauges, on_the_stairs, open, plate_of, plate_words, save_plate,
+  watching,
 }
+import ./skeleton { Skeleton }
+import ./specimens { assembled, finished, homecomer, near_miss_link, tripod }
 
 with test_tabs
 
@@ -253,9 +252,7 @@ test "the second half of a double click neither catches a bone nor skips the nig
 }
 
 test "the plate's map traces the skull's own path, and no farther than it went" {
-  var night = Night(homecomer())
-  night.finish()
-  over_last_stone = night.notes.sketches
+  over_last_stone = finished(homecomer()).notes.sketches
       .map(it => it.of(:skull).origin)
       .first_where(it => it.x > 2520.0)
     else panic("it gets home")

@@ -3,14 +3,14 @@ import math { tau }
 import random
 import test_tabs { BrowserTab, TestColor, css, wait }
 import ./bones { Bone, Joint }
+import ./page_helpers {
+  color_at, comparison, cut, gauges, joints_named, plate_of, plate_words, send_and_skip, words,
+}
 import ./pose { Bounds }
 import ./recipe
 import ./skeleton { Skeleton }
+import ./specimens { biped_link, chain, from_link, hexapod, near_miss }
 import ./spread { Spread }
-import ./specimens { chain, hexapod, near_miss }
-import ./visits {
-  biped_link, comparison, cut, gauges, joints_named, plate_of, plate_words, send_and_skip, words,
-}
 
 with test_tabs
 
@@ -156,7 +156,7 @@ test "a hand and a thigh are swapped on the cloth, whichever is picked first" {
   set_time_limit(120s)
   (first, second) = each((Bone.left_hand, Bone.right_thigh), (Bone.right_thigh, Bone.left_hand))
   lit: List<Bone> = if first == :left_hand { [:left_hand] } else { [:right_thigh, :right_foot] }
-  var surgeon = Surgeon(recipe.parse(biped_link) else panic("the biped is sound"), 900, 600)
+  var surgeon = Surgeon(from_link(biped_link), 900, 600)
   tab = copy surgeon.tab
   surgeon.press(surgeon.bone_at(first), false)
   surgeon.watch(1)

@@ -1,8 +1,7 @@
-import ./specimens { assembled, center_of, chain, homecomer, jumble, tripod }
 import ./bones { Joint }
 import ./collection { Specimen }
 import ./night { Night }
-import ./recipe
+import ./specimens { assembled, center_of, chain, from_link, homecomer, jumble, tripod }
 
 type BoneCount = Int where 0 <= it <= 16
 
@@ -138,7 +137,7 @@ const loose_chain = "left_foot.crown-left_arm.left_toe-right_foot.left_elbow-lef
 
 test "the rare creature whose joint opens over 5 cm stays within 10 at every tick" {
   (link, known_gap) = each((rattler, "7.6"), (loose_chain, "6.2"))
-  var night = Night(recipe.parse(link) else panic("the link is refused")), widest = 0.0
+  var night = Night(from_link(link)), widest = 0.0
   while night.fate() == :crawling {
     night.advance_to(night.creature.ticks + 1)
     gap = widest_gap(night.skeleton, night.creature.pose())

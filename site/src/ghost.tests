@@ -1,14 +1,7 @@
-import ./skeleton { Skeleton }
-import ./specimens { homecomer, near_miss, tripod }
-
-fn ghost_of(skeleton: Skeleton) -> Ghost {
-  var night = Night(skeleton)
-  night.finish()
-  Ghost(night)
-}
+import ./specimens { finished, homecomer, near_miss, tripod }
 
 test "the ghost is where its creature was, however uneven the frames" (frames: List<u8>) {
-  var ghost = ghost_of(near_miss()), night = Night(tripod()), alone = Night(near_miss())
+  var ghost = Ghost(finished(near_miss())), night = Night(tripod()), alone = Night(near_miss())
   for frame in frames {
     night.advance(F64(frame) / 640.0)
     ghost.keep_up_with(night)
@@ -18,7 +11,7 @@ test "the ghost is where its creature was, however uneven the frames" (frames: L
 }
 
 test "a ghost that gets home first waits at the door, and can be run again" {
-  var ghost = ghost_of(homecomer()), night = Night(tripod())
+  var ghost = Ghost(finished(homecomer())), night = Night(tripod())
   night.advance(24.0)
   ghost.keep_up_with(night)
   at_the_door = copy ghost.night.creature
@@ -26,12 +19,12 @@ test "a ghost that gets home first waits at the door, and can be run again" {
   night.finish()
   ghost.keep_up_with(night)
   expect ghost.night.creature == at_the_door
-  expect ghost.from_start() == ghost_of(homecomer())
+  expect ghost.from_start() == Ghost(finished(homecomer()))
 }
 
 test "the ghost stops in the tick that the new creature gets home" {
-  var ghost = ghost_of(near_miss()), night = Night(homecomer())
-  night.finish()
+  var ghost = Ghost(finished(near_miss()))
+  night = finished(homecomer())
   ghost.keep_up_with(night)
   expect ghost.night.creature.ticks == night.creature.ticks and ghost.night.fate() == :crawling
   expect ghost.card.result() == "5.5 m short"

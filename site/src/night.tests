@@ -1,12 +1,6 @@
 import ./bones { Bone }
-import ./specimens { acrobat, assembled, center_of, homecomer, jumble, recaught, tripod }
+import ./specimens { acrobat, assembled, center_of, finished, homecomer, jumble, recaught, tripod }
 import ./vector { Vector }
-
-fn finished(skeleton: Skeleton) -> Night {
-  var night = Night(skeleton)
-  night.finish()
-  night
-}
 
 test "a bare skull is caught by the dawn, at 45 seconds" {
   var night = Night(Skeleton())

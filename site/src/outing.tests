@@ -1,8 +1,7 @@
-import ./specimens { near_miss, tripod }
+import ./specimens { finished, near_miss, tripod }
 
 test "a ghost keeps up without changing the night, and both start over" {
-  var rival = Night(near_miss())
-  rival.finish()
+  rival = finished(near_miss())
   var race = Outing.against(tripod(), rival), alone = Outing.alone(tripod())
   race.advance(2.0)
   alone.advance(2.0)

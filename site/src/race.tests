@@ -2,12 +2,12 @@
 import test_tabs { BrowserTab, css, wait }
 import ./art/night_scene { night_camera }
 import ./night { Night }
-import ./specimens { near_miss }
-import ./vector { Vector }
-import ./visits {
-  at_the_table, comparison, cut, gauges, key_in, move, near_miss_link, plate_of, plate_words,
-  save_plate, send_and_skip, watching,
+import ./page_helpers {
+  at_the_table, comparison, cut, gauges, key_in, move, plate_of, plate_words, save_plate,
+  send_and_skip, watching,
 }
+import ./specimens { near_miss, near_miss_link }
+import ./vector { Vector }
 
 with test_tabs
 

@@ -1,13 +1,6 @@
 import ./bones { Bone }
 import ./creature { Creature }
-import ./recipe
-import ./specimens { acrobat, assembled, homecomer, jumble, tripod }
-
-fn report_on(skeleton: Skeleton) -> Report {
-  var night = Night(skeleton)
-  night.finish()
-  Report(night)
-}
+import ./specimens { acrobat, assembled, finished, from_link, homecomer, jumble, tripod }
 
 test "the build counts bones, limbs and proper places" {
   expect describe_build(Skeleton()) == "A skull, and no more."
@@ -46,53 +39,49 @@ test "the habit quotes the figure that earned the species" {
 }
 
 test "a skull on a windmilling arm spins its way as far as the fourth stone" {
-  report = report_on(assembled([(:left_arm, :neck)]))
+  report = Report(finished(assembled([(:left_arm, :neck)])))
   expect report.name.binomial() == "Brachiocercus vertens"
   expect report.habit == "Spun its head round 29 times. Pushed off chiefly with the skull."
   expect report.outcome == "Found at sunrise 11.2 m from home, past 3 of the 5 gravestones."
 }
 
 test "a creature whose body goes round with its skull somersaults" {
-  report = report_on(acrobat())
+  report = Report(finished(acrobat()))
   expect report.name.binomial() == "Brachiodipus volvens"
   expect report.habit.starts_with("Turned 9 somersaults.")
 }
 
 test "a creature that gets home is timed" {
-  expect report_on(homecomer()).outcome == "Got home in 23.8 seconds, over all 5 gravestones."
+  expect Report(finished(homecomer())).outcome
+    == "Got home in 23.8 seconds, over all 5 gravestones."
 }
 
 // Its skull turns 41 times one way and its far arm 41 times the other, about an arm that stays put.
 test "a creature that never turns over isn't said to somersault" {
-  report = report_on(assembled([(:right_arm, :neck), (:left_arm, :right_elbow)]))
+  report = Report(finished(assembled([(:right_arm, :neck), (:left_arm, :right_elbow)])))
   expect report.habit.starts_with("Spun its head round 41 times.")
   expect report.name.binomial() == "Brachiocercus vertens"
 }
 
-fn report_on_link(link: Str) -> Report {
-  report_on(recipe.parse(link) else panic("the link is refused"))
-}
-
 test "a creature's fate doesn't hang on which bone was caught first" {
-  expect report_on_link(
-    "ribs.neck-left_arm.right_shoulder-jaw.mouth-left_hand.left_elbow-right_hand.left_shoulder"
-  ).outcome
-    == report_on_link(
-      "jaw.mouth-ribs.neck-left_arm.right_shoulder-right_hand.left_shoulder-left_hand.left_elbow"
-    ).outcome
+  outcomes = [
+    "ribs.neck-left_arm.right_shoulder-jaw.mouth-left_hand.left_elbow-right_hand.left_shoulder",
+    "jaw.mouth-ribs.neck-left_arm.right_shoulder-right_hand.left_shoulder-left_hand.left_elbow",
+  ].map(link => Report(finished(from_link(link))).outcome)
+  expect outcomes[0] == outcomes[1]
 }
 
 test "a jaw that brakes more than it pushes isn't credited, and the skull is" {
-  report = report_on_link("jaw.mouth")
+  report = Report(finished(from_link("jaw.mouth")))
   expect report.name.binomial() == "Gnathocercus arans"
   expect report.outcome.starts_with("Found at sunrise 25.8 m from home")
   expect report.habit == "Spent 91% of the journey on its face. Pushed off chiefly with the skull."
 }
 
 test "a hand that does the pushing is credited, and a bare skull isn't" {
-  expect report_on_link("left_hand.neck").habit
+  expect Report(finished(from_link("left_hand.neck"))).habit
     == "Spent 87% of the journey on its face. Pushed off chiefly with the left hand."
-  expect report_on_link("skull").habit == "Ended within a meter of where it began."
+  expect Report(finished(from_link("skull"))).habit == "Ended within a meter of where it began."
 }
 
 test "the plate credits the bone that gained the most, net of its braking" (seed: u16) {
@@ -123,7 +112,7 @@ fn tenths_after(words: Str, sentence: Str) -> Int {
 test "wherever a wrong-way creature stops, its two distances differ by the 30 m that it began at" {
   link =
     each("left_thigh.neck-ribs.crown", "right_thigh.crown-ribs.mouth", "ribs.neck-left_thigh.mouth")
-  var night = Night(recipe.parse(link) else panic("the link is refused")), figures = Set<Int>()
+  var night = Night(from_link(link)), figures = Set<Int>()
   while night.fate() == :crawling {
     night.advance_to(night.creature.ticks + 1)
     report = Report(night)

@@ -1,7 +1,9 @@
-// Skeletons that the tests of several files share.
+// Skeletons and nights that the tests of several files share.
 import random
 import ./bones { Bone, Joint }
+import ./night { Night }
 import ./pose { Pose }
+import ./recipe
 import ./skeleton { Skeleton }
 import ./vector { Vector }
 
@@ -12,6 +14,14 @@ pub fn assembled(pairs: [(Bone, Joint)]) -> Skeleton {
   }
 
   skeleton
+}
+
+pub fn from_link(link: Str) -> Skeleton { recipe.parse(link) else panic("the link is refused") }
+
+pub fn finished(skeleton: Skeleton) -> Night {
+  var night = Night(skeleton)
+  night.finish()
+  night
 }
 
 // It has three limbs, and only its spine is in the right place.
@@ -78,9 +88,12 @@ pub fn hexapod() -> Skeleton {
 pub fn acrobat() -> Skeleton { assembled([(:left_arm, :neck), (:jaw, :mouth)]) }
 
 // It ends 5.5 m from home, and gets there if its arm is moved to its chin.
-pub fn near_miss() -> Skeleton {
-  assembled([(:left_arm, :neck), (:jaw, :crown), (:left_thigh, :left_elbow)])
-}
+pub const near_miss_link = "left_arm.neck-jaw.crown-left_thigh.left_elbow"
+
+pub fn near_miss() -> Skeleton { from_link(near_miss_link) }
+
+// Each of its two limbs has two bones, and it ends 25.8 m from home.
+pub const biped_link = "left_arm.neck-right_thigh.crown-left_hand.left_elbow-right_foot.right_knee"
 
 // A creature that's known to get home.
 pub fn homecomer() -> Skeleton { jumble(1, 7) }

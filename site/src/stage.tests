@@ -7,7 +7,7 @@ import ./camera { Camera }
 import ./descent { Descent }
 import ./luck { Luck }
 import ./staircase { Tumbler }
-import ./visits { cut, description_of, open }
+import ./page_helpers { cut, description_of, open }
 
 with test_tabs, Luck = FixedLuck {}
 

@@ -1,9 +1,10 @@
 // Swaps bones by their names, and sends the creature out.
 import test_tabs { BrowserTab, css }
-import ./visits {
-  at_the_table, biped_link, comparison, gauges, joints_named, key_in, move, near_miss_link,
-  plate_of, plate_words, send_and_skip, words,
+import ./page_helpers {
+  at_the_table, comparison, gauges, joints_named, key_in, move, plate_of, plate_words,
+  send_and_skip, words,
 }
+import ./specimens { biped_link, near_miss_link }
 
 with test_tabs
 

@@ -3,7 +3,7 @@ import test_tabs { BoundingBox, BrowserTab, css }
 import ./bones { Bone }
 import ./recipe
 import ./specimens { hexapod }
-import ./visits { at_the_table, gauges, is_inside, window_of, windows, words }
+import ./page_helpers { at_the_table, gauges, is_inside, window_of, windows, words }
 
 with test_tabs
 

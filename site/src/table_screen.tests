@@ -1,11 +1,10 @@
 // Plays at the table by its buttons.
 import test_tabs { css, wait }
-import ./recipe
-import ./specimens { hexapod }
-import ./visits {
-  at_the_table, bones_named, cut, gauges, joints_named, near_miss_link, plate_of, plate_words,
-  take_off, words,
+import ./page_helpers {
+  at_the_table, bones_named, cut, gauges, joints_named, plate_of, plate_words, take_off, words,
 }
+import ./recipe
+import ./specimens { hexapod, near_miss_link }
 
 with test_tabs
 

@@ -2,8 +2,9 @@
 import colors
 import palette
 import test_tabs { BoundingBox, BrowserTab, TestColor, css, wait }
+import ./page_helpers { is_inside, open, window_of, windows }
+import ./specimens { near_miss_link }
 import ./vector { Vector }
-import ./visits { is_inside, near_miss_link, open, window_of, windows }
 
 with test_tabs
 

@@ -1,7 +1,7 @@
 import test_tabs { css }
 import ../night { Night }
 import ../skeleton { Skeleton }
-import ../visits { cut, open }
+import ../page_helpers { cut, open }
 import ./night_scene { night_camera }
 
 with test_tabs

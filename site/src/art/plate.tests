@@ -1,8 +1,8 @@
 // Reads back the words that the page draws in the plate's picture.
 import test_tabs { BrowserTab, css }
+import ../page_helpers { color_at, plate_of, plate_words }
 import ../recipe
-import ../specimens { homecomer, jumble }
-import ../visits { color_at, plate_of, plate_words }
+import ../specimens { finished, from_link, homecomer, jumble }
 
 with test_tabs
 
@@ -38,19 +38,12 @@ test "a thigh and a jaw are each labeled with their own joint" with Lettering = 
 
 test "every word in the picture is true of its creature" with Lettering = Proofreader {} {
   set_time_limit(120s)
-  skeleton = each(
-    recipe.parse(thigh_and_jaw) else panic("the link is refused"),
-    Skeleton(),
-    homecomer(),
-    jumble(2, 16),
-  )
+  skeleton = each(from_link(thigh_and_jaw), Skeleton(), homecomer(), jumble(2, 16))
   [name, common, outcome, evidence] = plate_words(plate_of(recipe.write(skeleton)))
     else panic("the words beside the picture are missing")
 
   // The build is the evidence for the genus, and the habit follows it.
-  var night = Night(skeleton)
-  night.finish()
-  report = Report(night)
+  report = Report(finished(skeleton))
   expect evidence == "{report.build} {report.habit}"
   expect captions() == [
     "OSTEOGRAPHIA ERRONEA",

@@ -92,9 +92,6 @@ pub fn save_plate(tab: BrowserTab) {
   while tab.downloads().is_empty() { wait(10ms) }
 }
 
-pub const near_miss_link = "left_arm.neck-jaw.crown-left_thigh.left_elbow"
-pub const biped_link = "left_arm.neck-right_thigh.crown-left_hand.left_elbow-right_foot.right_knee"
-
 pub fn at_the_table(link: Str) -> BrowserTab {
   tab = plate_of(link)
   cut(tab, "Re-set its bones")
