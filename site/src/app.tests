@@ -1,8 +1,8 @@
 import test_tabs { css, open_tab, role, wait }
 import ./bones { Bone, Joint }
 import ./page_helpers {
-  color_at, cut, description_of, gauges, on_the_stairs, open, plate_of, plate_words, save_plate,
-  watching,
+  PlateWords, color_at, cut, description_of, gauges, on_the_stairs, open, plate_of, plate_words,
+  save_plate, watching,
 }
 import ./skeleton { Skeleton }
 import ./specimens { assembled, finished, homecomer, near_miss_link, tripod }
@@ -116,13 +116,15 @@ test "the plate says the same whether the night is watched, hurried or skipped" 
     else => tab.click("Skip to the plate")
   }
 
-  expect plate_words(tab) == [
-    "Brachiocercus vertens",
-    "The Head-Spinning Arm-Necked Tadpole",
-    "Found at sunrise 11.2 m from home, past 3 of the 5 gravestones.",
-    "A skull and 1 bone in 1 limb, built on the left upper arm. Correctly placed: 0."
+  expect plate_words(tab) == PlateWords {
+    name: "Brachiocercus vertens",
+    common_name: "The Head-Spinning Arm-Necked Tadpole",
+    outcome: "Found at sunrise 11.2 m from home, past 3 of the 5 gravestones.",
+    comparison: none,
+    evidence: "A skull and 1 bone in 1 limb, built on the left upper arm. Correctly placed: 0."
       + " Spun its head round 29 times. Pushed off chiefly with the skull.",
-  ]
+  }
+
   expect tab.name_of(css("#plate"))
     == "An anatomical plate. The left upper arm windmills on the neck."
 }
@@ -154,7 +156,7 @@ test "a copied link gives a friend the same plate" {
   cut(friend, "Watch it go")
   friend.click("Skip to the plate")
   expect plate_words(friend) == plate_words(tab)
-  expect plate_words(friend)[0] == "Rachiotripus saltans"
+  expect plate_words(friend).name == "Rachiotripus saltans"
 }
 
 test "the plate is saved as a picture, under the creature's name" {
@@ -190,7 +192,7 @@ test "a creature from the cabinet replaces the plate's words and its picture" {
   expect color_at(tab, "#plate", 187.0, 161.0) != 0x33261a
   tab.click("Cabinet (2)")
   tab.click(css(".cabinet li:last-child button"))
-  expect plate_words(tab)[0] == "Calvaria iacens" and tab.count(css("dialog")) == 0
+  expect plate_words(tab).name == "Calvaria iacens" and tab.count(css("dialog")) == 0
   expect color_at(tab, "#plate", 187.0, 161.0) == 0x33261a
 }
 
@@ -204,7 +206,7 @@ test "a card from an earlier version agrees with its plate once that has been op
   tab.click("Cabinet (1)")
   expect tab.texts(css(".cabinet i, .cabinet small")) == ["Gnathodipus arans", "Home in 9.0 s"]
   cut(tab, css(".cabinet li button"))
-  name = plate_words(tab)[0]
+  name = plate_words(tab).name
   expect name.starts_with("Rachiodipus ")
   tab.click("Cabinet (1)")
   expect tab.texts(css(".cabinet i")) == [name] and tab.has_text(css(".cabinet small"), "m short")
@@ -219,7 +221,7 @@ test "a plate is still given when the cabinet can't be read or saved" {
   }
 
   tab.click("Skip to the plate")
-  expect plate_words(tab)[0] == "Rachiotripus saltans"
+  expect plate_words(tab).name == "Rachiotripus saltans"
 }
 
 test "muting lasts, and Space doesn't undo it on the stairs" {
@@ -373,7 +375,7 @@ test "a friend's link leaves the address when a creature of your own is opened" 
   cut(tab, "Skip to the plate")
   tab.click("Cabinet (2)")
   tab.click(css(".cabinet li:last-child button"))
-  expect plate_words(tab)[0] == "Calvaria iacens" and tab.address() == "/"
+  expect plate_words(tab).name == "Calvaria iacens" and tab.address() == "/"
 }
 
 test "a link stays in the address for just as long as its creature is the one in play" {
@@ -418,7 +420,7 @@ const twins = [
 test "two orders of catching give one plate, one link and one card" {
   set_time_limit(120s)
   (first, second) = (plate_of(twins[0]), plate_of(twins[1]))
-  expect plate_words(first)[0].starts_with("Podotripus ")
+  expect plate_words(first).name.starts_with("Podotripus ")
   expect plate_words(first) == plate_words(second)
   expect first.name_of(css("#plate")) == second.name_of(css("#plate"))
   expect second.is_visible("Cabinet (1)")
@@ -448,9 +450,9 @@ test "twin cards from an earlier version become one when either is opened" {
   tab.store(:local, "cabinet", `{"specimens":[` + cards.join(",") + "]}")
   tab.click("Cabinet (3)")
   cut(tab, css(".cabinet li:nth-child({each(2, 3)}) button"))
-  words = plate_words(tab)
-  expect words[0] == "Podotripus saltans"
-    and words[2].starts_with("Found at sunrise 6.3 m from home")
+  plate = plate_words(tab)
+  expect plate.name == "Podotripus saltans"
+    and plate.outcome.starts_with("Found at sunrise 6.3 m from home")
   tab.click("Cabinet (2)")
   expect tab.texts(css(".cabinet i, .cabinet small"))
     == ["Podotripus saltans", "6.3 m short", "Brachiocercus vertens", "11.2 m short"]
@@ -501,9 +503,9 @@ test "sixteen bones in their proper places are a person, on whichever side they 
   set_time_limit(120s)
   (link, from_home) = each((person, "4.8"), (crossed_person, "7.0"))
   plate = plate_words(plate_of(link))
-  expect plate[0] == "Homo repens" and plate[1] == "The Creeping Person"
-  expect plate[2].starts_with("Found at sunrise {from_home} m from home,")
-  expect plate[3].starts_with(
+  expect plate.name == "Homo repens" and plate.common_name == "The Creeping Person"
+  expect plate.outcome.starts_with("Found at sunrise {from_home} m from home,")
+  expect plate.evidence.starts_with(
     "A skull and 16 bones in 5 limbs, built on the spine. Correctly placed: 16."
   )
 }
@@ -517,5 +519,5 @@ test "the English name tells the gait, the oddest bone on the skull and the limb
     ("left_forearm.crown", "The Face-Plowing Elbow-Crowned Tadpole"),
     ("spine.mouth", "The Face-Plowing Spine-Tongued Tadpole"),
   )
-  expect plate_words(plate_of(link))[1] == common_name
+  expect plate_words(plate_of(link)).common_name == common_name
 }

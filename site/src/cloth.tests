@@ -1,10 +1,11 @@
 // Presses the cloth. To read the canvas back, a test lays the creature out beside the page.
 import math { tau }
 import random
-import test_tabs { BrowserTab, TestColor, css, wait }
+import test_tabs { BoundingBox, BrowserTab, TestColor, css, wait }
 import ./bones { Bone, Joint }
 import ./page_helpers {
-  color_at, comparison, cut, gauges, joints_named, plate_of, plate_words, send_and_skip, words,
+  begin_swap, cut, expect_in_view_and_apart, gauges, joints_named, plate_of, plate_words,
+  send_and_skip, window_of, words,
 }
 import ./pose { Bounds }
 import ./recipe
@@ -21,6 +22,7 @@ fn Surgeon.new(skeleton: Skeleton, width: Int, height: Int) -> Surgeon {
   tab = plate_of(recipe.write(skeleton))
   tab.resize(width, height)
   cut(tab, "Re-set its bones")
+  expect window_of(tab) == BoundingBox { x: 0.0, y: 0.0, width: F64(width), height: F64(height) }
   box = tab.bounding_box(css(".cloth"))
   room = Bounds { left: box.x, top: box.y, right: box.x + box.width, bottom: box.y + box.height }
   Surgeon { tab, spread: Spread(skeleton, room), seconds: 0.7 }
@@ -137,13 +139,7 @@ test "on a phone, sixteen bones stay clear of the buttons, and a finger can pick
     surgeon.press(surgeon.bone_at(it.bone), true)
     expect tab.texts(css(".song em")) == [it.bone.label, it.joint.label]
     expect tab.bounding_box(css(".cloth")) == cloth
-    for box in tab.bounding_boxes(css("button, .cloth, .song, .gauges")) {
-      expect box.x >= 0.0
-        and box.x + box.width <= 390.0
-        and box.y >= 0.0
-        and box.y + box.height <= 800.0
-      expect box == cloth or not box.overlaps(cloth)
-    }
+    expect_in_view_and_apart(tab, tab.bounding_boxes(css("button, .cloth, .song, .gauges")))
 
     tab.tap(it.bone.label)
     expect tab.count(css(".song em")) == 0
@@ -171,8 +167,9 @@ test "a hand and a thigh are swapped on the cloth, whichever is picked first" {
   expect gauges(tab) == ["2"]
   send_and_skip(tab)
   plate = plate_words(tab)
-  expect plate[0] == "Brachiodipus vertens" and plate[2].starts_with("Got home in 22.3 seconds")
-  expect comparison(tab) == "Got home, where before it fell 25.8 m short."
+  expect plate.name == "Brachiodipus vertens"
+    and plate.outcome.starts_with("Got home in 22.3 seconds")
+  expect plate.comparison == "Got home, where before it fell 25.8 m short."
   tab.click("Copy link")
   expect (tab.copied() else "").ends_with(
     "=left_arm.neck-left_hand.crown-right_thigh.left_elbow-right_foot.right_knee"
@@ -205,19 +202,19 @@ test "a refusal outlasts neither its swap nor its visit" {
   tab = copy surgeon.tab
   question = "Swap the left thigh with which bone?"
   refusal = "{question} Not the left upper arm, which carries it."
-  for button in ["left thigh", "Swap it"] { tab.click(button) }
+  begin_swap(tab, "left thigh")
   surgeon.press(surgeon.bone_at(:left_arm), false)
   expect words(tab) == refusal
   tab.press("escape")
-  for button in ["jaw", "Swap it"] { tab.click(button) }
+  begin_swap(tab, "jaw")
   expect words(tab) == "Swap the jaw with which bone?"
 
   tab.press("escape")
-  for button in ["left thigh", "Swap it"] { tab.click(button) }
+  begin_swap(tab, "left thigh")
   surgeon.press(surgeon.bone_at(:left_arm), false)
   expect words(tab) == refusal
   for button in ["Leave it be", "Re-set its bones"] { cut(tab, button) }
-  for button in ["left thigh", "Swap it"] { tab.click(button) }
+  begin_swap(tab, "left thigh")
   expect words(tab) == question and gauges(tab) == ["3"]
 }
 
@@ -228,13 +225,7 @@ test "on a phone, a finger swaps the ends of two limbs, and no button moves or g
   (tab, cloth) = (copy surgeon.tab, surgeon.tab.bounding_box(css(".cloth")))
   buttons = tab.bounding_boxes(css(".controls button"))
   expect buttons.size == 5
-  for box in buttons + [cloth] {
-    expect box.x >= 0.0
-      and box.x + box.width <= F64(width)
-      and box.y >= 0.0
-      and box.y + box.height <= F64(height)
-    expect box == cloth or not box.overlaps(cloth)
-  }
+  expect_in_view_and_apart(tab, buttons + [cloth])
 
   for bone in [Bone.left_foot, Bone.right_hand] {
     surgeon.press(surgeon.bone_at(bone), true)
@@ -295,7 +286,8 @@ test "a slow tap that slips a little still makes a swap" {
   expect gauges(tab) == ["2"]
   send_and_skip(tab)
   plate = plate_words(tab)
-  expect plate[0] == "Brachiodipus vertens" and plate[2].starts_with("Got home in 29.8 seconds")
+  expect plate.name == "Brachiodipus vertens"
+    and plate.outcome.starts_with("Got home in 29.8 seconds")
 }
 
 test "a tap goes to the bone that it came down on, though that has moved away" {

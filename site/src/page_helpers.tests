@@ -64,8 +64,24 @@ pub fn is_inside(box: BoundingBox, frame: BoundingBox) -> Bool {
     and box.y + box.height <= frame.y + frame.height
 }
 
-pub fn plate_words(tab: BrowserTab) -> List<Text> {
-  tab.texts(css(".plate-screen h1, .plate-screen p"))
+pub fn expect_in_view_and_apart(tab: BrowserTab, boxes: [BoundingBox]) {
+  window = window_of(tab)
+  for at, box in boxes {
+    expect is_inside(box, window)
+    expect not boxes[..at].any(it => it.overlaps(box))
+  }
+}
+
+// Only the plate of a creature that raced a ghost has a comparison.
+pub data PlateWords { name: Text, common_name: Text, outcome: Text, comparison: Text?, evidence: Text }
+
+// Reads all of the words beside the plate's picture.
+pub fn plate_words(tab: BrowserTab) -> PlateWords {
+  comparison = tab.texts(css(".outcome + .comparison")).first()
+  [name, common_name, outcome, evidence] =
+    tab.texts(css(".plate-screen h1, .plate-screen p:not(.comparison)"))
+    else panic("the plate has other words than these")
+  PlateWords { name, common_name, outcome, comparison, evidence }
 }
 
 // What a screen reader should be told of the plate, once these have been caught.
@@ -104,6 +120,11 @@ pub fn move(tab: BrowserTab, bone: Str, joint: Str) {
   tab.click(joint)
 }
 
+pub fn begin_swap(tab: BrowserTab, bone: Str) {
+  tab.click(bone)
+  tab.click("Swap it")
+}
+
 pub fn take_off(tab: BrowserTab, bone: Str) {
   tab.click(bone)
   tab.click("Take it off")
@@ -112,8 +133,6 @@ pub fn take_off(tab: BrowserTab, bone: Str) {
 pub fn bones_named(tab: BrowserTab) -> List<Text> { tab.texts(css("#bones button")) }
 pub fn joints_named(tab: BrowserTab) -> List<Text> { tab.texts(css(".joints button")) }
 pub fn words(tab: BrowserTab) -> Text { tab.texts(role(:status)).join("") }
-
-pub fn comparison(tab: BrowserTab) -> Text? { tab.texts(css(".comparison")).first() }
 
 pub fn send_and_skip(tab: BrowserTab) {
   cut(tab, "Send it out")

@@ -3,7 +3,7 @@ import test_tabs { BrowserTab, css, wait }
 import ./art/night_scene { night_camera }
 import ./night { Night }
 import ./page_helpers {
-  at_the_table, comparison, cut, gauges, key_in, move, plate_of, plate_words, save_plate,
+  PlateWords, at_the_table, cut, gauges, key_in, move, plate_of, plate_words, save_plate,
   send_and_skip, watching,
 }
 import ./specimens { near_miss, near_miss_link }
@@ -24,9 +24,10 @@ test "a re-set creature has the plate, link, picture and card of one that was ca
   move(tab, "left upper arm", "chin")
   expect tab.address() == "/?skeleton={near_miss_link}"
   send_and_skip(tab)
-  words = plate_words(tab)
-  expect words[0] == "Gnathocercus vertens" and words[2].starts_with("Got home in 27.0 seconds")
-  expect comparison(tab) == "Got home, where before it fell 5.5 m short."
+  plate = plate_words(tab)
+  expect plate.name == "Gnathocercus vertens"
+    and plate.outcome.starts_with("Got home in 27.0 seconds")
+  expect plate.comparison == "Got home, where before it fell 5.5 m short."
   expect tab.is_visible("Cabinet (2)") and tab.address() == "/"
   tab.click("Copy link")
   expect (tab.copied() else "").ends_with("/?skeleton={mended_link}")
@@ -34,7 +35,7 @@ test "a re-set creature has the plate, link, picture and card of one that was ca
   cabinet = tab.stored(:local, "cabinet")
 
   friend = plate_of(mended_link)
-  expect plate_words(friend) == words.filter(it => comparison(tab) != it)
+  expect plate_words(friend) == PlateWords { ..plate, comparison: none }
   expect friend.stored(:local, "cabinet") == cabinet
   save_plate(friend)
   expect friend.downloads()[0].body == tab.downloads()[0].body
@@ -73,8 +74,8 @@ test "a second re-setting races the latest creature, which waits at the door" {
   wait(200ms)
   expect tab.is_visible("Home before dawn!")
   wait(3200ms)
-  expect plate_words(tab)[2].starts_with("Got home in 42.5 seconds")
-  expect comparison(tab) == "Got home 15.5 seconds later than before."
+  expect plate_words(tab).outcome.starts_with("Got home in 42.5 seconds")
+  expect plate_words(tab).comparison == "Got home 15.5 seconds later than before."
 
   tab.click("Watch again")
   expect ghost_on_map(tab) == "left: 0%;"
@@ -85,8 +86,8 @@ test "a second re-setting races the latest creature, which waits at the door" {
   wait(300ms)
   expect ghost_on_map(tab) == at_the_door
   wait(7s)
-  expect plate_words(tab)[2].starts_with("Got home in 42.5 seconds")
-  expect comparison(tab) == "Got home 15.5 seconds later than before."
+  expect plate_words(tab).outcome.starts_with("Got home in 42.5 seconds")
+  expect plate_words(tab).comparison == "Got home 15.5 seconds later than before."
 }
 
 test "at dawn the gauges follow the new creature, and the map has the ghost where it ended" {
@@ -102,14 +103,14 @@ test "at dawn the gauges follow the new creature, and the map has the ghost wher
   meters_short = 30.0 * (1.0 - (ghost.x + ghost.width / 2.0 - route.x) / route.width)
   expect 5.4 < meters_short < 5.52
   wait(3s)
-  words = plate_words(tab)
-  expect words[0] == "Brachiotripus saltans"
-    and words[2].starts_with("Found at sunrise 22.8 m from home")
-  expect comparison(tab) == "Ended 17.3 m farther from home than before."
+  plate = plate_words(tab)
+  expect plate.name == "Brachiotripus saltans"
+    and plate.outcome.starts_with("Found at sunrise 22.8 m from home")
+  expect plate.comparison == "Ended 17.3 m farther from home than before."
 
   cut(tab, "Back to the old one")
   expect plate_words(tab) == plate_words(plate_of(near_miss_link))
-  expect comparison(tab) is none and not tab.is_visible("Back to the old one")
+  expect plate_words(tab).comparison is none and not tab.is_visible("Back to the old one")
 }
 
 test "a move there and back spends two changes, and after a third no bone can be picked" {
@@ -122,10 +123,10 @@ test "a move there and back spends two changes, and after a third no bone can be
   move(tab, "jaw", "left knee")
   expect gauges(tab) == ["0"] and tab.count(css("#bones button[disabled]")) == 3
   send_and_skip(tab)
-  words = plate_words(tab)
-  expect words[0] == "Brachiocercus vertens"
-    and words[2].starts_with("Found at sunrise 5.9 m from home")
-  expect comparison(tab) == "Ended 0.4 m farther from home than before."
+  plate = plate_words(tab)
+  expect plate.name == "Brachiocercus vertens"
+    and plate.outcome.starts_with("Found at sunrise 5.9 m from home")
+  expect plate.comparison == "Ended 0.4 m farther from home than before."
 }
 
 // The two tabs show the same frames of the same creature, and only one of them has a ghost.
@@ -169,8 +170,8 @@ test "the keyboard alone moves an arm, and then takes it off" {
     key_in(tab, button)
   }
 
-  expect plate_words(tab)[2].starts_with("Found at sunrise 10.8 m from home")
-  expect comparison(tab) == "Ended 0.4 m nearer home than before."
+  expect plate_words(tab).outcome.starts_with("Found at sunrise 10.8 m from home")
+  expect plate_words(tab).comparison == "Ended 0.4 m nearer home than before."
 
   for button in [
     "Re-set its bones", "left upper arm", "Take it off", "Send it out", "Skip to the plate",
@@ -178,8 +179,8 @@ test "the keyboard alone moves an arm, and then takes it off" {
     key_in(tab, button, key: "space")
   }
 
-  expect plate_words(tab)[0] == "Calvaria iacens"
-  expect comparison(tab) == "Ended 19.2 m farther from home than before."
+  expect plate_words(tab).name == "Calvaria iacens"
+  expect plate_words(tab).comparison == "Ended 19.2 m farther from home than before."
   expect not tab.is_visible("Re-set its bones") and tab.is_visible("Back to the old one")
 }
 
@@ -192,7 +193,7 @@ test "a change may make no difference, or lose the way home" {
   tab = at_the_table(link)
   move(tab, bone, joint)
   send_and_skip(tab)
-  expect comparison(tab) == sentence
+  expect plate_words(tab).comparison == sentence
   if link == "jaw.mouth" {
     tab.click("Cabinet (2)")
     expect tab.texts(css(".cabinet small")) == ["25.8 m short", "25.8 m short"]
@@ -216,7 +217,7 @@ test "Leave it be keeps a plate's ghost, and a card, Back or the stairs loses it
     "its own card" => {
       tab.click("Cabinet (2)")
       cut(tab, css(".cabinet li:first-child button"))
-      expect plate_words(tab)[0] == "Gnathocercus vertens"
+      expect plate_words(tab).name == "Gnathocercus vertens"
     }
     "back" => cut(tab, "Back to the old one")
     else => for button in ["Fall down the stairs again", "That’ll do", "Skip to the plate"] {
@@ -225,7 +226,7 @@ test "Leave it be keeps a plate's ghost, and a card, Back or the stairs loses it
   }
 
   is_kept = way == "leave"
-  expect (comparison(tab) is not none) == is_kept
+  expect (plate_words(tab).comparison is not none) == is_kept
     and tab.is_visible("Back to the old one") == is_kept
   tab.click("Watch again")
   expect (ghost_on_map(tab) is not none) == is_kept
@@ -264,7 +265,7 @@ test "closing the cabinet leaves the plate its ghost, and its link can still be 
     expect tab.count(css("dialog")) == 1
     if by_key { tab.press("escape") } else { tab.click("Close") }
     expect tab.count(css("dialog")) == 0 and tab.is_visible("Back to the old one")
-    expect comparison(tab) == "Got home, where before it fell 5.5 m short."
+    expect plate_words(tab).comparison == "Got home, where before it fell 5.5 m short."
   }
 
   tab.click("Copy link")

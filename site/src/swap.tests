@@ -1,7 +1,7 @@
 // Swaps bones by their names, and sends the creature out.
 import test_tabs { BrowserTab, css }
 import ./page_helpers {
-  at_the_table, comparison, gauges, joints_named, key_in, move, plate_of, plate_words,
+  at_the_table, begin_swap, gauges, joints_named, key_in, move, plate_of, plate_words,
   send_and_skip, words,
 }
 import ./specimens { biped_link, near_miss_link }
@@ -9,7 +9,8 @@ import ./specimens { biped_link, near_miss_link }
 with test_tabs
 
 fn swap(tab: BrowserTab, one: Str, other: Str) {
-  for button in [one, "Swap it", other] { tab.click(button) }
+  begin_swap(tab, one)
+  tab.click(other)
 }
 
 // The picked bone's name, and "Swap it" during a swap.
@@ -19,8 +20,7 @@ test "the jaw and the arm swap for one change, and the near miss gets home" {
   set_time_limit(120s)
   tab = at_the_table(near_miss_link)
   expect tab.is_disabled("Swap it")
-  tab.click("jaw")
-  tab.click("Swap it")
+  begin_swap(tab, "jaw")
   expect joints_named(tab).is_empty() and words(tab) == "Swap the jaw with which bone?"
   expect pressed(tab) == ["jaw", "Swap it"] and tab.is_disabled("Take it off")
   tab.click("left upper arm")
@@ -28,8 +28,9 @@ test "the jaw and the arm swap for one change, and the near miss gets home" {
 
   send_and_skip(tab)
   plate = plate_words(tab)
-  expect plate[0] == "Brachiodipus vertens" and plate[2].starts_with("Got home in 29.8 seconds")
-  expect comparison(tab) == "Got home, where before it fell 5.5 m short."
+  expect plate.name == "Brachiodipus vertens"
+    and plate.outcome.starts_with("Got home in 29.8 seconds")
+  expect plate.comparison == "Got home, where before it fell 5.5 m short."
   tab.click("Copy link")
   expect (tab.copied() else "").ends_with(
     "/?skeleton=jaw.neck-left_arm.crown-left_thigh.left_elbow"
@@ -45,15 +46,16 @@ test "a second swap brings the creature back, and Undo takes back a whole swap" 
   expect gauges(tab) == ["2"]
   send_and_skip(tab)
   plate = plate_words(tab)
-  expect plate[0] == "Merodipus saltans"
-    and plate[2].starts_with("Found at sunrise 15.7 m from home")
-  expect comparison(tab) == "Ended 10.1 m nearer home than before."
+  expect plate.name == "Merodipus saltans"
+    and plate.outcome.starts_with("Found at sunrise 15.7 m from home")
+  expect plate.comparison == "Ended 10.1 m nearer home than before."
 }
 
 test "a swap that's called off spends nothing, and doesn't come back" {
   set_time_limit(120s)
   tab = at_the_table(near_miss_link)
-  swap(tab, "jaw", "Swap it")
+  begin_swap(tab, "jaw")
+  tab.click("Swap it")
   expect pressed(tab) == ["jaw"] and joints_named(tab) == ["mouth", "left knee"]
   expect tab.is_enabled("Take it off") and gauges(tab) == ["3"]
   tab.click("Swap it")
@@ -68,7 +70,8 @@ test "an Undo of an earlier change calls a swap off, and lets go" {
   set_time_limit(120s)
   tab = at_the_table(near_miss_link)
   move(tab, "jaw", "mouth")
-  swap(tab, "jaw", "Undo")
+  begin_swap(tab, "jaw")
+  tab.click("Undo")
   expect pressed(tab).is_empty() and gauges(tab) == ["3"] and tab.is_disabled("Send it out")
   expect words(tab) == "Pick a bone to move or take off."
 }
@@ -83,9 +86,9 @@ test "the keyboard alone swaps a thigh with its twin, which makes another creatu
   expect tab.is_enabled("Send it out")
   for button in ["Send it out", "Skip to the plate"] { key_in(tab, button, key: key) }
   plate = plate_words(tab)
-  expect plate[0] == "Merodipus saltans"
-    and plate[2].starts_with("Found at sunrise 22.0 m from home")
-  expect comparison(tab) == "Ended 0.7 m farther from home than before."
+  expect plate.name == "Merodipus saltans"
+    and plate.outcome.starts_with("Found at sunrise 22.0 m from home")
+  expect plate.comparison == "Ended 0.7 m farther from home than before."
   expect tab.is_visible("Cabinet (2)")
 }
 
@@ -104,9 +107,10 @@ test "swapping the jaw with the spine makes a Homo" {
   swap(tab, "jaw", "spine")
   send_and_skip(tab)
   plate = plate_words(tab)
-  expect plate[0] == "Homo arans" and plate[2].starts_with("Found at sunrise 20.6 m from home")
-  expect plate.any(it => it.contains("Correctly placed: 4."))
-  expect comparison(tab) == "Ended 0.3 m farther from home than before."
+  expect plate.name == "Homo arans"
+    and plate.outcome.starts_with("Found at sunrise 20.6 m from home")
+  expect plate.evidence.contains("Correctly placed: 4.")
+  expect plate.comparison == "Ended 0.3 m farther from home than before."
 }
 
 test "a lone bone can't be swapped, and three swaps use up the visit" {
@@ -119,15 +123,15 @@ test "a lone bone can't be swapped, and three swaps use up the visit" {
   expect gauges(tab) == ["0"] and tab.count(css("#bones button[disabled]")) == 3
   send_and_skip(tab)
   plate = plate_words(tab)
-  expect plate[0] == "Brachiodipus saltans"
-    and plate[2].starts_with("Found at sunrise 21.4 m from home")
-  expect comparison(tab) == "Ended 15.9 m farther from home than before."
+  expect plate.name == "Brachiodipus saltans"
+    and plate.outcome.starts_with("Found at sunrise 21.4 m from home")
+  expect plate.comparison == "Ended 15.9 m farther from home than before."
 }
 
 test "only a bone on another branch is offered, and a chain has none" {
   set_time_limit(120s)
   tab = at_the_table("jaw.crown-left_arm.neck-left_thigh.left_elbow-left_shin.left_knee")
-  for button in ["left thigh", "Swap it"] { tab.click(button) }
+  begin_swap(tab, "left thigh")
   expect tab.texts(css("#bones button[disabled]")) == ["left shin", "left upper arm"]
   tab.press("escape")
   expect tab.count(css("#bones button[disabled]")) == 0

@@ -1,9 +1,11 @@
 // The table in small windows.
 import test_tabs { BoundingBox, BrowserTab, css }
 import ./bones { Bone }
+import ./page_helpers {
+  at_the_table, expect_in_view_and_apart, gauges, is_inside, window_of, windows, words,
+}
 import ./recipe
 import ./specimens { hexapod }
-import ./page_helpers { at_the_table, gauges, is_inside, window_of, windows, words }
 
 with test_tabs
 
@@ -15,10 +17,7 @@ fn five_buttons(tab: BrowserTab) -> List<BoundingBox> {
 fn expect_all_in_view(tab: BrowserTab) {
   boxes = tab.bounding_boxes(css(".gauges dt, .gauges dd, .song, .cloth, .controls button, .mute"))
   expect boxes.size == 10
-  for at, box in boxes {
-    expect is_inside(box, window_of(tab))
-    expect not boxes[..at].any(it => it.overlaps(box))
-  }
+  expect_in_view_and_apart(tab, boxes)
 }
 
 // Scrolls the names as little as it takes, and presses one. A name is at least 34 pixels high.

@@ -23,17 +23,15 @@ test "Undo brings back what was taken off, and Leave it be keeps nothing" {
   tab = plate_of(near_miss_link)
   (plate, cabinet) = (tab.screen(), tab.stored(:local, "cabinet"))
   cut(tab, "Re-set its bones")
-  tab.click("left upper arm")
-  tab.click("Take it off")
+  take_off(tab, "left upper arm")
   expect bones_named(tab) == ["jaw"] and gauges(tab) == ["2"]
   tab.click("Undo")
   expect bones_named(tab) == ["jaw", "left thigh", "left upper arm"] and gauges(tab) == ["3"]
   expect tab.is_disabled("Undo") and tab.is_disabled("Send it out")
 
-  tab.click("jaw")
-  tab.click("Take it off")
+  take_off(tab, "jaw")
   cut(tab, "Leave it be")
-  expect plate_words(tab)[0] == "Brachiodipus vertens" and tab.is_visible("Cabinet (1)")
+  expect plate_words(tab).name == "Brachiodipus vertens" and tab.is_visible("Cabinet (1)")
   expect tab.screen() == plate and tab.stored(:local, "cabinet") == cabinet
 
   cut(tab, "Re-set its bones")

@@ -2,7 +2,7 @@
 import colors
 import palette
 import test_tabs { BoundingBox, BrowserTab, TestColor, css, wait }
-import ./page_helpers { is_inside, open, window_of, windows }
+import ./page_helpers { expect_in_view_and_apart, open, windows }
 import ./specimens { near_miss_link }
 import ./vector { Vector }
 
@@ -61,13 +61,7 @@ fn shows_skeleton(tab: BrowserTab) -> Bool {
 fn expect_readable(tab: BrowserTab) {
   lines = tab.bounding_boxes(css("h1, p"))
   for box in lines { expect pale_patches_in(tab, box) == [] }
-
-  boxes = lines + tab.bounding_boxes(css("button"))
-  for at, box in boxes {
-    expect is_inside(box, window_of(tab))
-    expect not boxes[..at].any(it => it.overlaps(box))
-  }
-
+  expect_in_view_and_apart(tab, lines + tab.bounding_boxes(css("button")))
   expect shows_skeleton(tab)
 }
 

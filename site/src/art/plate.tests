@@ -39,19 +39,18 @@ test "a thigh and a jaw are each labeled with their own joint" with Lettering = 
 test "every word in the picture is true of its creature" with Lettering = Proofreader {} {
   set_time_limit(120s)
   skeleton = each(from_link(thigh_and_jaw), Skeleton(), homecomer(), jumble(2, 16))
-  [name, common, outcome, evidence] = plate_words(plate_of(recipe.write(skeleton)))
-    else panic("the words beside the picture are missing")
+  beside = plate_words(plate_of(recipe.write(skeleton)))
 
   // The build is the evidence for the genus, and the habit follows it.
   report = Report(finished(skeleton))
-  expect evidence == "{report.build} {report.habit}"
+  expect beside.evidence == "{report.build} {report.habit}" and beside.comparison is none
   expect captions() == [
     "OSTEOGRAPHIA ERRONEA",
-    name,
-    common.upper_ascii(),
+    beside.name,
+    beside.common_name.upper_ascii(),
     "Fig. 1.  {report.build}",
     "Fig. 2.  {report.habit}",
-    "Fig. 3.  {outcome}",
+    "Fig. 3.  {beside.outcome}",
   ]
 
   labels = Map.of(Portrait(skeleton, figure_room).callouts, it => (it.bone, label_at(it)))
@@ -76,7 +75,9 @@ test "a wrong-way creature's distances add up, in the picture and beside it"
   (beside, drawn) = (plate_words(tab), captions())
   outcome = "Found at sunrise {from_home} m from home,"
   habit = "Ended {farther} m farther from home than it began."
-  expect beside[0] == name and beside[2].starts_with(outcome) and beside[3].contains(habit)
+  expect beside.name == name
+    and beside.outcome.starts_with(outcome)
+    and beside.evidence.contains(habit)
   expect drawn[4].starts_with("Fig. 2.  {habit}") and drawn[5].starts_with("Fig. 3.  {outcome}")
   tab.click("Cabinet (1)")
   expect tab.texts(css(".cabinet small")) == ["{from_home} m short"]
