@@ -73,14 +73,20 @@ pub fn expect_in_view_and_apart(tab: BrowserTab, boxes: [BoundingBox]) {
 }
 
 // Only the plate of a creature that raced a ghost has a comparison.
-pub data PlateWords { name: Text, common_name: Text, outcome: Text, comparison: Text?, evidence: Text }
+pub data PlateWords {
+  name: Text,
+  common_name: Text,
+  outcome: Text,
+  comparison: Text?,
+  evidence: Text,
+}
 
 // Reads all of the words beside the plate's picture.
 pub fn plate_words(tab: BrowserTab) -> PlateWords {
   comparison = tab.texts(css(".outcome + .comparison")).first()
-  [name, common_name, outcome, evidence] =
-    tab.texts(css(".plate-screen h1, .plate-screen p:not(.comparison)"))
-    else panic("the plate has other words than these")
+  [name, common_name, outcome, evidence] = tab.texts(
+    css(".plate-screen h1, .plate-screen p:not(.comparison)")
+  ) else panic("the plate has other words than these")
   PlateWords { name, common_name, outcome, comparison, evidence }
 }
 
@@ -101,7 +107,7 @@ pub fn plate_of(link: Str) -> BrowserTab {
   tab
 }
 
-pub fn save_plate(tab: BrowserTab) {
+pub fn download_plate(tab: BrowserTab) {
   tab.click("Save plate")
 
   // The browser encodes the picture in real time, which the test's own clock would skip past.

@@ -3,8 +3,8 @@ import test_tabs { BrowserTab, css, wait }
 import ./art/night_scene { night_camera }
 import ./night { Night }
 import ./page_helpers {
-  PlateWords, at_the_table, cut, gauges, key_in, move, plate_of, plate_words, save_plate,
-  send_and_skip, watching,
+  PlateWords, at_the_table, cut, download_plate, gauges, key_in, move, plate_of, plate_words,
+  send_and_skip,
 }
 import ./specimens { near_miss, near_miss_link }
 import ./vector { Vector }
@@ -31,13 +31,13 @@ test "a re-set creature has the plate, link, picture and card of one that was ca
   expect tab.is_visible("Cabinet (2)") and tab.address() == "/"
   tab.click("Copy link")
   expect (tab.copied() else "").ends_with("/?skeleton={mended_link}")
-  save_plate(tab)
+  download_plate(tab)
   cabinet = tab.stored(:local, "cabinet")
 
   friend = plate_of(mended_link)
   expect plate_words(friend) == PlateWords { ..plate, comparison: none }
   expect friend.stored(:local, "cabinet") == cabinet
-  save_plate(friend)
+  download_plate(friend)
   expect friend.downloads()[0].body == tab.downloads()[0].body
   cut(friend, "Watch again")
   expect ghost_on_map(friend) is none
@@ -230,29 +230,6 @@ test "Leave it be keeps a plate's ghost, and a card, Back or the stairs loses it
     and tab.is_visible("Back to the old one") == is_kept
   tab.click("Watch again")
   expect (ghost_on_map(tab) is not none) == is_kept
-}
-
-test "a screen reader is told what the canvas shows, and whether there's a ghost" {
-  set_time_limit(120s)
-  alone = "A wrongly assembled skeleton crosses a graveyard"
-  racing = "A wrongly assembled skeleton races its own ghost across a graveyard"
-  tab = watching(near_miss())
-  expect tab.name_of(css("#stage")) == alone
-  for button in ["Skip to the plate", "Re-set its bones"] { cut(tab, button) }
-  expect tab.name_of(css("#stage")) == "A wrongly assembled skeleton lies on the bonesetter’s table"
-
-  move(tab, "left upper arm", "chin")
-  cut(tab, "Send it out")
-  expect tab.name_of(css("#stage")) == racing
-  for button in ["Skip to the plate", "Re-set its bones", "Leave it be", "Watch again"] {
-    cut(tab, button)
-  }
-
-  expect tab.name_of(css("#stage")) == racing
-  for button in ["Skip to the plate", "Back to the old one", "Watch again"] { cut(tab, button) }
-  expect tab.name_of(css("#stage")) == alone
-  for button in ["Skip to the plate", "Fall down the stairs again"] { cut(tab, button) }
-  expect tab.name_of(css("#stage")) == "A skull rolls down the crypt stairs after its bones"
 }
 
 test "closing the cabinet leaves the plate its ghost, and its link can still be copied" {

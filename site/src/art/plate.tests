@@ -1,8 +1,8 @@
-// Reads back the words that the page draws in the plate's picture.
+// Reads back the words and the map that the page draws in the plate's picture.
 import test_tabs { BrowserTab, css }
-import ../page_helpers { color_at, plate_of, plate_words }
+import ../page_helpers { color_at, cut, plate_of, plate_words, watching }
 import ../recipe
-import ../specimens { finished, from_link, homecomer, jumble }
+import ../specimens { assembled, finished, from_link, homecomer, jumble, tripod }
 
 with test_tabs
 
@@ -96,4 +96,31 @@ test "the real lettering puts each creature's own name on the canvas" {
   set_time_limit(120s)
   (one, other) = (ink_across_name(plate_of(thigh_and_jaw)), ink_across_name(plate_of("skull")))
   expect one.has(true) and other.has(true) and one != other
+}
+
+test "the plate's map traces the skull's own path, and no farther than it went" {
+  over_last_stone = finished(homecomer()).notes.sketches
+      .map(it => it.of(:skull).origin)
+      .first_where(it => it.x > 2520.0)
+    else panic("it gets home")
+
+  // The map is 700 of the plate's 900 units wide, and the plate is 368 pixels wide.
+  x = (100.0 + over_last_stone.x * 700.0 / 3000.0) * 368.0 / 900.0
+  y = (1104.0 + over_last_stone.y * 700.0 / 3000.0) * 368.0 / 900.0
+  gets_there = each(true, false)
+  tab = watching(if gets_there { homecomer() } else { tripod() })
+  tab.click("Skip to the plate")
+  expect tab.bounding_box(css("#plate")).width == 368.0
+  expect (color_at(tab, "#plate", x, y) == 0x9c2f24) == gets_there
+}
+
+// It backs over three meters past the crypt before it turns for home.
+test "the plate's map has room for a path that goes back behind the crypt" {
+  tab = watching(assembled([(:right_hand, :mouth), (:left_hand, :neck), (:left_forearm, :crown)]))
+  cut(tab, "Skip to the plate")
+
+  // The map's ground begins 60 units from the plate's edge, and this looks at the margin before it.
+  for y in 1070..1104 {
+    expect tab.color_at(css("#plate"), 50.0 * 368.0 / 900.0, F64(y) * 368.0 / 900.0).g > 0x90
+  }
 }
