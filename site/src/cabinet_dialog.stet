@@ -51,7 +51,7 @@ view Card(specimen: Specimen, skeleton: Skeleton, on.open) {
         on.mount={if element.get_context("2d") is some(pen) { draw_thumbnail(pen, skeleton) }}
       ></canvas>
       <i>{specimen.binomial}</i>
-      <small class.home={specimen.is_home()}>{specimen.result()}</small>
+      <small class.home={specimen.outcome() is :home(_)}>{specimen.result()}</small>
     </button>
   </li>
 }

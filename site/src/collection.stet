@@ -1,10 +1,13 @@
 // The creatures that someone has assembled, or has had a plate for.
 import json { Json }
 import ./night { Night }
+import ./outcome { Outcome, nearest_tenth }
 import ./recipe
 import ./report { Report }
 
 // The recipe is enough to bring the whole plate back. The rest saves replaying a night for a list.
+// This is the shape that browsers have stored, so read the result by `outcome`. Only the ranking
+// looks at the figures themselves, since it tells apart two times that round alike.
 pub data Specimen { key recipe: Text, binomial: Text, meters_short: F64, seconds: F64 }
 pub Specimen is Json
 
@@ -12,7 +15,7 @@ pub fn Specimen.new(night: Night) -> Specimen {
   Specimen {
     recipe: recipe.write(night.skeleton),
     binomial: Report(night).name.binomial(),
-    meters_short: night.meters_left(),
+    meters_short: F64(night.outcome().meters_left()),
     seconds: night.creature.seconds(),
   }
 }
@@ -21,13 +24,18 @@ fn Specimen.is_twin_of(self, other: Specimen) -> Bool {
   recipe.parse(@recipe) == recipe.parse(other.recipe)
 }
 
-pub fn Specimen.is_home(self) -> Bool { @meters_short == 0.0 }
+pub fn Specimen.outcome(self) -> Outcome {
+  if @meters_short == 0.0 {
+    :home(nearest_tenth(@seconds))
+  } else {
+    :short(nearest_tenth(@meters_short))
+  }
+}
 
 pub fn Specimen.result(self) -> Text {
-  if @is_home() {
-    "Home in {@seconds.to_fixed(1)} s"
-  } else {
-    "{@meters_short.to_fixed(1)} m short"
+  match @outcome() {
+    :home(seconds) => "Home in {seconds} s"
+    :short(meters) => "{meters} m short"
   }
 }
 

@@ -1,4 +1,4 @@
-import ./specimens { jumble, link_for, recaught }
+import ./specimens { finished, homecomer, jumble, link_for, near_miss, recaught }
 
 fn card(link: Str, meters_short: F64 = 9.0) -> Specimen {
   Specimen { recipe: link, binomial: "Homo repens", meters_short, seconds: 45.0 }
@@ -28,4 +28,12 @@ test "a mirror image, a swap of joints and a card that can't be read are all kep
   var collection = Collection { specimens: others }
   collection.add(card("left_arm.neck-jaw.crown"))
   expect collection.specimens == others[..] + [card("left_arm.neck-jaw.crown")]
+}
+
+test "a card has its night's outcome, and is stored as earlier versions stored it" {
+  (skeleton, meters_short) = each((homecomer(), 0.0), (near_miss(), 5.5))
+  night = finished(skeleton)
+  made = Specimen(night)
+  expect made.outcome() == night.outcome()
+  expect made.meters_short == meters_short and made.seconds == night.creature.seconds()
 }

@@ -3,6 +3,7 @@ import math { tau }
 import ./bones { Bone }
 import ./contact { Contact }
 import ./creature { Creature, ticks_a_second }
+import ./outcome { Outcome }
 import ./part { Part }
 import ./pose { Pose }
 
@@ -78,10 +79,11 @@ fn merit(poses: [Pose]) -> F64 {
   bounds[bounds.size - 1].middle().x - bounds[0].middle().x + 3.0 * bounds.sum(it => it.bottom)
 }
 
-// `somersaults` and `head_spins` are whole turns in either direction, of the body and of the skull.
-// `driver` is the bone with the greatest balance, which may be the skull.
+// `centimeters` is how far its center went toward home. `somersaults` and `head_spins` are whole
+// turns in either direction, of the body and of the skull. `driver` is the bone with the greatest
+// balance, which may be the skull.
 pub data Movement {
-  meters: F64,
+  centimeters: F64,
   seconds: F64,
   percent_airborne: Int = 0,
   percent_face_down: Int = 0,
@@ -90,10 +92,12 @@ pub data Movement {
   driver: Bone? = none,
 }
 
+pub fn Movement.outcome(self) -> Outcome { Outcome.after(@centimeters, @seconds) }
+
 pub fn FieldNotes.movement(self, creature: Creature) -> Movement {
   claim is_percent(result.percent_airborne, @airborne_ticks, @ticks)
   claim is_percent(result.percent_face_down, @face_down_ticks, @ticks)
-  claim identical(result.meters, creature.center.x / 100.0)
+  claim identical(result.centimeters, creature.center.x)
 
   // Credit never goes to a bone that braked more than it pushed, or that another outdid.
   claim if result.driver is some(driver) {
@@ -113,7 +117,7 @@ pub fn FieldNotes.movement(self, creature: Creature) -> Movement {
   start = @sketches[0]
   turns = creature.parts.map(it => ((it.angle - start.of(it.bone).angle) / tau).to_int_clamped())
   Movement {
-    meters: creature.center.x / 100.0,
+    centimeters: creature.center.x,
     seconds: creature.seconds(),
     percent_airborne: 100 * @airborne_ticks / max(@ticks, 1),
     percent_face_down: 100 * @face_down_ticks / max(@ticks, 1),

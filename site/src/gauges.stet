@@ -47,7 +47,7 @@ pub view NightGauges(outing: Outing) {
 
   <header>
     <dl class="gauges">
-      <div><dt>"To home"</dt><dd>"{night.meters_left().ceil().to_fixed(0)} m"</dd></div>
+      <div><dt>"To home"</dt><dd>"{night.outcome().meters_left().to_int(:ceiling)} m"</dd></div>
       <div><dt>"To dawn"</dt><dd>"{night.seconds_left().ceil().to_fixed(0)} s"</dd></div>
     </dl>
     <p class="verdict" role="status">

@@ -27,5 +27,5 @@ test "the ghost stops in the tick that the new creature gets home" {
   night = finished(homecomer())
   ghost.keep_up_with(night)
   expect ghost.night.creature.ticks == night.creature.ticks and ghost.night.fate() == :crawling
-  expect ghost.card.result() == "5.5 m short"
+  expect ghost.outcome == :short(5.5)
 }

@@ -2,6 +2,7 @@
 import ./creature { Creature, ticks_a_second }
 import ./field_notes { FieldNotes, Movement }
 import ./graveyard
+import ./outcome { Outcome }
 import ./skeleton { Skeleton }
 
 pub const night_seconds = 45
@@ -60,10 +61,8 @@ pub fn Night.finish(edit self) { @advance(F64(night_seconds)) }
 
 pub fn Night.seconds_left(self) -> F64 { F64(night_seconds) - @creature.seconds() }
 
-// This rounds up to a tenth, so that a near miss is never said to be 0.0 m.
-pub fn Night.meters_left(self) -> F64 {
-  (max(graveyard.home - @creature.center.x, 0.0) / 10.0).ceil() / 10.0
-}
+// While it's still crawling, this is how it stands so far.
+pub fn Night.outcome(self) -> Outcome { Outcome.after(@creature.center.x, @creature.seconds()) }
 
 pub fn Night.movement(self) -> Movement { @notes.movement(@creature) }
 

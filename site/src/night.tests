@@ -15,7 +15,7 @@ test "a bare skull is caught by the dawn, at 45 seconds" {
 test "a creature that gets home has cleared every stone, and stops at the door" {
   night = finished(homecomer())
   expect night.fate() == :home and night.stones_cleared() == 5
-  expect night.movement().meters.is_near(30.0, 0.05) and night.seconds_left() > 0.0
+  expect night.movement().centimeters.is_near(3000.0, 5.0) and night.seconds_left() > 0.0
 }
 
 test "the night goes the same at any frame rate" {
@@ -67,7 +67,7 @@ test "the distance, the turns and the driver agree with an onlooker's" {
   }
 
   movement = finished(skeleton).movement()
-  expect movement.meters.is_near(center_of(pose).x / 100.0, 1e-6)
+  expect movement.centimeters.is_near(center_of(pose).x, 1e-4)
   expect movement.seconds == F64(creature.ticks) / 180.0
   expect F64(movement.head_spins) == turned[0].abs().floor()
 

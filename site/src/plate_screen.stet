@@ -5,7 +5,6 @@ import widgets/toasts
 import ./address
 import ./art/plate { draw_plate }
 import ./cabinet_dialog { CabinetButton }
-import ./collection { Specimen }
 import ./comparison { compare }
 import ./game
 import ./outing { Outing }
@@ -33,7 +32,7 @@ pub view PlateScreen(outing: Outing) {
       </hgroup>
       <p class="outcome">{@report.outcome}</p>
       if outing.ghost is some(ghost) {
-        <p class="comparison">{compare(Specimen(night), ghost.card)}</p>
+        <p class="comparison">{compare(night.outcome(), ghost.outcome)}</p>
       }
       <p class="evidence">"{@report.build} {@report.habit}"</p>
       <button class="primary" disabled={game.is_fading_in} on.click={game.fall_downstairs()}>

@@ -2,6 +2,7 @@
 import ./field_notes { Movement }
 import ./graveyard { gravestones, home }
 import ./night { Night }
+import ./outcome { nearest_tenth }
 import ./skeleton { Skeleton }
 import ./taxonomy { Name }
 
@@ -17,7 +18,7 @@ pub fn Report.new(night: Night) -> Report {
   Report {
     name: taxonomy.name_of(night.skeleton, movement),
     build: describe_build(night.skeleton),
-    habit: describe_gait(movement, night.meters_left()) + describe_driver(movement),
+    habit: describe_gait(movement) + describe_driver(movement),
     outcome: describe_outcome(night),
   }
 }
@@ -30,15 +31,14 @@ fn describe_build(skeleton: Skeleton) -> Text {
   "A skull and {bones} in {limbs}, built on the {trunk.label}. Correctly placed: {proper}."
 }
 
-const meters_at_start = home / 100.0
+const meters_at_start = nearest_tenth(home / 100.0)
 
-// Each sentence says only what was measured. A retreat is worked out from `meters_left`, which is
-// the outcome's own rounded figure, so that the two always agree.
-fn describe_gait(movement: Movement, meters_left: F64) -> Text {
+// Each sentence says only what was measured. A retreat is worked out from the outcome's own rounded
+// figure, so that the two always agree.
+fn describe_gait(movement: Movement) -> Text {
   match taxonomy.gait_of(movement) {
     :lying => "Ended within a meter of where it began."
-    :retreating =>
-      "Ended {(meters_left - meters_at_start).to_fixed(1)} m farther from home than it began."
+    :retreating => "Ended {movement.outcome().meters_left() - meters_at_start} m farther from home than it began."
     :somersaulting => "Turned {movement.somersaults} somersaults."
     :head_spinning => "Spun its head round {movement.head_spins} times."
     :bounding => "Spent {movement.percent_airborne}% of the journey in the air."
@@ -54,11 +54,9 @@ fn describe_driver(movement: Movement) -> Text {
 }
 
 fn describe_outcome(night: Night) -> Text {
-  movement = night.movement()
-  if night.fate() == :home {
-    return "Got home in {movement.seconds.to_fixed(1)} seconds, over all {gravestones.size} gravestones."
+  match night.outcome() {
+    :home(seconds) => "Got home in {seconds} seconds, over all {gravestones.size} gravestones."
+    :short(meters) => "Found at sunrise {meters} m from home,"
+      + " past {night.stones_cleared()} of the {gravestones.size} gravestones."
   }
-
-  "Found at sunrise {night.meters_left().to_fixed(1)} m from home,"
-    + " past {night.stones_cleared()} of the {gravestones.size} gravestones."
 }

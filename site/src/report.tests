@@ -14,7 +14,7 @@ test "the build counts bones, limbs and proper places" {
 
 test "the habit quotes the figure that earned the species" {
   busy = Movement {
-    meters: 9.0,
+    centimeters: 900.0,
     seconds: 45.0,
     percent_airborne: 41,
     percent_face_down: 23,
@@ -22,19 +22,19 @@ test "the habit quotes the figure that earned the species" {
     head_spins: 7,
   }
 
-  expect describe_gait(busy, 21.0) == "Spent 41% of the journey in the air."
-  expect describe_gait(Movement { ..busy, percent_airborne: 5 }, 21.0)
+  expect describe_gait(busy) == "Spent 41% of the journey in the air."
+  expect describe_gait(Movement { ..busy, percent_airborne: 5 })
     == "Spent 23% of the journey on its face."
-  expect describe_gait(Movement { ..busy, somersaults: 6 }, 21.0) == "Turned 6 somersaults."
-  expect describe_gait(Movement { ..busy, head_spins: 12 }, 21.0) == "Spun its head round 12 times."
+  expect describe_gait(Movement { ..busy, somersaults: 6 }) == "Turned 6 somersaults."
+  expect describe_gait(Movement { ..busy, head_spins: 12 }) == "Spun its head round 12 times."
 
   plod = Movement { ..busy, percent_airborne: 5, percent_face_down: 11 }
-  expect describe_gait(plod, 21.0) == "Had its head on the ground for 11% of the journey."
-  expect describe_gait(Movement { ..plod, percent_face_down: 2 }, 21.0)
+  expect describe_gait(plod) == "Had its head on the ground for 11% of the journey."
+  expect describe_gait(Movement { ..plod, percent_face_down: 2 })
     == "Hardly let its head touch the ground."
-  expect describe_gait(Movement { ..plod, meters: 0.9 }, 29.1)
+  expect describe_gait(Movement { ..plod, centimeters: 90.0 })
     == "Ended within a meter of where it began."
-  expect describe_gait(Movement { ..plod, meters: -3.2 }, 33.2)
+  expect describe_gait(Movement { ..plod, centimeters: -320.0 })
     == "Ended 3.2 m farther from home than it began."
 }
 

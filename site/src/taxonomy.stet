@@ -26,13 +26,13 @@ pub fn gait_of(movement: Movement) -> Gait {
   claim if result == :head_spinning { movement.head_spins > 0 }
   claim if result == :bounding { movement.percent_airborne > 0 }
   claim if result == :plowing { movement.percent_face_down > 0 }
-  claim if result == :retreating { movement.meters < 0.0 }
+  claim if result == :retreating { movement.centimeters < 0.0 }
 
   // Nor is anybody who got somewhere called a layabout, or the other way about.
-  claim (result == :lying) == (movement.meters.abs() < 1.0)
+  claim (result == :lying) == (movement.centimeters.abs() < 100.0)
 
-  if movement.meters <= -1.0 { return :retreating }
-  if movement.meters < 1.0 { return :lying }
+  if movement.centimeters <= -100.0 { return :retreating }
+  if movement.centimeters < 100.0 { return :lying }
   if movement.somersaults >= 5 { return :somersaulting }
   if movement.head_spins >= 10 { return :head_spinning }
   if movement.percent_airborne >= 30 { return :bounding }
@@ -43,8 +43,8 @@ pub fn gait_of(movement: Movement) -> Gait {
 // What has to have been measured, for each gait to be a fair description.
 spec fn fits(gait: Gait, movement: Movement) -> Bool {
   match gait {
-    :lying => -1.0 < movement.meters < 1.0
-    :retreating => movement.meters <= -1.0
+    :lying => -100.0 < movement.centimeters < 100.0
+    :retreating => movement.centimeters <= -100.0
     :somersaulting => movement.somersaults >= 5
     :head_spinning => movement.head_spins >= 10
     :bounding => movement.percent_airborne >= 30

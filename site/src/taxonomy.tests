@@ -1,7 +1,7 @@
 import ./specimens { assembled, jumble, tripod }
 
 const plod = Movement {
-  meters: 12.0,
+  centimeters: 1200.0,
   seconds: 45.0,
   percent_airborne: 29,
   percent_face_down: 19,
@@ -11,9 +11,9 @@ const plod = Movement {
 
 test "each way of moving has its own species" {
   expect gait_of(plod) == :creeping
-  expect gait_of(Movement { ..plod, meters: 0.9, somersaults: 9 }) == :lying
-  expect gait_of(Movement { ..plod, meters: -0.9 }) == :lying
-  expect gait_of(Movement { ..plod, meters: -1.0 }) == :retreating
+  expect gait_of(Movement { ..plod, centimeters: 90.0, somersaults: 9 }) == :lying
+  expect gait_of(Movement { ..plod, centimeters: -90.0 }) == :lying
+  expect gait_of(Movement { ..plod, centimeters: -100.0 }) == :retreating
   expect gait_of(Movement { ..plod, somersaults: 5, head_spins: 30 }) == :somersaulting
   expect gait_of(Movement { ..plod, head_spins: 10 }) == :head_spinning
   expect gait_of(Movement { ..plod, percent_airborne: 30 }) == :bounding
@@ -86,7 +86,7 @@ test "each new limb changes the ending, up to the sixth" {
 }
 
 test "a skull by itself is a numbskull" {
-  name = name_of(Skeleton(), Movement { meters: 0.0, seconds: 45.0 })
+  name = name_of(Skeleton(), Movement { centimeters: 0.0, seconds: 45.0 })
   expect (name.binomial(), name.common) == ("Calvaria iacens", "The Stay-at-Crypt Numbskull")
 }
 
