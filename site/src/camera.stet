@@ -2,8 +2,9 @@
 import ./pose { Bounds }
 import ./vector { Vector }
 
-// `span` is how many centimeters have to fit across and down, whatever the screen's shape.
-pub data Camera { focus: Vector, span: Vector }
+// `span` is how many centimeters have to fit across and down, whatever the screen's shape. The
+// focus is halfway across the screen, and `level` is its share of the way down.
+pub data Camera { focus: Vector, span: Vector, level: F64 = 0.5 }
 
 pub fn Camera.follow(edit self, wanted: Camera, seconds: F64) {
   @focus += (wanted.focus - @focus) * min(1.0, 4.0 * seconds)
@@ -14,12 +15,13 @@ pub fn Camera.follow(edit self, wanted: Camera, seconds: F64) {
 pub fn Camera.zoom(self, screen: Vector) -> F64 { min(screen.x / @span.x, screen.y / @span.y) }
 
 pub fn Camera.visible(self, screen: Vector) -> Bounds {
-  half = screen / (2.0 * @zoom(screen))
+  focus_pixel = Vector(screen.x / 2.0, screen.y * @level)
+  (before, after) = (focus_pixel / @zoom(screen), (screen - focus_pixel) / @zoom(screen))
   Bounds {
-    left: @focus.x - half.x,
-    top: @focus.y - half.y,
-    right: @focus.x + half.x,
-    bottom: @focus.y + half.y,
+    left: @focus.x - before.x,
+    top: @focus.y - before.y,
+    right: @focus.x + after.x,
+    bottom: @focus.y + after.y,
   }
 }
 
@@ -29,4 +31,10 @@ test "the whole span fits a wide screen and a tall one" {
     == Bounds { left: 600.0, top: -100.0, right: 1400.0, bottom: 100.0 }
   expect camera.visible(Vector(200.0, 400.0))
     == Bounds { left: 800.0, top: -400.0, right: 1200.0, bottom: 400.0 }
+}
+
+test "a low focus has more of the screen above it" {
+  camera = Camera { focus: Vector(1000.0, 0.0), span: Vector(400.0, 200.0), level: 0.75 }
+  expect camera.visible(Vector(1600.0, 400.0))
+    == Bounds { left: 600.0, top: -150.0, right: 1400.0, bottom: 50.0 }
 }

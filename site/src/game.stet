@@ -6,17 +6,12 @@ import ./cabinet
 import ./camera { Camera }
 import ./descent { Descent }
 import ./luck { Luck }
+import ./mascot
 import ./night { Night }
 import ./outing { Outing }
-import ./recipe
 import ./resetting { Resetting }
 import ./skeleton { Skeleton }
 import ./sound
-
-// This one crawls home behind the title, over and over.
-const mascot = "right_arm.mouth-ribs.neck-left_arm.right_elbow-right_foot.right_shoulder"
-  + "-left_forearm.left_shoulder-left_foot.crown-right_forearm.left_toe-left_shin.left_elbow"
-  + "-jaw.left_ankle"
 
 const hurried_speed = 4.0
 const fade_ms = 450
@@ -58,9 +53,7 @@ task fade_in_plate {
 // The seconds since the creature met its fate.
 var verdict_age = 0.0
 
-fn title_scene() -> Scene {
-  :title(Night(recipe.parse(mascot) else panic("the mascot is sound")))
-}
+fn title_scene() -> Scene { :title(Night(mascot.skeleton())) }
 
 fn wanted_camera(shown: Scene) -> Camera {
   match shown {

@@ -5,7 +5,7 @@ import ./graveyard
 import ./outcome { Outcome }
 import ./skeleton { Skeleton }
 
-pub const night_seconds = 45
+const night_seconds = 45
 
 const dawn_tick = night_seconds * ticks_a_second
 
@@ -59,6 +59,7 @@ fn Night.tick(edit self) {
 
 pub fn Night.finish(edit self) { @advance(F64(night_seconds)) }
 
+pub fn Night.share_gone(self) -> F64 { @creature.seconds() / F64(night_seconds) }
 pub fn Night.seconds_left(self) -> F64 { F64(night_seconds) - @creature.seconds() }
 
 // While it's still crawling, this is how it stands so far.

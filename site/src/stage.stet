@@ -4,8 +4,8 @@ import ./art/night_scene { draw_night }
 import ./art/pen { Pen }
 import ./art/stairs_scene { draw_stairs }
 import ./art/table_scene { draw_table }
+import ./art/title_scene { draw_title }
 import ./game
-import ./pose { Bounds }
 import ./room { room_of }
 import ./table_layout { lay_out }
 import ./vector { Vector }
@@ -64,12 +64,9 @@ fn draw(pen: Pen, screen: Vector) {
   match game.scene {
     :stairs(descent) => draw_stairs(pen, screen, game.camera, descent)
     :title(night) => if room_of(".crawl") is some(room) {
-      draw_night(pen, screen, room, game.camera, night, none)
+      draw_title(pen, screen, room, game.camera, night)
     }
-    :graveyard(outing) => {
-      room = Bounds { left: 0.0, top: 0.0, right: screen.x, bottom: screen.y }
-      draw_night(pen, screen, room, game.camera, outing.night, outing.ghost)
-    }
+    :graveyard(outing) => draw_night(pen, screen, game.camera, outing)
     :table(resetting, _) => if lay_out(resetting.skeleton) is some(spread) {
       draw_table(pen, screen, spread, resetting, game.scene_age)
     }

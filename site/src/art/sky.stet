@@ -18,9 +18,12 @@ pub fn at_dawn(dawn: F64, night: Int, morning: Int) -> Text {
 const moon_start = 0.46
 const moon_radius = 26.0
 
-// If the moon would be above `ceiling`, the whole sky starts lower, with plain dark over it.
-pub fn draw_sky(pen: Pen, visible: Bounds, ceiling: F64, dawn: F64) {
-  top = max(visible.top, (ceiling + moon_radius) / (1.0 - moon_start))
+// Where the sky has to start, for the moon's upper edge to start at `ceiling`. The sky runs from
+// its top down to the turf, at 0, so the moon's center starts at `top * (1 - moon_start)`.
+pub fn sky_top_for_moon_under(ceiling: F64) -> F64 { (ceiling + moon_radius) / (1.0 - moon_start) }
+
+// The glow, the stars and the moon are spread from `top` down to the turf, with plain dark above.
+pub fn draw_sky(pen: Pen, visible: Bounds, top: F64, dawn: F64) {
   sky = pen.create_linear_gradient(0, top, 0, -40)
   sky.add_color_stop(0, at_dawn(dawn, 0x100d26, 0x56629f))
   sky.add_color_stop(0.55, at_dawn(dawn, 0x27224e, 0xd9849a))
