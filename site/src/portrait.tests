@@ -1,10 +1,10 @@
 import ./specimens { jumble }
 
-const page_room = Vector(460.0, 600.0)
+const max_size = Vector(460.0, 600.0)
 
 test "the figure fits, and every bone has one label, clear of the rest" {
   skeleton = jumble(each(0..3), each(0..=16))
-  portrait = Portrait(skeleton, page_room)
+  portrait = Portrait(skeleton, max_size)
   size = portrait.pose.bounds().size() * portrait.scale
   expect size.x < 460.0 and size.y < 600.0
   expect portrait.callouts.map(it => it.bone).sorted_by(it => Int(it))

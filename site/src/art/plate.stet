@@ -22,7 +22,7 @@ const faint_ink = "#7a6748"
 const red_ink = "#9c2f24"
 
 const figure_center = Vector(middle, 400.0)
-const figure_room = Vector(450.0, 580.0)
+const figure_size = Vector(450.0, 580.0)
 
 pub fn draw_plate(pen: Pen, night: Night) {
   pen.reset()
@@ -41,9 +41,9 @@ pub fn draw_plate(pen: Pen, night: Night) {
 
 // Just the figure, to fill a small canvas.
 pub fn draw_thumbnail(pen: Pen, skeleton: Skeleton) {
-  room = Vector(F64(pen.canvas.width), F64(pen.canvas.height))
-  portrait = Portrait(skeleton, room)
-  draw_at(pen, room / 2.0, () => draw_portrait(pen, portrait))
+  size = Vector(F64(pen.canvas.width), F64(pen.canvas.height))
+  portrait = Portrait(skeleton, size)
+  draw_at(pen, size / 2.0, () => draw_portrait(pen, portrait))
 }
 
 fn caption(pen: Pen, words: Str, style: Str, y: F64, color: Str = ink) {
@@ -71,7 +71,7 @@ fn draw_paper(pen: Pen) {
 }
 
 fn draw_figure(pen: Pen, skeleton: Skeleton) {
-  portrait = Portrait(skeleton, figure_room)
+  portrait = Portrait(skeleton, figure_size)
   draw_at(pen, figure_center, () => {
     draw_ruled_oval(pen)
     draw_portrait(pen, portrait)

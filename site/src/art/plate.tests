@@ -12,7 +12,7 @@ const thigh_and_jaw = "left_thigh.neck-jaw.crown"
 type Proofreader {}
 
 Proofreader is Lettering {
-  fn write(self, _pen: Pen, _words: Str, _place: Vector, _room: F64) {}
+  fn write(self, _pen: Pen, _words: Str, _place: Vector, _max_width: F64) {}
 }
 
 // The words that were written in some part of the plate, from the top down.
@@ -53,7 +53,7 @@ test "every word in the picture is true of its creature" with Lettering = Proofr
     "Fig. 3.  {beside.outcome}",
   ]
 
-  labels = Map.of(Portrait(skeleton, figure_room).callouts, it => (it.bone, label_at(it)))
+  labels = Map.of(Portrait(skeleton, figure_size).callouts, it => (it.bone, label_at(it)))
   expect labels[:skull] == ["Cranium, worries", "in charge"]
   for it in skeleton.attachments {
     expect labels[it.bone]
