@@ -1,5 +1,5 @@
 // Which part of the world is on the screen.
-import ./pose { Bounds }
+import ./bounds { Bounds }
 import ./vector { Vector }
 
 // `span` is how many centimeters have to fit across and down, whatever the screen's shape. The

@@ -3,11 +3,11 @@ import math { tau }
 import random
 import test_tabs { BoundingBox, BrowserTab, TestColor, css, wait }
 import ./bones { Bone, Joint }
+import ./bounds { Bounds }
 import ./page_helpers {
   begin_swap, cut, expect_in_view_and_apart, gauges, joints_named, plate_of, plate_words,
   send_and_skip, window_of, words,
 }
-import ./pose { Bounds }
 import ./recipe
 import ./skeleton { Skeleton }
 import ./specimens { biped_link, chain, from_link, hexapod, near_miss }

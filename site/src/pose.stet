@@ -1,5 +1,6 @@
 // Where a skeleton's bones are at one moment.
 import ./bones { Bone, Joint, Kind }
+import ./bounds { Bounds }
 import ./motions { motion_of }
 import ./skeleton { Attachment, Skeleton }
 import ./vector { Vector }
@@ -110,18 +111,6 @@ pub fn Pose.knobs(self) -> List<Knob> {
   @placements.flat_map(placement => {
     knobs_of(placement.bone.kind).map(it => Knob { ..it, center: placement.point(it.center) })
   })
-}
-
-pub data Bounds { left: F64, top: F64, right: F64, bottom: F64 }
-
-pub fn Bounds.middle(self) -> Vector { Vector(@left + @right, @top + @bottom) / 2.0 }
-pub fn Bounds.size(self) -> Vector { Vector(@right - @left, @bottom - @top) }
-
-pub fn Bounds.take_in(edit self, center: Vector, radius: F64) {
-  @left = min(@left, center.x - radius)
-  @top = min(@top, center.y - radius)
-  @right = max(@right, center.x + radius)
-  @bottom = max(@bottom, center.y + radius)
 }
 
 pub fn Pose.bounds(self) -> Bounds {

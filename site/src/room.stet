@@ -1,6 +1,6 @@
 // The style sheet decides how much room the words and buttons leave for a drawing.
 import page
-import ./pose { Bounds }
+import ./bounds { Bounds }
 
 // Where an element is, in pixels from the window's top left corner.
 pub fn room_of(selector: Str) -> Bounds? {

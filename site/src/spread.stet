@@ -1,7 +1,8 @@
 // Lays a moving skeleton out on the table, and finds what's under a finger there.
 import ./bones { Bone, Joint }
+import ./bounds { Bounds }
 import ./motions { motion_of }
-import ./pose { Bounds, Knob, Placement, Pose, knobs_of }
+import ./pose { Knob, Placement, Pose, knobs_of }
 import ./skeleton { Skeleton }
 import ./vector { Vector }
 

@@ -1,12 +1,10 @@
 // The turf, the gravestones, and the buildings at the two ends of the way home.
 import browser
+import ../bounds { Bounds }
 import ../graveyard { Gravestone, gravestones, home }
-import ../pose { Bounds }
 import ../vector { Vector }
-import ./pen { Pen, disc, draw_at, fill, halo, noise, repeats, set_font, stroke }
+import ./pen { Pen, disc, draw_at, fill, halo, noise, outline_color, repeats, set_font, stroke }
 import ./sky { at_dawn }
-
-const outline = "#171226"
 
 pub fn draw_churchyard(pen: Pen, visible: Bounds, dawn: F64) {
   draw_crypt_door(pen, dawn)
@@ -27,7 +25,7 @@ pub fn outline_of(stone: Gravestone) -> Text {
 fn draw_gravestone(pen: Pen, stone: Gravestone, dawn: F64) {
   pen.rotate(stone.lean)
   fill(pen, outline_of(stone), at_dawn(dawn, 0x7f7ba3, 0xc2a3ab))
-  stroke(pen, outline_of(stone), outline, 1.5)
+  stroke(pen, outline_of(stone), outline_color, 1.5)
   pen.scale(0.82, 0.82)
   stroke(pen, outline_of(stone), "#57527c", 1.5)
 

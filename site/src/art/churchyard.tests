@@ -1,7 +1,7 @@
 import test_tabs { css }
 import ../night { Night }
-import ../skeleton { Skeleton }
 import ../page_helpers { cut, open }
+import ../skeleton { Skeleton }
 import ./night_scene { night_camera }
 
 with test_tabs

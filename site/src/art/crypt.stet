@@ -1,6 +1,6 @@
 // The scenery of the stairs.
 import browser
-import ../pose { Bounds }
+import ../bounds { Bounds }
 import ../staircase { rise, slope_at, tread }
 import ../vector { Vector }
 import ./pen { Pen, draw_at, fill, halo, noise, polygon, repeats, set_font, stroke }

@@ -1,17 +1,17 @@
-// Draws bones and whole skeletons.
+// Draws bones and whole skeletons, and the tags that name their parts.
 import browser
 import ../pose { Placement, Pose }
 import ../vector { Vector }
 import ./bone_shapes { Shape, shape_of }
-import ./pen { Pen, disc, draw_at, fill, stroke }
+import ./pen { Pen, disc, draw_at, fill, outline_color, set_font, stroke }
 
-pub table Finish | light: Str | shade: Str | ink: Str  | outline: F64 {
-  lit            | "#f7efd9"  | "#cdbd9c"  | "#171226" | 2.6
-  dim            | "#a9a1b4"  | "#847c98"  | "#171226" | 2.6
-  chosen         | "#f4fff6"  | "#a5e8c6"  | "#1d9c6c" | 3.4
-  ghostly        | "#e2eeff"  | "#9db8ee"  | "#1f2350" | 2.0
-  engraved       | "#faf3df"  | "#d9c8a2"  | "#33261a" | 1.5
-  sketched       | "#faf3df"  | "#d9c8a2"  | "#33261a" | 4.0
+pub table Finish | light: Str | shade: Str | ink: Str      | outline: F64 {
+  lit            | "#f7efd9"  | "#cdbd9c"  | outline_color | 2.6
+  dim            | "#a9a1b4"  | "#847c98"  | outline_color | 2.6
+  chosen         | "#f4fff6"  | "#a5e8c6"  | "#1d9c6c"     | 3.4
+  ghostly        | "#e2eeff"  | "#9db8ee"  | "#1f2350"     | 2.0
+  engraved       | "#faf3df"  | "#d9c8a2"  | "#33261a"     | 1.5
+  sketched       | "#faf3df"  | "#d9c8a2"  | "#33261a"     | 4.0
 }
 
 pub const glow_color = "#8dffc8"
@@ -67,4 +67,14 @@ pub fn draw_eyes(pen: Pen, skull: Placement, target: Vector) {
   glance = gaze * (2.4 / max(gaze.length(), 1.0))
   disc(pen, skull.point(Vector(2.0, -1.0)) + glance, 2.5, glow_color)
   disc(pen, skull.point(Vector(16.5, -1.0)) + glance * 0.7, 2.0, glow_color)
+}
+
+pub fn draw_tag(pen: Pen, words: Str, center: Vector) {
+  set_font(pen, "italic 17px")
+  pen.line_join = :round
+  pen.line_width = 4
+  pen.stroke_style = outline_color
+  pen.stroke_text(words, center.x, center.y)
+  pen.fill_style = glow_color
+  pen.fill_text(words, center.x, center.y)
 }

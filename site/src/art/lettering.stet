@@ -4,7 +4,8 @@ import ../vector { Vector }
 import ./pen { Pen }
 
 pub port Lettering {
-  // Writes in the pen's own font and color, and squeezes the words if they're wider than `max_width`.
+  // Writes in the pen's own font and color, and squeezes the words if they're wider than
+  // `max_width`.
   write(pen: Pen, words: Str, place: Vector, max_width: F64)
 }
 

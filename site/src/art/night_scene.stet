@@ -1,11 +1,11 @@
 // The crawl across the graveyard.
 import browser
+import ../bounds { Bounds }
 import ../camera { Camera }
 import ../ghost { Ghost }
 import ../graveyard
 import ../night { Night }
 import ../outing { Outing }
-import ../pose { Bounds }
 import ../vector { Vector }
 import ./churchyard { draw_churchyard }
 import ./figure { draw_alive, draw_ghost }

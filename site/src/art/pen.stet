@@ -1,10 +1,13 @@
 // Small helpers that all of the drawings share.
 import browser
 import math { tau }
-import ../pose { Bounds }
+import ../bounds { Bounds }
 import ../vector { Vector }
 
 pub type Pen = CanvasRenderingContext2D
+
+// The dark line round the bones, the stones, the furniture and the tags.
+pub const outline_color = "#171226"
 
 const typeface =
   `"Iowan Old Style", "Palatino Linotype", Palatino, Georgia, "Liberation Serif", serif`

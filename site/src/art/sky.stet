@@ -1,6 +1,6 @@
 // The sky and the far hills. `dawn` runs from 0 at the start of the night to 1 at sunrise.
 import browser
-import ../pose { Bounds }
+import ../bounds { Bounds }
 import ../vector { Vector }
 import ./pen { Pen, disc, draw_at, fill, halo, noise, polygon, repeats, stroke }
 

@@ -4,8 +4,8 @@ import ../camera { Camera }
 import ../descent { Descent, glow_seconds }
 import ../vector { Vector }
 import ./crypt { draw_crypt }
-import ./figure { draw_alive, draw_bone, glow_color }
-import ./pen { Pen, disc, draw_world, halo, line, ring, set_font }
+import ./figure { draw_alive, draw_bone, draw_tag, glow_color }
+import ./pen { Pen, disc, draw_world, halo, line, outline_color, ring }
 
 pub fn stairs_camera(descent: Descent) -> Camera {
   skull = descent.skull_position()
@@ -55,21 +55,11 @@ fn draw_tether(pen: Pen, joint: Vector, bone: Vector, seconds: F64) {
   pen.restore()
 }
 
-pub fn draw_tag(pen: Pen, words: Str, center: Vector) {
-  set_font(pen, "italic 17px")
-  pen.line_join = :round
-  pen.line_width = 4
-  pen.stroke_style = "#171226"
-  pen.stroke_text(words, center.x, center.y)
-  pen.fill_style = glow_color
-  pen.fill_text(words, center.x, center.y)
-}
-
 // Every free joint has a dot. The glowing one's ring runs out as the next one's fills.
 fn draw_joints(pen: Pen, descent: Descent) {
   pose = descent.pose()
   for joint in descent.skeleton.free_joints() {
-    disc(pen, pose.place_of(joint), 4.0, "#171226")
+    disc(pen, pose.place_of(joint), 4.0, outline_color)
     disc(pen, pose.place_of(joint), 2.5, "#3fae82")
   }
 

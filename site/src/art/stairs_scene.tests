@@ -5,8 +5,8 @@ import ../bones { Bone, Joint }
 import ../camera { Camera }
 import ../descent { Descent }
 import ../luck { Luck }
-import ../staircase { Tumbler }
 import ../page_helpers { cut, description_of, open }
+import ../staircase { Tumbler }
 
 with test_tabs, Luck = FixedLuck {}
 

@@ -1,15 +1,13 @@
 // The bonesetter's table in the crypt, with a creature on its cloth. It's measured in pixels.
 import browser
-import ../pose { Bounds }
+import ../bounds { Bounds }
 import ../resetting { Resetting }
 import ../spread { Spread }
 import ../vector { Vector }
 import ./crypt { draw_candle, draw_wall }
-import ./figure { draw_bone, draw_eyes, draw_skeleton, glow_color }
-import ./pen { Pen, disc, draw_at, draw_world, fill, halo, line, ring, stroke }
-import ./stairs_scene { draw_tag }
+import ./figure { draw_bone, draw_eyes, draw_skeleton, draw_tag, glow_color }
+import ./pen { Pen, disc, draw_at, draw_world, fill, halo, line, outline_color, ring, stroke }
 
-const outline = "#171226"
 const gold = "#b08d4f"
 
 // On a smaller creature, the names of the joints would hide it.
@@ -41,12 +39,12 @@ fn draw_furniture(pen: Pen, size: Vector, drop: F64) {
   for x in [10.0, size.x - 10.0] {
     leg = "M{x - 11.0} {size.y} v40 q7 4 2 9 q-9 14 2 40 V{drop} h14 V{size.y + 89.0} q11 -26 2 -40 q-5 -5 2 -9 v-40 Z"
     fill(pen, leg, "#2c1e2a")
-    stroke(pen, leg, outline, 1.5)
+    stroke(pen, leg, outline_color, 1.5)
   }
 
   (top, edge) =
     (box(-11.0, -11.0, size.x + 22.0, size.y + 20.0), box(-11.0, size.y + 9.0, size.x + 22.0, 13.0))
-  stroke(pen, top + edge, outline, 4.0)
+  stroke(pen, top + edge, outline_color, 4.0)
   fill(pen, top, "#6b4a3a")
   fill(pen, edge, "#3f2a2c")
   stroke(pen, box(-6.0, -6.0, size.x + 12.0, size.y + 11.0), "#573a32", 1.0)
@@ -96,14 +94,14 @@ fn draw_tools(pen: Pen, size: Vector, seconds: F64) {
   draw_at(pen, Vector(40.0, -4.0), () => {
     stroke(pen, "M2 -16 L11 -34", "#c9a878", 2.5)
     pot = "M-9 0 q-5 -9 0 -16 h-2 v-3 h22 v3 h-2 q5 7 0 16 Z"
-    stroke(pen, pot, outline, 2.5)
+    stroke(pen, pot, outline_color, 2.5)
     fill(pen, pot, "#7f7ba3")
     fill(pen, "M-9 -19 h14 v7 q-2 3 -4 0 v-3 q-3 -2 -5 1 q-3 1 -5 -2 Z", "#e8c98a")
   })
 
   draw_at(pen, Vector(size.x - 44.0, -4.0), () => {
     mallet = "M0 0 v-20 h13 v20 Z M0 -12 L-34 -4 l1 4 L0 -8 Z"
-    stroke(pen, mallet, outline, 2.5)
+    stroke(pen, mallet, outline_color, 2.5)
     fill(pen, mallet, "#94694a")
     stroke(pen, "M0 -4 h13 M0 -16 h13", "#3f2a2c", 1.5)
   })

@@ -1,7 +1,7 @@
 // The mascot's crawl behind the title. The words over it are pale, so all that's pale in the scene
 // is kept between the top and the bottom of `room`, which is in pixels.
 import browser
-import ../pose { Bounds }
+import ../bounds { Bounds }
 import ../camera { Camera }
 import ../mascot
 import ../night { Night }
