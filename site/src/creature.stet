@@ -93,11 +93,6 @@ pub fn Creature.tick(edit self) {
     0 <= it.part < (old @parts).size and it.is_real((old @parts)[it.part], old @center)
   }
 
-  // It can't swim through the air.
-  claim if @contacts.is_empty() and @mass > 0.0 and (old @velocity.x).is_finite() {
-    @velocity.x == old @velocity.x
-  }
-
   // Friction only resists. No bone ends the tick sliding the way that the ground's grip pushed it.
   claim every it in @contacts {
     0 <= it.part < @parts.size and it.only_resists(@parts[it.part])

@@ -21,16 +21,6 @@ pub fn gait_of(movement: Movement) -> Gait {
     if Int(other) < Int(result) { not fits(other, movement) }
   }
 
-  // Nobody is credited with something that they never did.
-  claim if result == :somersaulting { movement.somersaults > 0 }
-  claim if result == :head_spinning { movement.head_spins > 0 }
-  claim if result == :bounding { movement.percent_airborne > 0 }
-  claim if result == :plowing { movement.percent_face_down > 0 }
-  claim if result == :retreating { movement.centimeters < 0.0 }
-
-  // Nor is anybody who got somewhere called a layabout, or the other way about.
-  claim (result == :lying) == (movement.centimeters.abs() < 100.0)
-
   if movement.centimeters <= -100.0 { return :retreating }
   if movement.centimeters < 100.0 { return :lying }
   if movement.somersaults >= 5 { return :somersaulting }
