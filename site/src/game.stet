@@ -135,6 +135,7 @@ pub fn open_table() {
   if @scene is :plate(outing) { cut_to(:table(Resetting(outing.night.skeleton), outing)) }
 }
 
+// The table's controls come through here, since no other file can change the scene.
 pub fn change_visit(change: fn(edit Resetting)) {
   if edit @scene is :table(resetting, _) { change(edit resetting) }
 }

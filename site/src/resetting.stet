@@ -87,7 +87,8 @@ pub fn Resetting.can_pick(self, bone: Bone) -> Bool {
 
 pub type Pick = refused | let_go | swapped | picked
 
-// Picking the same bone again lets go of it. During a swap, picking another makes the swap.
+// Picking the same bone again lets go of it. During a swap, picking another makes the swap, or
+// is noted as refused.
 pub fn Resetting.pick(edit self, bone: Bone) -> Pick {
   claim if not (old self).can_pick(bone) {
     result == :refused
